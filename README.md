@@ -1,0 +1,3 @@
+# findsum
+
+Works out which checksum an undocumented device uses, from sample messages.
