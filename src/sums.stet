@@ -1,0 +1,123 @@
+// Additive sums, and how to solve for their starting values.
+import ./layout { ByteOrder, CheckSize, Observation, Solved, number_from }
+
+// What's added at each step. A last word that's short is filled out with zero bytes.
+pub table Word | size: CheckSize | order: ByteOrder | plural: Str {
+  byte         | 1               | :high_first      | "bytes"
+  high_16      | 2               | :high_first      | "16-bit words (high byte first)"
+  low_16       | 2               | :low_first       | "16-bit words (low byte first)"
+  high_32      | 4               | :high_first      | "32-bit words (high byte first)"
+  low_32       | 4               | :low_first       | "32-bit words (low byte first)"
+}
+
+// How a total is kept in range. Adding the carry back in is also a sum modulo 255 or 65535, but
+// where the remainder would be 0 it gives all ones, unless everything that was added is 0.
+pub type Carry = dropped | remainder | added_back
+
+pub type Finish = plain | negated | inverted
+
+pub type TotalBits = Int where 8 <= it <= 32
+
+// The arithmetic of a total.
+pub data Adder { word: Word, bits: TotalBits, carry: Carry }
+
+pub data Sum { adder: Adder, start: Int = 0, finish: Finish = :plain }
+
+pub fn Adder.modulus(self) -> Int {
+  match @carry {
+    :dropped => 1 << @bits
+    :remainder | :added_back => (1 << @bits) - 1
+  }
+}
+
+// Neither number is above the modulus, so one subtraction is enough.
+fn Adder.add(self, total: Int, value: Int) -> Int {
+  largest = if @carry is :added_back { @modulus() } else { @modulus() - 1 }
+  if total + value > largest { total + value - @modulus() } else { total + value }
+}
+
+inline fn Word.each_value(self, bytes: [u8], visit: fn(Int)) {
+  if self is :byte {
+    for byte in bytes { visit(byte) }
+    return
+  }
+
+  for chunk in bytes.chunks(@size) {
+    padding = if @order is :high_first { 8 * (@size - chunk.size) } else { 0 }
+    visit(Int(number_from(chunk, @order)) << padding)
+  }
+}
+
+pub fn Adder.total(self, start: Int, bytes: [u8]) -> Int {
+  var total = start
+  @word.each_value(bytes, value => { total = @add(total, value) })
+  total
+}
+
+// Returns the starting values that are congruent to a number, lowest first.
+fn Adder.starts_like(self, number: Int) -> List<Int> {
+  start = number.floor_mod(@modulus())
+  if start == 0 and @carry is :added_back { [0, @modulus()] } else { [start] }
+}
+
+// Each way to finish is its own inverse.
+fn Sum.finished(self, total: Int) -> Int {
+  match @finish {
+    :plain => total
+    :negated => (-total).floor_mod(1 << @adder.bits)
+    :inverted => (1 << @adder.bits) - 1 - total
+  }
+}
+
+pub fn Sum.check(self, bytes: [u8]) -> u64 { u64(@finished(@adder.total(@start, bytes))) }
+
+pub fn xor_check(start: u8, bytes: [u8]) -> u64 {
+  var total = start
+  for byte in bytes { total ^= byte }
+  total
+}
+
+// Returns the start for which the XOR of the bytes fits every observation.
+pub fn solve_xor(seen: [Observation]) -> u8? {
+  start = try u8.of(xor_check(0, seen[0].covered) ^ seen[0].check)
+  if seen.all(one => xor_check(start, one.covered) == one.check) { start } else { none }
+}
+
+// The sums that give a check of this size, each starting from 0.
+fn sum_kinds(size: CheckSize) -> List<Sum> {
+  var kinds = List<Sum>()
+  bits = TotalBits.of(8 * size) else return kinds
+  for word in Word.all {
+    if word.size > size { continue }
+    adder = Adder { word, bits, carry: :dropped }
+    kinds.extend([Sum { adder }, Sum { adder, finish: :negated }])
+
+    // Modulo 65535, swapping each word's bytes just swaps those of the total. So the layout's byte
+    // order already stands for the words', and trying both would list each recipe twice.
+    if word.size == size and word is :byte | :high_16 {
+      for carry in [Carry.remainder, Carry.added_back] {
+        for finish in [Finish.plain, Finish.inverted] {
+          kinds.push(Sum { adder: Adder { word, bits, carry }, finish })
+        }
+      }
+    }
+  }
+
+  kinds
+}
+
+// Without carries, inverting a total is negating one more than it. This picks the usual wording.
+fn Sum.simplified(self) -> Sum {
+  if @finish is :negated and @start == 1 { Sum { adder: @adder, finish: :inverted } } else { self }
+}
+
+// Returns every sum that fits. The first observation gives the start, and the others test it.
+pub fn solve_sums(seen: [Observation], size: CheckSize) -> List<Solved<Sum>> {
+  sum_kinds(size).filter_map(kind => {
+    missing = kind.finished(Int(seen[0].check)) - kind.adder.total(0, seen[0].covered)
+    fitting = kind.adder.starts_like(missing)
+      .map(start => Sum { ..kind, start }.simplified())
+      .filter(sum => seen.all(one => sum.check(one.covered) == one.check))
+    Solved { chosen: try fitting.first(), rival: fitting.get(1) }
+  })
+}
