@@ -1,12 +1,19 @@
 // The command: reads the samples, and prints the report.
 import cli
 import io
+import ./layout { CheckSize }
 import ./report { report }
 import ./samples { Samples }
+import ./search { Scope, search }
 
 // Works out which checksum a device uses. FILE, or standard input, has one whole message on each
 // line, in hex, with its check bytes at the end.
-data Options { file: cli.FileOrDash? }
+data Options {
+  file: cli.FileOrDash?,
+  size: CheckSize?,    // the number of check bytes, if it's known
+  max_head: Size = 8,  // try skipping up to N bytes at the start
+  max_tail: Size = 2,  // try skipping up to N bytes just before the check
+}
 
 Options is cli.Cli { file as "FILE" }
 
@@ -18,7 +25,11 @@ fn read_samples(file: cli.FileOrDash?) -> Samples {
 fn main() -> u8 {
   options = cli.read<Options>("findsum") catch e { return cli.report(e) }
   samples = read_samples(options.file) catch e { return io.report(2, "findsum: {e}") }
-  io.write_stdout(report(samples)) catch e { return io.report(3, "findsum: output was lost: {e}") }
+  scope = Scope { size: options.size, max_head: options.max_head, max_tail: options.max_tail }
+  findings = search(samples, scope)
+  io.write_stdout(report(samples, scope, findings)) catch e {
+    return io.report(3, "findsum: output was lost: {e}")
+  }
 
-  0
+  if findings.fits.is_empty() { 1 } else { 0 }
 }

@@ -25,3 +25,41 @@ test "input that can't be read exits with 2" with scenarios {
     expect run_command("", input: "").exit_code == 2
   })
 }
+
+// Intel HEX records, which each get a first byte that the check doesn't cover.
+const hex_records = """
+  11 10010000214601360121470136007EFE09D2190140
+  27 100110002146017E17C20001FF5F16002148011928
+  3c 10012000194E79234623965778239EDA3F01B2CAA7
+  48 100130003F0156702B5E712B722B732146013421C7
+  5a 0300300002337A1E
+  6f 00000001FF
+  """
+
+test "a negated sum is reported with the bytes that it covers" with scenarios {
+  with_tool(() => {
+    run = run_command("", input: hex_records)
+    expect run.exit_code == 0 and run.stdout.contains("""
+      1. Sum of bytes modulo 256, then negated (two's complement)
+         Stored in the last byte.
+         start=0x00, skips the first byte
+      """)
+  })
+}
+
+test "when nothing fits, it says what was tried and exits with 1" with scenarios {
+  with_tool(() => {
+    run = run_command("--size 1 --max-head 0", input: hex_records)
+    expect run.exit_code == 1 and run.stdout.starts_with("""
+      Read 6 samples of 6 to 22 bytes.
+      Tried checks of 1 byte, skipping up to 0 bytes at the start and 2 before the check.
+
+      No recipe fits every sample.
+      """)
+  })
+}
+
+test "an option that's out of range exits with 2" with scenarios {
+  option = each("--size 0", "--size 9", "--max-head -1")
+  with_tool(() => { expect run_command("capture {option}").exit_code == 2 })
+}

@@ -1,0 +1,36 @@
+// A recipe is all that's needed to work out a message's check bytes.
+import ./layout { Layout, bytes_of }
+import ./sums { Sum, xor_check }
+
+pub type Algorithm = xor(start: u8) | sum(Sum)
+
+pub data Recipe { layout: Layout, algorithm: Algorithm }
+
+pub fn Algorithm.check(self, covered: [u8]) -> u64 {
+  match self {
+    :xor(start) => xor_check(start, covered)
+    :sum(sum) => sum.check(covered)
+  }
+}
+
+// Returns the bytes that a message should end in. Those that it does end in are ignored.
+pub fn Recipe.check_bytes(self, message: [u8]) -> List<u8> {
+  require message.size >= @layout.overhead()
+  claim result.size == @layout.size
+
+  bytes_of(@algorithm.check(@layout.covered(message)), @layout.size, @layout.order)
+}
+
+pub fn Recipe.reproduces(self, message: [u8]) -> Bool {
+  claim result
+    == (message.size >= @layout.head + @layout.tail + @layout.size
+      and message[message.size - @layout.size..] == @check_bytes(message))
+
+  message.size >= @layout.overhead() and message.ends_with(@check_bytes(message))
+}
+
+test "a recipe reproduces only the right check, of a message that's long enough" {
+  recipe = Recipe { layout: Layout { size: 1, head: 1, tail: 1 }, algorithm: :xor(0) }
+  expect recipe.reproduces([9, 1, 2, 9, 3]) and recipe.reproduces([9, 9, 0])
+  expect not recipe.reproduces([9, 1, 2, 9, 4]) and not recipe.reproduces([0, 0])
+}

@@ -1,0 +1,55 @@
+// Describes recipes in words, completely enough to write the code from.
+import ./layout { Layout }
+import ./recipe { Algorithm }
+import ./sums { Adder }
+
+pub fn bytes_text(count: Int) -> Text { count.with_noun("byte", "bytes") }
+
+fn hex(value: u64, bits: Int) -> Text { "0x{value.hex(bits.ceil_div(4)).upper_ascii()}" }
+
+// All but the starting values.
+pub fn method_text(algorithm: Algorithm) -> Text {
+  match algorithm {
+    :xor(_) => "XOR of bytes"
+    :sum(sum) => "Sum of {adder_text(sum.adder)}" + match sum.finish {
+      :plain => ""
+      :negated => ", then negated (two's complement)"
+      :inverted => ", then inverted"
+    }
+  }
+}
+
+fn adder_text(adder: Adder) -> Text {
+  if adder.carry is :added_back {
+    "{adder.word.plural} in {adder.bits} bits with end-around carry"
+  } else {
+    "{adder.word.plural} modulo {adder.modulus()}"
+  }
+}
+
+pub fn start_text(algorithm: Algorithm) -> Text {
+  match algorithm {
+    :xor(start) => "start={hex(start, 8)}"
+    :sum(sum) => "start={hex(u64(sum.start), sum.adder.bits)}"
+  }
+}
+
+pub fn position_text(layout: Layout) -> Text {
+  if layout.size == 1 { return "the last byte" }
+  "the last {layout.size} bytes, {if layout.order is :high_first { "high" } else { "low" }} byte first"
+}
+
+pub fn coverage_text(layout: Layout) -> Text {
+  head = "the first {counted_bytes(layout.head)}"
+  tail = "the {counted_bytes(layout.tail)} before the check"
+  match (layout.head, layout.tail) {
+    (0, 0) => "covers every byte"
+    (_, 0) => "skips {head}"
+    (0, _) => "skips {tail}"
+    else => "skips {head} and {tail}"
+  }
+}
+
+fn counted_bytes(count: Int) -> Text {
+  if count == 1 { "byte" } else { "{count} bytes" }
+}
