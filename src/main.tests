@@ -63,3 +63,14 @@ test "an option that's out of range exits with 2" with scenarios {
   option = each("--size 0", "--size 9", "--max-head -1")
   with_tool(() => { expect run_command("capture {option}").exit_code == 2 })
 }
+
+test "Adler-32 is recovered" with scenarios {
+  input = "57696b697065646961 11e60398\n616263 024d0127\n{"ff".repeat(300)} b90f2ae4"
+  with_tool(() => {
+    expect run_command("--size 4", input: input).stdout.contains("""
+      1. Adler sum of bytes modulo 65521: a += each, b += a, check = b:a
+         Stored in the last 4 bytes, high byte first.
+         a=0x0001 b=0x0000, covers every byte
+      """)
+  })
+}

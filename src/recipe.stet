@@ -1,8 +1,9 @@
 // A recipe is all that's needed to work out a message's check bytes.
 import ./layout { Layout, bytes_of }
+import ./running { Running }
 import ./sums { Sum, xor_check }
 
-pub type Algorithm = xor(start: u8) | sum(Sum)
+pub type Algorithm = xor(start: u8) | sum(Sum) | running(Running)
 
 pub data Recipe { layout: Layout, algorithm: Algorithm }
 
@@ -10,6 +11,7 @@ pub fn Algorithm.check(self, covered: [u8]) -> u64 {
   match self {
     :xor(start) => xor_check(start, covered)
     :sum(sum) => sum.check(covered)
+    :running(running) => running.check(covered)
   }
 }
 

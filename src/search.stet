@@ -2,6 +2,7 @@
 import parallel
 import ./layout { ByteOrder, CheckSize, Layout, Observation, Solved, max_check_size }
 import ./recipe { Algorithm, Recipe }
+import ./running { solve_running }
 import ./samples { Samples }
 import ./sums
 
@@ -62,6 +63,10 @@ fn solve_layout(samples: Samples, layout: Layout) -> List<Fit> {
 
   for solved in sums.solve_sums(seen, layout.size) {
     fits.push(fit_of(layout, solved, sum => :sum(sum)))
+  }
+
+  for solved in solve_running(seen, layout.size) {
+    fits.push(fit_of(layout, solved, running => :running(running)))
   }
 
   fits

@@ -12,7 +12,7 @@ pub table Word | size: CheckSize | order: ByteOrder | plural: Str {
 
 // How a total is kept in range. Adding the carry back in is also a sum modulo 255 or 65535, but
 // where the remainder would be 0 it gives all ones, unless everything that was added is 0.
-pub type Carry = dropped | remainder | added_back
+pub type Carry = dropped | remainder | added_back | adler
 
 pub type Finish = plain | negated | inverted
 
@@ -27,16 +27,17 @@ pub fn Adder.modulus(self) -> Int {
   match @carry {
     :dropped => 1 << @bits
     :remainder | :added_back => (1 << @bits) - 1
+    :adler => 65521
   }
 }
 
 // Neither number is above the modulus, so one subtraction is enough.
-fn Adder.add(self, total: Int, value: Int) -> Int {
+pub fn Adder.add(self, total: Int, value: Int) -> Int {
   largest = if @carry is :added_back { @modulus() } else { @modulus() - 1 }
   if total + value > largest { total + value - @modulus() } else { total + value }
 }
 
-inline fn Word.each_value(self, bytes: [u8], visit: fn(Int)) {
+pub inline fn Word.each_value(self, bytes: [u8], visit: fn(Int)) {
   if self is :byte {
     for byte in bytes { visit(byte) }
     return
@@ -55,7 +56,7 @@ pub fn Adder.total(self, start: Int, bytes: [u8]) -> Int {
 }
 
 // Returns the starting values that are congruent to a number, lowest first.
-fn Adder.starts_like(self, number: Int) -> List<Int> {
+pub fn Adder.starts_like(self, number: Int) -> List<Int> {
   start = number.floor_mod(@modulus())
   if start == 0 and @carry is :added_back { [0, @modulus()] } else { [start] }
 }

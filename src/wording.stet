@@ -1,6 +1,7 @@
 // Describes recipes in words, completely enough to write the code from.
 import ./layout { Layout }
 import ./recipe { Algorithm }
+import ./running { Running }
 import ./sums { Adder }
 
 pub fn bytes_text(count: Int) -> Text { count.with_noun("byte", "bytes") }
@@ -15,6 +16,10 @@ pub fn method_text(algorithm: Algorithm) -> Text {
       :plain => ""
       :negated => ", then negated (two's complement)"
       :inverted => ", then inverted"
+    }
+    :running(running) => {
+      family = if running.adder.carry is :adler { "Adler" } else { "Fletcher" }
+      "{family} sum of {adder_text(running.adder)}: a += each, b += a, check = b:a"
     }
   }
 }
@@ -31,6 +36,8 @@ pub fn start_text(algorithm: Algorithm) -> Text {
   match algorithm {
     :xor(start) => "start={hex(start, 8)}"
     :sum(sum) => "start={hex(u64(sum.start), sum.adder.bits)}"
+    :running(Running { adder, first_start, second_start }) =>
+      "a={hex(u64(first_start), adder.bits)} b={hex(u64(second_start), adder.bits)}"
   }
 }
 
