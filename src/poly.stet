@@ -149,3 +149,16 @@ pub simd fn gcd(take a: Poly, take b: Poly) -> Poly {
     divide(edit b.words, a.words, _ => {})
   }
 }
+
+// Divides by x as often as possible.
+pub fn Poly.without_x(self) -> Poly {
+  at = @words.find_where(word => word != 0) else return self
+  var words = List<u64>()
+  down = @words[at].trailing_zeros()
+  for i in at..@words.size {
+    above = if i + 1 < @words.size { @words[i + 1] } else { 0 }
+    words.push((@words[i] >> down) | ((above <<% 1) <<% (63 - down)))
+  }
+
+  trimmed(words)
+}

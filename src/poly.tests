@@ -60,3 +60,8 @@ test "gcd finds the shared factor" (shared_words: List<u64>, other_words: List<u
   expect gcd(other.times(factor), other.shifted(1).plus(Poly.of(1)).times(factor)) == factor
   expect gcd(factor, Poly.of(0)) == factor and gcd(Poly.of(0), factor) == factor
 }
+
+test "factors of x are removed" (words: List<u64>, n: u8) {
+  odd = trimmed(words).shifted(1).plus(Poly.of(1))
+  expect odd.shifted(n).without_x() == odd
+}
