@@ -78,3 +78,11 @@ pub fn generators_of(width: Width) -> List<Generator> {
 
   generators
 }
+
+// Roughly how many bits it takes to write down a CRC's init and xorout: few if they're customary.
+pub fn start_bits(crc: Crc) -> Int {
+  if name_of(crc) is not none { return 0 }
+  [crc.init, crc.xorout].sum(value => {
+    if value == 0 or value == crc.generator.ones() { 2 } else { crc.generator.width + 1 }
+  })
+}
