@@ -62,7 +62,7 @@ fn small_factors(poly: Poly, max_degree: Size) -> List<Factor> {
     }
 
     x_power = x_power.squared().modulo(rest)
-    for prime in split(gcd(rest, x_power.plus(x)), degree) {
+    for prime in split(gcd(copy rest, x_power.plus(x)), degree) {
       var count = 0
       while rest.divided_by(prime) is some(quotient) {
         rest = quotient
@@ -84,7 +84,7 @@ fn split(product: Poly, degree: Size) -> List<Poly> {
   if product.degree() == 0 { return [] }
   if product.degree() == degree { return [product] }
   for n in 1..2 * degree {
-    part = gcd(product, trace_of(Poly.power(n), degree, product))
+    part = gcd(copy product, trace_of(Poly.power(n), degree, product))
     if 0 < part.degree() < product.degree() {
       other = product.divided_by(part) else panic("a gcd divides its arguments")
       return split(part, degree) + split(other, degree)

@@ -1,9 +1,10 @@
 // A recipe is all that's needed to work out a message's check bytes.
+import ./cyclic { Crc }
 import ./layout { Layout, bytes_of }
 import ./running { Running }
 import ./sums { Sum, xor_check }
 
-pub type Algorithm = xor(start: u8) | sum(Sum) | running(Running)
+pub type Algorithm = xor(start: u8) | sum(Sum) | running(Running) | crc(Crc)
 
 pub data Recipe { layout: Layout, algorithm: Algorithm }
 
@@ -12,6 +13,7 @@ pub fn Algorithm.check(self, covered: [u8]) -> u64 {
     :xor(start) => xor_check(start, covered)
     :sum(sum) => sum.check(covered)
     :running(running) => running.check(covered)
+    :crc(crc) => crc.check(covered)
   }
 }
 

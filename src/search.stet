@@ -1,5 +1,6 @@
 // Runs each solver on each layout, and keeps the recipes that reproduce every sample.
 import parallel
+import ./crc_search { solve_crcs }
 import ./layout { ByteOrder, CheckSize, Layout, Observation, Solved, max_check_size }
 import ./recipe { Algorithm, Recipe }
 import ./running { solve_running }
@@ -12,7 +13,8 @@ pub data Scope { size: CheckSize? = none, max_head: Size = 8, max_tail: Size = 2
 // The rival has other starting values, which fit the samples just as well.
 pub data Fit { recipe: Recipe, rival: Recipe? }
 
-pub data Findings { fits: List<Fit> }
+// If the search isn't complete, CRCs that aren't among the fits may fit too.
+pub data Findings { fits: List<Fit>, is_complete: Bool }
 
 fn reproduces_all(recipe: Recipe, samples: Samples) -> Bool {
   samples.messages.all(message => recipe.reproduces(message))
@@ -30,11 +32,12 @@ pub fn Fit.holds_for(self, samples: Samples) -> Bool {
 pub fn search(samples: Samples, scope: Scope) -> Findings {
   claim every fit in result.fits { fit.holds_for(samples) }
 
-  fits = parallel.map(layouts(samples, scope), layout => solve_layout(samples, layout)).join([])
+  parts = parallel.map(layouts(samples, scope), layout => solve_layout(samples, layout))
+  fits = parts.flat_map(part => part.fits)
 
   // The solvers' algebra isn't trusted: each recipe is run on the whole messages.
   if not fits.all(fit => fit.holds_for(samples)) { panic("a solver's recipe doesn't fit") }
-  Findings { fits }
+  Findings { fits, is_complete: parts.all(part => part.is_complete) }
 }
 
 // Every sample must have room for the layout, and at least one must have a byte that it covers.
@@ -54,7 +57,7 @@ fn layouts(samples: Samples, scope: Scope) -> List<Layout> {
   layouts
 }
 
-fn solve_layout(samples: Samples, layout: Layout) -> List<Fit> {
+fn solve_layout(samples: Samples, layout: Layout) -> Findings {
   seen = samples.messages.map(message => layout.observe(message))
   var fits = List<Fit>()
   if layout.size == 1 and sums.solve_xor(seen) is some(start) {
@@ -69,7 +72,10 @@ fn solve_layout(samples: Samples, layout: Layout) -> List<Fit> {
     fits.push(fit_of(layout, solved, running => :running(running)))
   }
 
-  fits
+  crcs = solve_crcs(seen, layout.size)
+  for solved in crcs.solved { fits.push(fit_of(layout, solved, crc => :crc(crc))) }
+
+  Findings { fits, is_complete: crcs.is_complete }
 }
 
 fn fit_of<T: Copy>(layout: Layout, solved: Solved<T>, algorithm: fn(T) -> Algorithm) -> Fit {

@@ -1,3 +1,4 @@
+import ./cyclic { Crc, Generator, Width }
 import ./devices { capture }
 import ./sums { Adder, Sum }
 
@@ -30,4 +31,40 @@ test "a sample may cover nothing, but not every sample" {
 test "no solver proposes a recipe that doesn't fit" (first: List<u8>, others: List<List<u8>>) {
   samples = Samples.of([first] + others)
   expect search(samples, Scope { max_head: 1, max_tail: 1 }).fits.all(fit => fit.holds_for(samples))
+}
+
+type Skipped = Int where 0 <= it <= 2
+
+test "any CRC is found, whatever its parameters and layout" (
+  width: Width,
+  bits: [u64; 4],
+  reflects: (Bool, Bool),
+  order: ByteOrder,
+  skipped: (Skipped, Skipped),
+) {
+  spare = 64 - width
+  crc = Crc {
+    generator: Generator { width, poly: (bits[0] >> spare) | 1 },
+    init: bits[1] >> spare,
+    reflects_in: reflects.0,
+    reflects_out: reflects.1,
+    xorout: bits[2] >> spare,
+  }
+
+  layout = Layout { size: width.ceil_div(8), order, head: skipped.0, tail: skipped.1 }
+  device = Recipe { layout, algorithm: :crc(crc) }
+  samples = capture(device, [9, 9, 9, 10, 12, 12, 15, 20], bits[3])
+  fresh = capture(device, [1, 2, 3, 11, 30, 41], ~bits[3])
+
+  // It may be written another way, so judge it by messages that the search didn't see.
+  expect recipes(samples, Scope { size: layout.size, max_head: 2 })
+    .any(recipe => reproduces_all(recipe, fresh))
+}
+
+test "with too few samples, well-known generators are tried and the search is incomplete" {
+  crc = Crc { generator: Generator { width: 16, poly: 0x1021 } }
+  recipe = Recipe { layout: Layout { size: 2 }, algorithm: :crc(crc) }
+  findings = search(capture(recipe, [4, 7]), Scope { size: 2 })
+  expect not findings.is_complete and findings.fits.any(fit => fit.recipe == recipe)
+  expect search(capture(recipe, [4, 7, 8]), Scope { size: 2 }).is_complete
 }

@@ -1,4 +1,6 @@
 // Describes recipes in words, completely enough to write the code from.
+import ./catalog
+import ./cyclic { Crc }
 import ./layout { Layout }
 import ./recipe { Algorithm }
 import ./running { Running }
@@ -21,7 +23,15 @@ pub fn method_text(algorithm: Algorithm) -> Text {
       family = if running.adder.carry is :adler { "Adler" } else { "Fletcher" }
       "{family} sum of {adder_text(running.adder)}: a += each, b += a, check = b:a"
     }
+    :crc(crc) => crc_text(crc)
   }
+}
+
+fn crc_text(crc: Crc) -> Text {
+  width = crc.generator.width
+  order = if crc.reflects_in { "low" } else { "high" }
+  "CRC, {order} bit first: width={width} poly={hex(crc.generator.poly, width)}"
+    + " refin={crc.reflects_in} refout={crc.reflects_out}"
 }
 
 fn adder_text(adder: Adder) -> Text {
@@ -38,6 +48,11 @@ pub fn start_text(algorithm: Algorithm) -> Text {
     :sum(sum) => "start={hex(u64(sum.start), sum.adder.bits)}"
     :running(Running { adder, first_start, second_start }) =>
       "a={hex(u64(first_start), adder.bits)} b={hex(u64(second_start), adder.bits)}"
+    :crc(crc) => {
+      width = crc.generator.width
+      name = if catalog.name_of(crc) is some(known) { " ({known})" } else { "" }
+      "init={hex(crc.init, width)} xorout={hex(crc.xorout, width)}{name}"
+    }
   }
 }
 
