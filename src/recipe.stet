@@ -25,6 +25,13 @@ pub fn Recipe.check_bytes(self, message: [u8]) -> List<u8> {
   bytes_of(@algorithm.check(@layout.covered(message)), @layout.size, @layout.order)
 }
 
+// Returns the message with its check bytes put right.
+pub fn Recipe.signed(self, message: [u8]) -> List<u8> {
+  require message.size >= @layout.overhead()
+
+  concat([message[..message.size - @layout.size], @check_bytes(message)])
+}
+
 pub fn Recipe.reproduces(self, message: [u8]) -> Bool {
   claim result
     == (message.size >= @layout.head + @layout.tail + @layout.size

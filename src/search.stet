@@ -1,6 +1,8 @@
 // Runs each solver on each layout, and keeps the recipes that reproduce every sample.
 import parallel
+import random
 import ./crc_search { solve_crcs }
+import ./evidence { convincing_bits, description_bits, predicted_bits }
 import ./layout { ByteOrder, CheckSize, Layout, Observation, Solved, max_check_size }
 import ./recipe { Algorithm, Recipe }
 import ./running { solve_running }
@@ -11,10 +13,15 @@ import ./sums
 pub data Scope { size: CheckSize? = none, max_head: Size = 8, max_tail: Size = 2 }
 
 // The rival has other starting values, which fit the samples just as well.
-pub data Fit { recipe: Recipe, rival: Recipe? }
+pub data Fit { recipe: Recipe, rival: Recipe?, spare_bits: Int }
 
-// If the search isn't complete, CRCs that aren't among the fits may fit too.
-pub data Findings { fits: List<Fit>, is_complete: Bool }
+pub data Findings {
+  fits: List<Fit>,           // The most plausible comes first.
+  is_complete: Bool,         // If it isn't, CRCs that weren't tried may fit too.
+  fragment_count: Size = 0,  // How many more fit only because they're part of a longer check.
+}
+
+pub fn Fit.could_be_luck(self) -> Bool { @spare_bits < convincing_bits }
 
 fn reproduces_all(recipe: Recipe, samples: Samples) -> Bool {
   samples.messages.all(message => recipe.reproduces(message))
@@ -33,11 +40,33 @@ pub fn search(samples: Samples, scope: Scope) -> Findings {
   claim every fit in result.fits { fit.holds_for(samples) }
 
   parts = parallel.map(layouts(samples, scope), layout => solve_layout(samples, layout))
-  fits = parts.flat_map(part => part.fits)
+  var found = parts.flat_map(part => part.fits)
+  found.sort_by_int(fit => -fit.spare_bits)
+  convincing = found.filter(fit => not fit.could_be_luck())
+  fits = found.filter(fit => not convincing.any(whole => is_fragment(fit, whole, samples)))
 
   // The solvers' algebra isn't trusted: each recipe is run on the whole messages.
   if not fits.all(fit => fit.holds_for(samples)) { panic("a solver's recipe doesn't fit") }
-  Findings { fits, is_complete: parts.all(part => part.is_complete) }
+  Findings {
+    fits,
+    is_complete: parts.all(part => part.is_complete),
+    fragment_count: found.size - fits.size,
+  }
+}
+
+// The last byte of a 16-bit sum is an 8-bit sum, and a CRC implies one for each factor of its
+// generator. No sample could ever rule those out, so they're set aside once the longer check has
+// convincingly predicted the extra bytes. That it implies them is judged on random messages.
+fn is_fragment(part: Fit, whole: Fit, samples: Samples) -> Bool {
+  if part.recipe.layout.size >= whole.recipe.layout.size { return false }
+  if whole.spare_bits - part.spare_bits < convincing_bits { return false }
+  var rng = random.new(1)
+  for at in 0..32 {
+    message = rng.bytes(samples.messages[at % samples.messages.size].size)
+    if not part.recipe.reproduces(whole.recipe.signed(message)) { return false }
+  }
+
+  true
 }
 
 // Every sample must have room for the layout, and at least one must have a byte that it covers.
@@ -59,28 +88,36 @@ fn layouts(samples: Samples, scope: Scope) -> List<Layout> {
 
 fn solve_layout(samples: Samples, layout: Layout) -> Findings {
   seen = samples.messages.map(message => layout.observe(message))
-  var fits = List<Fit>()
+  var solutions = List<Solved<Algorithm>>()
   if layout.size == 1 and sums.solve_xor(seen) is some(start) {
-    fits.push(Fit { recipe: Recipe { layout, algorithm: :xor(start) }, rival: none })
+    solutions.push(Solved { chosen: :xor(start) })
   }
 
-  for solved in sums.solve_sums(seen, layout.size) {
-    fits.push(fit_of(layout, solved, sum => :sum(sum)))
-  }
-
-  for solved in solve_running(seen, layout.size) {
-    fits.push(fit_of(layout, solved, running => :running(running)))
-  }
-
+  add_solutions(edit solutions, sums.solve_sums(seen, layout.size), sum => :sum(sum))
+  add_solutions(edit solutions, solve_running(seen, layout.size), running => :running(running))
   crcs = solve_crcs(seen, layout.size)
-  for solved in crcs.solved { fits.push(fit_of(layout, solved, crc => :crc(crc))) }
+  add_solutions(edit solutions, crcs.solved, crc => :crc(crc))
+  if solutions.is_empty() { return Findings { fits: [], is_complete: crcs.is_complete } }
+
+  predicted = predicted_bits(seen)
+  fits = solutions.map(solved => {
+    recipe = Recipe { layout, algorithm: solved.chosen }
+    rival = solved.rival.map(algorithm => Recipe { layout, algorithm })
+    Fit { recipe, rival, spare_bits: predicted - description_bits(recipe) }
+  })
 
   Findings { fits, is_complete: crcs.is_complete }
 }
 
-fn fit_of<T: Copy>(layout: Layout, solved: Solved<T>, algorithm: fn(T) -> Algorithm) -> Fit {
-  Fit {
-    recipe: Recipe { layout, algorithm: algorithm(solved.chosen) },
-    rival: solved.rival.map(rival => Recipe { layout, algorithm: algorithm(rival) }),
+fn add_solutions<T: Copy>(
+  edit solutions: List<Solved<Algorithm>>,
+  more: [Solved<T>],
+  wrap: fn(T) -> Algorithm,
+) {
+  for solved in more {
+    solutions.push(Solved {
+      chosen: wrap(solved.chosen),
+      rival: solved.rival.map(rival => wrap(rival)),
+    })
   }
 }

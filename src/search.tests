@@ -68,3 +68,33 @@ test "with too few samples, well-known generators are tried and the search is in
   expect not findings.is_complete and findings.fits.any(fit => fit.recipe == recipe)
   expect search(capture(recipe, [4, 7, 8]), Scope { size: 2 }).is_complete
 }
+
+test "a customary recipe ranks above those that few samples fit by luck" {
+  crc = Crc { generator: Generator { width: 16, poly: 0x1021 }, init: 0xffff }
+  recipe = Recipe { layout: Layout { size: 2, head: 1 }, algorithm: :crc(crc) }
+  fits = search(capture(recipe, [9, 9, 12]), Scope {}).fits
+  expect fits.size > 100 and fits[0].recipe == recipe
+  expect not fits[0].could_be_luck() and fits[1..].all(fit => fit.could_be_luck())
+}
+
+const wide_sum = Recipe {
+  layout: Layout { size: 2 },
+  algorithm: :sum(Sum { adder: Adder { word: :byte, bits: 16, carry: :dropped } }),
+}
+
+test "the low byte of a longer sum is set aside, unless that size is asked for" {
+  samples = capture(wide_sum, [3, 4, 4, 5, 6, 7, 7, 9])
+  findings = search(samples, Scope {})
+  expect findings.fits.map(fit => fit.recipe) == [wide_sum] and findings.fragment_count == 1
+  expect recipes(samples, Scope { size: 1 })
+    == [Recipe { layout: Layout { size: 1, tail: 1 }, algorithm: byte_sum }]
+}
+
+test "a short sum isn't set aside for a long one that only predicts padding" {
+  samples = Samples.parse(
+    "0102 000000 03\n0731 000000 38\n2a4511 000000 80\n9c0b0f 000000 b6\n4d 000000 4d"
+  )
+  findings = search(samples, Scope {})
+  expect findings.fits[0].recipe == Recipe { layout: Layout { size: 1 }, algorithm: byte_sum }
+  expect findings.fits.any(fit => fit.recipe == wide_sum) and findings.fragment_count == 0
+}
