@@ -1,6 +1,7 @@
 // The command: reads the samples, and prints the report.
 import cli
 import io
+import ./doubts { ListSize }
 import ./layout { CheckSize }
 import ./report { report }
 import ./samples { Samples }
@@ -13,6 +14,7 @@ data Options {
   size: CheckSize?,    // the number of check bytes, if it's known
   max_head: Size = 8,  // try skipping up to N bytes at the start
   max_tail: Size = 2,  // try skipping up to N bytes just before the check
+  top: ListSize = 10,  // list up to N recipes
 }
 
 Options is cli.Cli { file as "FILE" }
@@ -27,7 +29,7 @@ fn main() -> u8 {
   samples = read_samples(options.file) catch e { return io.report(2, "findsum: {e}") }
   scope = Scope { size: options.size, max_head: options.max_head, max_tail: options.max_tail }
   findings = search(samples, scope)
-  io.write_stdout(report(samples, scope, findings)) catch e {
+  io.write_stdout(report(samples, scope, findings, options.top)) catch e {
     return io.report(3, "findsum: output was lost: {e}")
   }
 

@@ -40,9 +40,9 @@ test "a negated sum is reported with the bytes that it covers" with scenarios {
   with_tool(() => {
     run = run_command("", input: hex_records)
     expect run.exit_code == 0 and run.stdout.contains("""
-      1. Sum of bytes modulo 256, then negated (two's complement)
-         Stored in the last byte.
-         start=0x00, skips the first byte
+      Sum of bytes modulo 256, then negated (two's complement)
+      Stored in the last byte.
+        1. skips the first byte: start=0x00
       """)
   })
 }
@@ -54,13 +54,13 @@ test "when nothing fits, it says what was tried and exits with 1" with scenarios
       Read 6 samples of 6 to 22 bytes.
       Tried checks of 1 byte, skipping up to 0 bytes at the start and 2 before the check.
 
-      No recipe fits every sample.
+      No recipe was found that fits every sample.
       """)
   })
 }
 
 test "an option that's out of range exits with 2" with scenarios {
-  option = each("--size 0", "--size 9", "--max-head -1")
+  option = each("--size 0", "--size 9", "--max-head -1", "--top 0")
   with_tool(() => { expect run_command("capture {option}").exit_code == 2 })
 }
 
@@ -68,9 +68,9 @@ test "Adler-32 is recovered" with scenarios {
   input = "57696b697065646961 11e60398\n616263 024d0127\n{"ff".repeat(300)} b90f2ae4"
   with_tool(() => {
     expect run_command("--size 4", input: input).stdout.contains("""
-      1. Adler sum of bytes modulo 65521: a += each, b += a, check = b:a
-         Stored in the last 4 bytes, high byte first.
-         a=0x0001 b=0x0000, covers every byte
+      Adler sum of bytes modulo 65521: a += each, b += a, check = b:a
+      Stored in the last 4 bytes, high byte first.
+        1. covers every byte: a=0x0001 b=0x0000
       """)
   })
 }
@@ -87,10 +87,41 @@ const modbus_frames = """
 
 test "Modbus's CRC is recovered and named" with scenarios {
   with_tool(() => {
-    expect run_command("", input: modbus_frames).stdout.contains("""
-      1. CRC, low bit first: width=16 poly=0x8005 refin=true refout=true
-         Stored in the last 2 bytes, low byte first.
-         init=0xFFFF xorout=0x0000 (CRC-16/MODBUS), covers every byte
-      """)
+    expect run_command("", input: modbus_frames) == CommandResult {
+      stdout: """
+        Read 7 samples of 5 to 11 bytes.
+        Tried checks of 1 to 8 bytes, skipping up to 8 bytes at the start and 2 before the check.
+
+        Settled: of all that were tried, one recipe fits every sample.
+
+        CRC, low bit first: width=16 poly=0x8005 refin=true refout=true
+        Stored in the last 2 bytes, low byte first.
+        Each init and xorout stands for 1 other pair too, with the same check for every message.
+          1. covers every byte: init=0xFFFF xorout=0x0000 (CRC-16/MODBUS)
+
+        """,
+    }
+  })
+}
+
+test "samples of one length aren't presented as settled" with scenarios {
+  input = (modbus_frames.lines()[..4] + ["0a 01 04 a1 00 01 ac 63"]).join("\n")
+  with_tool(() => {
+    report = run_command("", input: input).stdout
+    expect report.contains("\nNot settled: ") and not report.contains("Settled")
+    expect report.contains("(CRC-16/MODBUS)\n     1b. or init=0x0000 xorout=")
+    expect report.contains("- All the samples have one length")
+    expect report.contains("can't separate a CRC's init from its xorout")
+  })
+}
+
+test "only the top recipes are listed, and the rest are counted" with scenarios {
+  with_tool(() => {
+    report = run_command("--top 2", input: "313233343536373839 cbf43926").stdout
+    expect report.contains(
+      "  1. covers every byte: init=0xFFFFFFFF xorout=0xFFFFFFFF (CRC-32/ISO-HDLC)"
+    )
+    expect report.contains("  2. ") and not report.contains("  3. ")
+    expect report.contains("Not listed: ") and report.contains("only well-known ones were tried")
   })
 }

@@ -1,25 +1,29 @@
 // Words the results for the engineer who ran the command.
+import ./doubts { Doubt, ListSize, doubts }
 import ./layout { max_check_size }
 import ./samples { Samples }
-import ./search { Findings, Scope }
+import ./search { Findings, Fit, Scope }
+import ./starts { equivalent_pairs }
 import ./wording { bytes_text, coverage_text, method_text, position_text, start_text }
 
 const nothing_fits = """
-  No recipe fits every sample.
+  No recipe was found that fits every sample.
   One damaged or unrelated sample is enough for that, and so is a terminator after the check.
   If more bytes may be left out of the check, raise --max-head or --max-tail.
   """
 
-pub fn report(samples: Samples, scope: Scope, findings: Findings) -> Text {
+pub fn report(samples: Samples, scope: Scope, findings: Findings, top: ListSize) -> Text {
   var sections: List<Text> = ["{describe_samples(samples)}\n{describe_scope(scope)}"]
-  if findings.fits.is_empty() { sections.push(nothing_fits) }
-  for index, fit in findings.fits {
-    recipe = fit.recipe
-    sections.push("""
-      {index + 1}. {method_text(recipe.algorithm)}
-         Stored in {position_text(recipe.layout)}.
-         {start_text(recipe.algorithm)}, {coverage_text(recipe.layout)}
-      """)
+  open = doubts(samples, findings, top)
+  listed = findings.fits.first_items(top)
+  if listed.is_empty() {
+    sections.push(nothing_fits)
+    if open.has(:incomplete_search) { sections.push(explain(:incomplete_search)) }
+  } else {
+    sections.push(verdict(findings.fits.size, open))
+    sections.append(recipe_groups(listed))
+    sections.append(omissions(findings, listed.size))
+    if not open.is_empty() { sections.push(describe_doubts(open)) }
   }
 
   sections.join("\n\n") + "\n"
@@ -36,4 +40,96 @@ fn describe_scope(scope: Scope) -> Text {
   sizes = if scope.size is some(size) { bytes_text(size) } else { "1 to {max_check_size} bytes" }
   skipped = "{bytes_text(scope.max_head)} at the start and {scope.max_tail} before the check"
   "Tried checks of {sizes}, skipping up to {skipped}."
+}
+
+fn verdict(count: Size, open: [Doubt]) -> Text {
+  if open.is_empty() {
+    return "Settled: of all that were tried, one recipe fits every sample."
+  }
+
+  if count == 1 {
+    return "Not settled: one recipe fits every sample, but see what's open below."
+  }
+
+  "Not settled: {count} recipes fit every sample. They're numbered from the most plausible."
+}
+
+// Recipes that differ only in their coverage and starting values share a heading.
+fn recipe_groups(listed: [Fit]) -> List<Text> {
+  var groups = Map<Text, Text>()
+  for index, fit in listed {
+    groups.get_or_insert(heading(fit), "").add(entry(index + 1, fit))
+  }
+
+  groups.map((title, entries) => title + entries)
+}
+
+fn heading(fit: Fit) -> Text {
+  algorithm = fit.recipe.algorithm
+  var text = "{method_text(algorithm)}\nStored in {position_text(fit.recipe.layout)}."
+  if algorithm is :crc(crc) and equivalent_pairs(crc.generator) > 1 {
+    others = (equivalent_pairs(crc.generator) - 1).with_noun("other pair", "other pairs")
+    text.add(
+      "\nEach init and xorout stands for {others} too, with the same check for every message."
+    )
+  }
+
+  text
+}
+
+fn entry(number: Int, fit: Fit) -> Text {
+  var text = "\n  {number}. {coverage_text(fit.recipe.layout)}: {start_text(fit.recipe.algorithm)}"
+  if fit.could_be_luck() { text.add(" [could be luck]") }
+  if fit.rival is some(rival) {
+    text.add("\n     {number}b. or {start_text(rival.algorithm)}")
+  }
+
+  text
+}
+
+fn omissions(findings: Findings, listed_count: Size) -> List<Text> {
+  var lines = List<Text>()
+  unlisted = findings.fits.size - listed_count
+  if unlisted > 0 {
+    lines.push("Not listed: {unlisted} more. Raise --top to see them.")
+  }
+
+  if findings.fragment_count > 0 {
+    count = findings.fragment_count.with_noun("shorter check", "shorter checks")
+    lines.push("Not counted: {count} that a longer one implies. Give --size to see them.")
+  }
+
+  lines
+}
+
+fn describe_doubts(open: [Doubt]) -> Text {
+  "What's open:" + open.map(doubt => "\n- " + explain(doubt).replace("\n", "\n  ")).join("")
+}
+
+fn explain(doubt: Doubt) -> Text {
+  match doubt {
+    :several_fit => "The samples can't tell these recipes apart."
+    :incomplete_search => """
+      The samples are too few or too alike to solve for every CRC polynomial. Where they fell
+      short, only well-known ones were tried, so others may fit too.
+      """
+    :could_be_luck => """
+      A recipe that "could be luck" has enough freedom to be bent to this many samples.
+      """
+    :one_length => """
+      All the samples have one length, so they can't show what happens at any other.
+      """
+    :open_crc_start => """
+      The samples' lengths can't separate a CRC's init from its xorout. The pairs that are shown
+      are only examples. Every pair that fits gives the same checks at these lengths.
+      """
+    :open_sum_start => """
+      With an end-around carry, a sum can start from 0 or from all ones. That only matters when
+      every covered byte is 0.
+      """
+    :constant_bytes => """
+      Some bytes are the same in every sample, so they may be covered or not: another starting
+      value makes up the difference. That only matters if those bytes can change.
+      """
+  }
 }

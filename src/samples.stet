@@ -58,3 +58,14 @@ pub fn Samples.have_one_length(self) -> Bool {
 
   @messages.all(message => message.size == @shortest().size)
 }
+
+// Whether every sample has the same byte this far from its start.
+pub fn Samples.agree_at(self, at: Size) -> Bool {
+  @messages.all(message => message.get(at) == @shortest().get(at))
+}
+
+// Whether every sample has the same byte with this many after it.
+pub fn Samples.agree_before_last(self, count: Size) -> Bool {
+  expected = @shortest().get(@shortest().size - 1 - count)
+  @messages.all(message => message.get(message.size - 1 - count) == expected)
+}
