@@ -1,0 +1,131 @@
+// Looks for a further message on which the recipes that fit would disagree. It tries messages like
+// the samples first, since a device can't be made to send just anything.
+import random
+import ./layout { bytes_of }
+import ./recipe { Recipe }
+import ./samples { Samples }
+import ./sums { Adder }
+
+const random_tries = 24
+
+// The ways to depart from the samples, gentlest first. Some sums only overflow in a long message.
+pub table Departure | growths: List<Size> | frees_constants: Bool {
+  similar           | [0, 1]              | false
+  longer            | [32, 300]           | false
+  constants_changed | [0, 1]              | true
+}
+
+// The message's last bytes are only placeholders for the check.
+pub data Suggestion { message: List<u8>, departure: Departure }
+
+// A sample to build on, and which of its bytes may be changed.
+data Template { bytes: List<u8>, is_free: List<Bool> }
+
+// Returns the gentlest kind of message that separates any recipes, and of those that were tried,
+// the one with the most different endings. Each recipe has to fit the samples.
+pub fn separating_message(samples: Samples, recipes: [Recipe]) -> Suggestion? {
+  claim if result is some(suggestion) {
+    any a in recipes {
+      any b in recipes { a.signed(suggestion.message) != b.signed(suggestion.message) }
+    }
+  }
+
+  for departure in Departure.all {
+    messages = departure.growths.flat_map(growth => {
+      trials(template(samples, widest_check(recipes), growth, departure.frees_constants), recipes)
+    })
+
+    best = messages.min_by(message => -ending_count(recipes, message)) else continue
+    if recipes.any(recipe => recipe.signed(best) != recipes[0].signed(best)) {
+      return Suggestion { message: best, departure }
+    }
+  }
+
+  none
+}
+
+// Returns a message that's no sample's, and is longer if they all have one length.
+pub fn confirming_message(samples: Samples, recipes: [Recipe]) -> List<u8> {
+  var rng = random.new(1), growth = Int(samples.have_one_length())
+  loop {
+    message = template(samples, widest_check(recipes), growth, false)
+      .filled(rng.bytes(samples.shortest().size + growth))
+    if not samples.messages.has(recipes[0].signed(message)) { return message }
+    growth += 1
+  }
+}
+
+pub fn widest_check(recipes: [Recipe]) -> Size {
+  recipes.map(recipe => recipe.layout.size).max() else panic("there's a recipe")
+}
+
+fn ending_count(recipes: [Recipe], message: [u8]) -> Size {
+  Set.of(recipes.map(recipe => recipe.signed(message))).size
+}
+
+// Lengthens the shortest sample after its last byte that varies, and keeps a length field right.
+fn template(samples: Samples, check_size: Size, growth: Size, frees_constants: Bool) -> Template {
+  var bytes = copy samples.shortest(), is_free = List.filled(bytes.size, false)
+  data_size = bytes.size - check_size
+  var last_varying: Size? = none
+  for at in 0..data_size {
+    if samples.agree_at(at) or samples.agree_before_last(bytes.size - 1 - at) {
+      is_free[at] = frees_constants
+    } else if is_length_field(samples, at) {
+      bytes[at] = bytes[at] +% u8.wrap(growth)
+      is_free[at] = frees_constants
+    } else {
+      is_free[at] = true
+      last_varying = at
+    }
+  }
+
+  gap = last_varying.map(at => at + 1) else data_size
+  for _ in 0..growth {
+    bytes.insert(gap, 0)
+    is_free.insert(gap, true)
+  }
+
+  Template { bytes, is_free }
+}
+
+fn is_length_field(samples: Samples, at: Size) -> Bool {
+  offset = samples.shortest()[at] - samples.shortest().size
+  samples.messages.all(message => message[at] - message.size == offset)
+}
+
+fn Template.filled(self, filler: [u8]) -> List<u8> {
+  List.filled_by(@bytes.size, at => if @is_free[at] { filler[at] } else { @bytes[at] })
+}
+
+fn trials(template: Template, recipes: [Recipe]) -> List<List<u8>> {
+  size = template.bytes.size
+  var rng = random.new(1), messages: List<List<u8>> = [template.bytes]
+  for _ in 0..random_tries { messages.push(template.filled(rng.bytes(size))) }
+  for byte in [u8(0xff), 0] { messages.push(template.filled(List.filled(size, byte))) }
+  messages + recipes.filter_map(recipe => with_total_of_zero(template, recipe))
+}
+
+// A remainder and an end-around carry differ only where the remainder is 0, which a random message
+// would seldom hit. This sets one word so that it does.
+fn with_total_of_zero(template: Template, recipe: Recipe) -> List<u8>? {
+  (adder, start) = match recipe.algorithm {
+    :sum(sum) => (sum.adder, sum.start)
+    :running(running) => (running.adder, running.first_start)
+    :xor(_) | :crc(_) => return none
+  }
+
+  if adder.carry is not :remainder { return none }
+
+  (layout, size) = (recipe.layout, adder.word.size)
+  word_count = layout.covered(template.bytes).size / size
+  at = try List
+    .filled_by(word_count, index => layout.head + index * size)
+    .last_where(at => template.is_free[at..at + size].all(is_free => is_free))
+
+  var message = copy template.bytes
+  message[at..at + size].fill(0)
+  missing = adder.modulus() - adder.total(start, layout.covered(message))
+  message[at..at + size].copy_from(bytes_of(u64(missing), size, adder.word.order))
+  message
+}
