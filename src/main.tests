@@ -96,7 +96,7 @@ test "Modbus's CRC is recovered and named" with scenarios {
 
         CRC, low bit first: width=16 poly=0x8005 refin=true refout=true
         Stored in the last 2 bytes, low byte first.
-        Each init and xorout stands for 1 other pair too, with the same check for every message.
+        Pairs of init and xorout come in sets of 2 that agree on every message. One is shown.
           1. covers every byte: init=0xFFFF xorout=0x0000 (CRC-16/MODBUS)
 
         """,
@@ -123,5 +123,26 @@ test "only the top recipes are listed, and the rest are counted" with scenarios 
     )
     expect report.contains("  2. ") and not report.contains("  3. ")
     expect report.contains("Not listed: ") and report.contains("only well-known ones were tried")
+  })
+}
+
+test "the report ends with a sample to capture, and what each recipe predicts" with scenarios {
+  with_tool(() => {
+    expect run_command("", input: modbus_frames.lines()[..4].join("\n")).stdout.ends_with("""
+      To separate them, capture a message of 9 bytes, such as:
+        01 03 00 00 00 0A 00 ?? ??
+      Its ending would be as follows, with the check in brackets:
+        [0D 53]  by 1
+        [16 48]  by 1b
+
+      """)
+  })
+}
+
+test "a lone recipe that isn't settled gets a sample to confirm it" with scenarios {
+  input = "0102 03\n1020 30\nf1f2 e3\n7788 ff\n9a99 33\n4d11 5e"
+  with_tool(() => {
+    expect run_command("", input: input).stdout
+      .contains("For more evidence, capture a message of 4 bytes, such as:")
   })
 }

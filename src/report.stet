@@ -1,6 +1,7 @@
 // Words the results for the engineer who ran the command.
 import ./doubts { Doubt, ListSize, doubts }
 import ./layout { max_check_size }
+import ./next_sample { next_sample_text }
 import ./samples { Samples }
 import ./search { Findings, Fit, Scope }
 import ./starts { equivalent_pairs }
@@ -23,7 +24,9 @@ pub fn report(samples: Samples, scope: Scope, findings: Findings, top: ListSize)
     sections.push(verdict(findings.fits.size, open))
     sections.append(recipe_groups(listed))
     sections.append(omissions(findings, listed.size))
-    if not open.is_empty() { sections.push(describe_doubts(open)) }
+    if not open.is_empty() {
+      sections.extend([describe_doubts(open), next_sample_text(samples, listed)])
+    }
   }
 
   sections.join("\n\n") + "\n"
@@ -68,9 +71,9 @@ fn heading(fit: Fit) -> Text {
   algorithm = fit.recipe.algorithm
   var text = "{method_text(algorithm)}\nStored in {position_text(fit.recipe.layout)}."
   if algorithm is :crc(crc) and equivalent_pairs(crc.generator) > 1 {
-    others = (equivalent_pairs(crc.generator) - 1).with_noun("other pair", "other pairs")
+    count = equivalent_pairs(crc.generator)
     text.add(
-      "\nEach init and xorout stands for {others} too, with the same check for every message."
+      "\nPairs of init and xorout come in sets of {count} that agree on every message. One is shown."
     )
   }
 
