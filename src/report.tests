@@ -1,0 +1,21 @@
+import ./search { search }
+
+// Repetitive bytes make the algebra degenerate, which random ones almost never do.
+table Byte | value: u8 {
+  zero     | 0
+  one      | 1
+  high     | 0x80
+  ones     | 0xff
+}
+
+test "any samples get a report, and one length is never settled" (
+  first: List<Byte>,
+  others: List<List<Byte>>,
+) {
+  messages = ([first] + others).map(bytes => bytes.first_items(12).map(byte => byte.value))
+  samples = Samples.of(messages.map(message => message + [0]))
+  scope = Scope { max_head: 2, max_tail: 1 }
+  text = report(samples, scope, search(samples, scope), 10)
+  if samples.have_one_length() { expect not text.contains("Settled") }
+  expect text.contains("Not settled") == text.contains("capture a message")
+}

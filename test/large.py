@@ -1,0 +1,20 @@
+#!/usr/bin/env python3
+"""Runs the built program on many samples, on long ones, and on the costliest to factor."""
+import os
+import random
+import subprocess
+import zlib
+
+rng = random.Random(1)
+for sizes, verdict in [
+    ([rng.randrange(16, 64) for _ in range(100_000)], "Settled"),
+    ([4096 + at // 2 for at in range(8)], "Settled"),
+    ([500, 500], "Not settled"),
+]:
+    bodies = [rng.randbytes(size) for size in sizes]
+    text = "\n".join((body + zlib.crc32(body[1:]).to_bytes(4, "little")).hex() for body in bodies)
+    report = subprocess.run(
+        [os.environ["PROGRAM"]], input=text, capture_output=True, text=True, check=True, timeout=120
+    ).stdout
+    assert f"\n{verdict}: " in report, report
+    assert "1. skips the first byte: init=0xFFFFFFFF xorout=0xFFFFFFFF (CRC-32/ISO-HDLC)" in report, report
