@@ -13,5 +13,6 @@
    search couldn't be finished.
 3. I'm never told that a recipe is settled while another fits, a parameter is open, the fit could
    be luck, or all my samples have one length.
-4. A sample that I'm asked to capture to separate recipes really does end differently under them.
+4. A sample that I'm asked to capture to separate recipes really does: whichever of two recipes
+   is right, what the device sends rules out the other.
 5. A line that can't be read is refused by its number, and is never skipped or guessed at.

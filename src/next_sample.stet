@@ -26,7 +26,7 @@ pub fn next_sample_text(samples: Samples, listed: [Fit]) -> Text {
     lead = if recipes.size == 1 {
       ""
     } else {
-      "No message that was tried separates these recipes.\n"
+      "No message that was tried separates the first recipe from the others.\n"
     }
 
     return "{lead}For more evidence, {request(message, field)}"

@@ -118,6 +118,7 @@ fn explain(doubt: Doubt) -> Text {
       """
     :could_be_luck => """
       A recipe that "could be luck" has enough freedom to be bent to this many samples.
+      Almost any further sample will test it.
       """
     :one_length => """
       All the samples have one length, so they can't show what happens at any other.

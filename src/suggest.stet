@@ -21,12 +21,19 @@ pub data Suggestion { message: List<u8>, departure: Departure }
 // A sample to build on, and which of its bytes may be changed.
 data Template { bytes: List<u8>, is_free: List<Bool> }
 
-// Returns the gentlest kind of message that separates any recipes, and of those that were tried,
-// the one with the most different endings. Each recipe has to fit the samples.
+// Whichever of the two the device follows, what it sends doesn't fit the other. Different endings
+// aren't enough for that, since a short check may fit the end of a longer one.
+fn separates(message: [u8], a: Recipe, b: Recipe) -> Bool {
+  not b.reproduces(a.signed(message)) and not a.reproduces(b.signed(message))
+}
+
+// Returns the gentlest kind of message that separates the first recipe from another. Of those that
+// were tried, it's the one that does so for the most. Each recipe has to fit the samples.
 pub fn separating_message(samples: Samples, recipes: [Recipe]) -> Suggestion? {
   claim if result is some(suggestion) {
-    any a in recipes {
-      any b in recipes { a.signed(suggestion.message) != b.signed(suggestion.message) }
+    any other in recipes {
+      not other.reproduces(recipes[0].signed(suggestion.message))
+        and not recipes[0].reproduces(other.signed(suggestion.message))
     }
   }
 
@@ -35,8 +42,12 @@ pub fn separating_message(samples: Samples, recipes: [Recipe]) -> Suggestion? {
       trials(template(samples, widest_check(recipes), growth, departure.frees_constants), recipes)
     })
 
-    best = messages.min_by(message => -ending_count(recipes, message)) else continue
-    if recipes.any(recipe => recipe.signed(best) != recipes[0].signed(best)) {
+    best = messages.min_by(message => {
+      separated = recipes.count(other => separates(message, recipes[0], other))
+      (-separated, -ending_count(recipes, message))
+    }) else continue
+
+    if recipes.any(other => separates(best, recipes[0], other)) {
       return Suggestion { message: best, departure }
     }
   }
@@ -46,7 +57,7 @@ pub fn separating_message(samples: Samples, recipes: [Recipe]) -> Suggestion? {
 
 // Returns a message that's no sample's, and is longer if they all have one length.
 pub fn confirming_message(samples: Samples, recipes: [Recipe]) -> List<u8> {
-  var rng = random.new(1), growth = Int(samples.have_one_length())
+  var rng = random.new(u64(samples.messages.size)), growth = Int(samples.have_one_length())
   loop {
     message = template(samples, widest_check(recipes), growth, false)
       .filled(rng.bytes(samples.shortest().size + growth))

@@ -45,13 +45,18 @@ test "samples of one length call for one that's a byte longer, with the same hea
 }
 
 test "a header is only changed when nothing else would help" {
-  // This generator has two 8-bit factors, whose CRCs are still in the running after six samples.
-  few = capture(crc_16, [4, 4, 5, 6, 6, 9], header: [0xaa, 0x55])
-  expect suggestion_for(few).departure == :similar
-
   enough = capture(crc_16, [4, 4, 5, 6, 6, 9, 9, 9], header: [0xaa, 0x55])
   expect contenders(enough).map(recipe => recipe.layout.head) == [0, 1, 2]
   expect suggestion_for(enough).departure == :constants_changed
+}
+
+test "a check isn't separated from a shorter one that it implies" {
+  // This generator has two 8-bit factors, and six samples only set one of their CRCs aside.
+  samples = capture(crc_16, [4, 4, 5, 6, 6, 9])
+  recipes = contenders(samples)
+  expect recipes.map(recipe => recipe.layout.size) == [2, 1]
+  expect search(samples, Scope {}).fragment_count == 1
+  expect separating_message(samples, recipes) is none
 }
 
 test "a length field is kept right" {
