@@ -36,7 +36,7 @@ fn describe_samples(samples: Samples) -> Text {
   count = samples.messages.size.with_noun("sample", "samples")
   longest = bytes_text(samples.longest().size)
   if samples.have_one_length() { return "Read {count} of {longest}." }
-  "Read {count} of {samples.shortest().size} to {longest}."
+  "Read {count} of {samples.shortest().size.with_commas()} to {longest}."
 }
 
 fn describe_scope(scope: Scope) -> Text {

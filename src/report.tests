@@ -19,3 +19,8 @@ test "any samples get a report, and one length is never settled" (
   if samples.have_one_length() { expect not text.contains("Settled") }
   expect text.contains("Not settled") == text.contains("capture a message")
 }
+
+test "large sizes are written alike" {
+  samples = Samples.of([List.filled(1000, u8(0)), List.filled(2000, u8(0))])
+  expect describe_samples(samples) == "Read 2 samples of 1,000 to 2,000 bytes."
+}
