@@ -16,3 +16,18 @@
 4. A sample that I'm asked to capture to separate recipes really does: whichever of two recipes
    is right, what the device sends rules out the other.
 5. A line that can't be read is refused by its number, and is never skipped or guessed at.
+
+## Other rules that a user would notice
+- A repeated sample counts once.
+- Every sample has to be long enough for a recipe's skipped bytes and check, and at least one has to
+  have a byte that's covered. So one very short sample narrows the search.
+- Recipes are ranked by how many more check bits they predict than it takes to describe them, so
+  customary ones come first. One with fewer than 16 bits to spare is marked "could be luck".
+- A shorter check that a longer one implies, such as the low byte of a 16-bit sum, is mentioned but
+  not listed, once the longer one has 16 more bits to spare. `--size` lists it.
+- If the samples give no multiple of a CRC's polynomial, or leave one of over 4,096 bits or with
+  over 256 candidates, only well-known polynomials are tried there, and the report says so.
+- Pairs of init and xorout that agree on every possible message count as one recipe.
+- A suggested sample keeps the bytes that are the same in every sample, and keeps a one-byte length
+  field right, unless only changing them separates the recipes. The report then says so.
+- The same input always gives the same report.
