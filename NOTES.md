@@ -27,6 +27,8 @@
   not listed, once the longer one has 16 more bits to spare. `--size` lists it.
 - If the samples give no multiple of a CRC's polynomial, or leave one of over 4,096 bits or with
   over 256 candidates, only well-known polynomials are tried there, and the report says so.
+- Sums that agree on every possible message are listed once. So a negated sum with an end-around
+  carry that doesn't start from 0 is shown as an inverted sum modulo 255 or 65535, from one less.
 - Pairs of init and xorout that agree on every possible message count as one recipe.
 - A suggested sample keeps the bytes that are the same in every sample, and keeps a one-byte length
   field right, unless only changing them separates the recipes. The report then says so.

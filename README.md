@@ -51,9 +51,10 @@ report couldn't be written.
 
 Each of these is tried with any starting values, and with the check stored in either byte order.
 
-- **Additive sums** of 1 to 4 bytes, over bytes or 16- or 32-bit words: plain, negated or inverted.
-  Those of bytes in 8 bits and of words in 16 may also be modulo 255 or 65535, or have an end-around
-  carry, as the Internet checksum does. A short last word is filled out with zeros.
+- **Additive sums** of 1 to 4 bytes, over bytes or over 16- or 32-bit words that fit in the check:
+  plain, negated or inverted. Those of bytes in 8 bits and of words in 16 may also be modulo 255 or
+  65535, or have an end-around carry, as the Internet checksum does. A short last word is filled out
+  with zeros.
 - **The XOR** of the bytes.
 - **Running sums:** Fletcher-16, -32 and -64 with each of those three ways to carry, and Adler-32
   with its own modulus or 65536. `check = b:a` means that b is the high half.

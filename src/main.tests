@@ -146,3 +146,18 @@ test "a lone recipe that isn't settled gets a sample to confirm it" with scenari
       .contains("For more evidence, capture a message of 4 bytes, such as:")
   })
 }
+
+test "a negated sum with an end-around carry is told from inverted ones" with scenarios {
+  input = "4C09C2E8\n2F5D0A6A\nB428F72C\nE5C1657C77\n6711EB9C\nBDC1F789\n807F01\n"
+  with_tool(() => {
+    expect run_command("", input: input).stdout.contains("Not settled: 3 recipes fit")
+    expect run_command("", input: input + "000000").stdout.ends_with("""
+      Settled: of all that were tried, one recipe fits every sample.
+
+      Sum of bytes in 8 bits with end-around carry, then negated (two's complement)
+      Stored in the last byte.
+        1. covers every byte: start=0x00
+
+      """)
+  })
+}

@@ -93,11 +93,9 @@ fn sum_kinds(size: CheckSize) -> List<Sum> {
     adder = Adder { word, bits, carry: :dropped }
     kinds.extend([Sum { adder }, Sum { adder, finish: :negated }])
 
-    // Modulo 65535, swapping each word's bytes just swaps those of the total. So the layout's byte
-    // order already stands for the words', and trying both would list each recipe twice.
-    if word.size == size and word is :byte | :high_16 {
+    if word.size == size and size <= 2 {
       for carry in [Carry.remainder, Carry.added_back] {
-        for finish in [Finish.plain, Finish.inverted] {
+        for finish in Finish.all {
           kinds.push(Sum { adder: Adder { word, bits, carry }, finish })
         }
       }
@@ -107,9 +105,24 @@ fn sum_kinds(size: CheckSize) -> List<Sum> {
   kinds
 }
 
+// Whether another sum that's tried agrees with this one on every message. Listing both would leave
+// a doubt that no sample could settle.
+fn Sum.is_duplicate(self) -> Bool {
+  if @adder.carry is :dropped { return false }
+
+  // Modulo 65535, swapping each word's bytes just swaps those of the total, so the layout's byte
+  // order already stands for the words'. Inverting keeps that true, but negating doesn't.
+  if @finish is not :negated { return @adder.word is :low_16 }
+
+  // Unless it starts from 0, a total with added carries is never 0. It's then one more than a
+  // remainder, and negating it is inverting that remainder.
+  @adder.carry is :added_back and @start != 0
+}
+
 // Without carries, inverting a total is negating one more than it. This picks the usual wording.
 fn Sum.simplified(self) -> Sum {
-  if @finish is :negated and @start == 1 { Sum { adder: @adder, finish: :inverted } } else { self }
+  is_inversion = @adder.carry is :dropped and @finish is :negated and @start == 1
+  if is_inversion { Sum { adder: @adder, finish: :inverted } } else { self }
 }
 
 // Returns every sum that fits. The first observation gives the start, and the others test it.
@@ -118,7 +131,9 @@ pub fn solve_sums(seen: [Observation], size: CheckSize) -> List<Solved<Sum>> {
     missing = kind.finished(Int(seen[0].check)) - kind.adder.total(0, seen[0].covered)
     fitting = kind.adder.starts_like(missing)
       .map(start => Sum { ..kind, start }.simplified())
-      .filter(sum => seen.all(one => sum.check(one.covered) == one.check))
+      .filter(
+        sum => not sum.is_duplicate() and seen.all(one => sum.check(one.covered) == one.check)
+      )
     Solved { chosen: try fitting.first(), rival: fitting.get(1) }
   })
 }

@@ -33,7 +33,7 @@ test "every kind of sum is recovered" (first: List<u8>, others: List<List<u8>>, 
     for kind in sum_kinds(size) {
       sum = Sum { ..kind, start: Int(start) % kind.adder.modulus() }.simplified()
       seen = messages.map(covered => Observation { covered, check: sum.check(covered) })
-      expect solve_sums(seen, size).any(solved => solved.chosen == sum)
+      expect solve_sums(seen, size).any(solved => solved.chosen == sum) == not sum.is_duplicate()
     }
   }
 }
