@@ -145,6 +145,15 @@ fn expect_found(device: Device) {
   expect told.size == 1 and told[0].rival is none and device.follows(told[0].recipe)
 }
 
+// Whichever of the telling messages are missing, a start that isn't called open has to be right.
+fn expect_no_false_certainty(device: Device) {
+  telling = device.telling_bodies()
+  for first in 0..=telling.size {
+    fits = device.fits(random_bodies(1) + telling[first..])
+    if fits is [only] and only.rival is none { expect device.follows(only.recipe) }
+  }
+}
+
 test "every additive sum that's promised is found, and only once" {
   kind = each(additive_kinds())
   largest = kind.reduction.largest()
@@ -157,4 +166,11 @@ test "every running sum that's promised is found, and only once" {
   for (start, second) in [(0, 0), (1, 0), (largest / 3, largest / 5), (0, largest)] {
     expect_found(Device { ..kind, start, ending: :running(second) })
   }
+}
+
+test "a sum that's the only fit, with no rival, gets every message right" {
+  kind = each((additive_kinds() + running_kinds()).filter(kind => kind.size <= 2))
+  largest = kind.reduction.largest()
+  ending = if kind.ending is :running(_) { Ending.running(largest) } else { kind.ending }
+  for start in [0, largest] { expect_no_false_certainty(Device { ..kind, start, ending }) }
 }

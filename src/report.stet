@@ -129,7 +129,7 @@ fn explain(doubt: Doubt) -> Text {
       """
     :open_sum_start => """
       With an end-around carry, a sum can start from 0 or from all ones. That only matters when
-      every covered byte is 0.
+      every covered byte is 0, or a message has none.
       """
     :constant_bytes => """
       Some bytes are the same in every sample, so they may be covered or not: another starting

@@ -53,9 +53,8 @@ pub fn solve_running(seen: [Observation], size: CheckSize) -> List<Solved<Runnin
   running_kinds(size).filter_map(adder => {
     fitting = starts_for(adder, seen[0])
       .filter(running => seen.all(one => running.check(one.covered) == one.check))
-    chosen = try fitting.first()
 
-    // These starts are all congruent, so only zeros can show a difference between them.
-    Solved { chosen, rival: fitting.first_where(other => other.check([0]) != chosen.check([0])) }
+    // These starts are all congruent, so only zeros or no bytes at all show a difference.
+    Solved { chosen: try fitting.first(), rival: fitting.get(1) }
   })
 }
