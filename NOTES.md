@@ -24,7 +24,9 @@
 - Recipes are ranked by how many more check bits they predict than it takes to describe them, so
   customary ones come first. One with fewer than 16 bits to spare is marked "could be luck".
 - A shorter check that a longer one implies, such as the low byte of a 16-bit sum, is mentioned but
-  not listed, once the longer one has 16 more bits to spare. `--size` lists it.
+  not listed, once the longer one has 16 more bits to spare. `--size` lists it. It has to be implied
+  for every possible message, or if both have an open start, for every one of the samples' lengths.
+  One that's only nearly implied is listed, and stands in the way of "Settled".
 - If the samples give no multiple of a CRC's polynomial, or leave one of over 4,096 bits or with
   over 256 candidates, only well-known polynomials are tried there, and the report says so.
 - Sums that agree on every possible message are listed once. So a negated sum with an end-around

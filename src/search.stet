@@ -1,8 +1,8 @@
 // Runs each solver on each layout, and keeps the recipes that reproduce every sample.
 import parallel
-import random
 import ./crc_search { solve_crcs }
 import ./evidence { convincing_bits, description_bits, predicted_bits }
+import ./implication { implies, implies_apart_from_start }
 import ./layout { ByteOrder, CheckSize, Layout, Observation, Solved, max_check_size }
 import ./recipe { Algorithm, Recipe }
 import ./running { solve_running }
@@ -43,7 +43,7 @@ pub fn search(samples: Samples, scope: Scope) -> Findings {
   var found = parts.flat_map(part => part.fits)
   found.sort_by_int(fit => -fit.spare_bits)
   convincing = found.filter(fit => not fit.could_be_luck())
-  fits = found.filter(fit => not convincing.any(whole => is_fragment(fit, whole, samples)))
+  fits = found.filter(fit => not convincing.any(whole => is_fragment(fit, whole)))
 
   // The solvers' algebra isn't trusted: each recipe is run on the whole messages.
   if not fits.all(fit => fit.holds_for(samples)) { panic("a solver's recipe doesn't fit") }
@@ -54,19 +54,15 @@ pub fn search(samples: Samples, scope: Scope) -> Findings {
   }
 }
 
-// The last byte of a 16-bit sum is an 8-bit sum, and a CRC implies one for each factor of its
-// generator. No sample could ever rule those out, so they're set aside once the longer check has
-// convincingly predicted the extra bytes. That it implies them is judged on random messages.
-fn is_fragment(part: Fit, whole: Fit, samples: Samples) -> Bool {
+// No sample could ever rule out a shorter check that a longer one implies. So it's set aside once
+// the longer one has convincingly predicted the extra bytes.
+fn is_fragment(part: Fit, whole: Fit) -> Bool {
   if part.recipe.layout.size >= whole.recipe.layout.size { return false }
   if whole.spare_bits - part.spare_bits < convincing_bits { return false }
-  var rng = random.new(1)
-  for at in 0..32 {
-    message = rng.bytes(samples.messages[at % samples.messages.size].size)
-    if not part.recipe.reproduces(whole.recipe.signed(message)) { return false }
-  }
+  if part.rival is none { return implies(whole.recipe, part.recipe) }
 
-  true
+  // An open start can only be set aside with another, which still leaves the doubt in the report.
+  whole.rival is not none and implies_apart_from_start(whole.recipe, part.recipe)
 }
 
 // Every sample must have room for the layout, and at least one must have a byte that it covers.

@@ -98,3 +98,26 @@ test "a short sum isn't set aside for a long one that only predicts padding" {
   expect findings.fits[0].recipe == Recipe { layout: Layout { size: 1 }, algorithm: byte_sum }
   expect findings.fits.any(fit => fit.recipe == wide_sum) and findings.fragment_count == 0
 }
+
+test "a shorter check is listed if a longer one only nearly implies it" {
+  // These are Fletcher-16's. Its last byte is a sum modulo 255, and that's a sum with an end-around
+  // carry too until it comes to 0.
+  text = "b165220239\n4a58b79133eb\ndf6af1d87b15\n303e61cdc36d61\nd1c427104c41695b\na1ae6b960052"
+  nearly = Recipe {
+    layout: Layout { size: 1, tail: 1 },
+    algorithm: :sum(Sum { adder: Adder { word: :byte, bits: 8, carry: :added_back } }),
+  }
+
+  findings = search(Samples.parse(text), Scope {})
+  expect findings.fits.size == 2 and findings.fits[1].recipe == nearly
+  expect findings.fragment_count == 1
+  expect recipes(Samples.parse(text + "\n01fe0100")) == [findings.fits[0].recipe]
+}
+
+test "a CRC's factors are set aside even while one length leaves its start open" {
+  crc = Crc { generator: Generator { width: 16, poly: 0x6f63 }, init: 0x1234, xorout: 7 }
+  samples = capture(Recipe { layout: Layout { size: 2 }, algorithm: :crc(crc) }, List.filled(12, 6))
+  findings = search(samples, Scope {})
+  expect findings.fits.size == 1 and findings.fits[0].rival is not none
+  expect findings.fragment_count == 2
+}
