@@ -9,6 +9,10 @@ import ./starts { solve_starts }
 pub data CrcSolutions { solved: List<Solved<Crc>> = [], is_complete: Bool = true }
 
 pub fn solve_crcs(seen: [Observation], size: CheckSize) -> CrcSolutions {
+  claim if result.is_complete {
+    every reading in readings(seen, size) { candidates(seen, reading) is not none }
+  }
+
   var solutions = CrcSolutions {}
   for reading in readings(seen, size) {
     Reading { width, reflects_in, reflects_out } = reading

@@ -7,6 +7,7 @@ const separators = ascii_set(" \t\r,:-")
 
 // The different messages that were captured, shortest first. Each includes its check bytes.
 pub type Samples { pub readonly messages: List<List<u8>> } where messages.size > 0
+  claim @messages.sorted((a, b) => a.size < b.size)
 
 pub type BadInput = not_hex(line_number: Int) | no_samples
 

@@ -36,14 +36,37 @@ pub fn Fit.holds_for(self, samples: Samples) -> Bool {
   reproduces_all(@recipe, samples)
 }
 
+// The layouts that the report says were tried, so far as the samples have room for them. A single
+// byte has no order.
+pub spec fn Scope.includes(self, layout: Layout, samples: Samples) -> Bool {
+  (@size is none or @size == layout.size)
+    and layout.head <= @max_head
+    and layout.tail <= @max_tail
+    and (layout.size > 1 or layout.order is :high_first)
+    and (every message in samples.messages { message.size >= layout.overhead() })
+    and any message in samples.messages { message.size > layout.overhead() }
+}
+
+// Each fit that was solved for is kept or is part of one that is, and no gap goes unmentioned.
+pub spec fn Findings.accounts_for(self, solved: Findings) -> Bool {
+  (solved.is_complete or not @is_complete)
+    and every fit in solved.fits { is_kept_or_implied(fit, @fits) }
+}
+
+spec fn is_kept_or_implied(fit: Fit, kept: [Fit]) -> Bool {
+  kept.has(fit) or any whole in kept { is_fragment(fit, whole) }
+}
+
 pub fn search(samples: Samples, scope: Scope) -> Findings {
   claim every fit in result.fits { fit.holds_for(samples) }
+  claim every layout: Layout {
+    if scope.includes(layout, samples) { result.accounts_for(solve_layout(samples, layout)) }
+  }
 
   parts = parallel.map(layouts(samples, scope), layout => solve_layout(samples, layout))
   var found = parts.flat_map(part => part.fits)
   found.sort_by_int(fit => -fit.spare_bits)
-  convincing = found.filter(fit => not fit.could_be_luck())
-  fits = found.filter(fit => not convincing.any(whole => is_fragment(fit, whole)))
+  fits = without_fragments(found)
 
   // The solvers' algebra isn't trusted: each recipe is run on the whole messages.
   if not fits.all(fit => fit.holds_for(samples)) { panic("a solver's recipe doesn't fit") }
@@ -52,6 +75,23 @@ pub fn search(samples: Samples, scope: Scope) -> Findings {
     is_complete: parts.all(part => part.is_complete),
     fragment_count: found.size - fits.size,
   }
+}
+
+// The fits come most plausible first, so a fragment comes after the check that it's part of.
+fn without_fragments(found: [Fit]) -> List<Fit> {
+  claim every fit in found { is_kept_or_implied(fit, result) }
+
+  var kept = List<Fit>(), convincing = List<Fit>()
+  for at, fit in found {
+    invariant every whole in convincing { kept.has(whole) }
+    invariant every earlier in found[..at] { is_kept_or_implied(earlier, kept) }
+
+    if convincing.any(whole => is_fragment(fit, whole)) { continue }
+    kept.push(fit)
+    if not fit.could_be_luck() { convincing.push(fit) }
+  }
+
+  kept
 }
 
 // No sample could ever rule out a shorter check that a longer one implies. So it's set aside once
@@ -67,12 +107,32 @@ fn is_fragment(part: Fit, whole: Fit) -> Bool {
 
 // Every sample must have room for the layout, and at least one must have a byte that it covers.
 fn layouts(samples: Samples, scope: Scope) -> List<Layout> {
+  claim every layout: Layout {
+    if scope.includes(layout, samples) { result.has(layout) }
+  }
+
   room = min(samples.shortest().size, samples.longest().size - 1)
   var layouts = List<Layout>()
-  for size in 1..=min(max_check_size, room) {
+  for size in 1..min(max_check_size, room) + 1 {
+    invariant every layout: Layout {
+      if scope.includes(layout, samples) and layout.size < size { layouts.has(layout) }
+    }
+
     if scope.size is some(wanted) and size != wanted { continue }
-    for tail in 0..=min(scope.max_tail, room - size) {
-      for head in 0..=min(scope.max_head, room - size - tail) {
+    for tail in 0..min(scope.max_tail, room - size) + 1 {
+      invariant every layout: Layout {
+        if scope.includes(layout, samples) and comes_before(layout, size, tail, 0) {
+          layouts.has(layout)
+        }
+      }
+
+      for head in 0..min(scope.max_head, room - size - tail) + 1 {
+        invariant every layout: Layout {
+          if scope.includes(layout, samples) and comes_before(layout, size, tail, head) {
+            layouts.has(layout)
+          }
+        }
+
         layouts.push(Layout { size, order: :high_first, head, tail })
         if size > 1 { layouts.push(Layout { size, order: :low_first, head, tail }) }
       }
@@ -82,7 +142,14 @@ fn layouts(samples: Samples, scope: Scope) -> List<Layout> {
   layouts
 }
 
-fn solve_layout(samples: Samples, layout: Layout) -> Findings {
+spec fn comes_before(layout: Layout, size: Int, tail: Int, head: Int) -> Bool {
+  layout.size < size
+    or (layout.size == size
+      and (layout.tail < tail or (layout.tail == tail and layout.head < head)))
+}
+
+// All that the solvers find for one layout.
+pub fn solve_layout(samples: Samples, layout: Layout) -> Findings {
   seen = samples.messages.map(message => layout.observe(message))
   var solutions = List<Solved<Algorithm>>()
   if layout.size == 1 and sums.solve_xor(seen) is some(start) {
