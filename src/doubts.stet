@@ -13,16 +13,18 @@ pub type Doubt =
   | open_sum_start
   | constant_bytes
 
+pub spec fn is_settled(samples: Samples, findings: Findings) -> Bool {
+  findings.fits.size == 1
+    and findings.is_complete
+    and findings.fits[0].rival is none
+    and findings.fits[0].spare_bits >= 16
+    and any message in samples.messages { message.size != samples.messages[0].size }
+}
+
 // Returns the doubts about the search as a whole, and about the `top` fits that are listed.
 pub fn doubts(samples: Samples, findings: Findings, top: ListSize) -> List<Doubt> {
-  claim if result.is_empty() and findings.fits.size > 0 {
-    findings.fits.size == 1
-      and findings.is_complete
-      and findings.fits[0].rival is none
-      and not findings.fits[0].could_be_luck()
-      and any message in samples.messages { message.size != samples.messages[0].size }
-  }
-
+  claim if findings.fits.size > 0 { result.is_empty() == is_settled(samples, findings) }
+  claim result.has(:incomplete_search) == not findings.is_complete
   claim result.has(:one_length) == samples.have_one_length()
 
   listed = findings.fits.first_items(top)

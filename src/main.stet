@@ -25,6 +25,15 @@ fn read_samples(file: cli.FileOrDash?) -> Samples {
 }
 
 fn main() -> u8 {
+  // All that's printed is the report on what the search found, in the samples that were read.
+  claim before io.write_stdout(text) {
+    any report(samples, scope, findings, _) returned written {
+      text == written.bytes
+        and (any read_samples(_) returned given { given == samples })
+        and findings == search(samples, scope)
+    }
+  }
+
   options = cli.read<Options>("findsum") catch e { return cli.report(e) }
   samples = read_samples(options.file) catch e { return io.report(2, "findsum: {e}") }
   scope = Scope { size: options.size, max_head: options.max_head, max_tail: options.max_tail }

@@ -1,5 +1,10 @@
 // These tests run the real main on a simulated machine.
+import codec
 import server/scenarios { CommandResult, run_command }
+import ./cyclic { Crc, Generator }
+import ./devices { capture }
+import ./layout { Layout }
+import ./recipe { Recipe }
 
 fn with_tool(scene: fn()) {
   scenarios.run(main, autostart: false, files: [("capture", "01 02 03\n04 05 06 0f\n")], scene)
@@ -157,6 +162,24 @@ test "a negated sum with an end-around carry is told from inverted ones" with sc
       Sum of bytes in 8 bits with end-around carry, then negated (two's complement)
       Stored in the last byte.
         1. covers every byte: start=0x00
+
+      """)
+  })
+}
+
+test "when nothing fits because the search fell short, it says so" with scenarios {
+  // This CRC is searched for, but it isn't well known, and two long samples leave too much to
+  // factor.
+  crc = Crc { generator: Generator { width: 32, poly: 0x1234_5679 } }
+  samples = capture(Recipe { layout: Layout { size: 4 }, algorithm: :crc(crc) }, [600, 600])
+  input = samples.messages.map(message => codec.hex(message)).join("\n")
+  with_tool(() => {
+    run = run_command("--size 4 --max-head 0 --max-tail 0", input: input)
+    expect run.exit_code == 1 and run.stdout.ends_with("""
+      If more bytes may be left out of the check, raise --max-head or --max-tail.
+
+      The samples are too few or too alike to solve for every CRC polynomial. Where they fell
+      short, only well-known ones were tried, so others may fit too.
 
       """)
   })

@@ -1,9 +1,10 @@
 // Words the results for the engineer who ran the command.
-import ./doubts { Doubt, ListSize, doubts }
-import ./layout { max_check_size }
+import ./doubts { Doubt, ListSize, doubts, is_settled }
+import ./implication { implies }
+import ./layout { Layout, max_check_size }
 import ./next_sample { next_sample_text }
 import ./samples { Samples }
-import ./search { Findings, Fit, Scope }
+import ./search { Findings, Fit, Scope, search, solve_layout }
 import ./starts { equivalent_pairs }
 import ./wording { bytes_text, coverage_text, method_text, position_text, start_text }
 
@@ -14,14 +15,44 @@ const nothing_fits = """
   """
 
 pub fn report(samples: Samples, scope: Scope, findings: Findings, top: ListSize) -> Text {
-  var sections: List<Text> = ["{describe_samples(samples)}\n{describe_scope(scope)}"]
+  claim result.ends_with("\n\n{conclusion(samples, findings, top)}\n")
+
+  "{describe_samples(samples)}\n{describe_scope(scope)}\n\n{conclusion(samples, findings, top)}\n"
+}
+
+// The verdict, and all that follows it.
+fn conclusion(samples: Samples, findings: Findings, top: ListSize) -> Text {
+  claim result.starts_with("Settled") == is_settled(samples, findings)
+
   open = doubts(samples, findings, top)
+  verdict(findings.fits.size, open) + details(samples, findings, top, open)
+}
+
+// The harm to rule out is an engineer who trusts a recipe while the samples allow another.
+pub proof fn settled_leaves_no_other(
+  samples: Samples,
+  scope: Scope,
+  top: ListSize,
+  layout: Layout,
+) {
+  require scope.includes(layout, samples)
+  claim if search(samples, scope) returns findings {
+    if conclusion(samples, findings, top).starts_with("Settled") {
+      solve_layout(samples, layout).is_complete
+        and every fit in solve_layout(samples, layout).fits {
+          fit.rival is none
+            and (fit == findings.fits[0] or implies(findings.fits[0].recipe, fit.recipe))
+        }
+    }
+  }
+}
+
+fn details(samples: Samples, findings: Findings, top: ListSize, open: [Doubt]) -> Text {
   listed = findings.fits.first_items(top)
+  var sections = List<Text>()
   if listed.is_empty() {
-    sections.push(nothing_fits)
     if open.has(:incomplete_search) { sections.push(explain(:incomplete_search)) }
   } else {
-    sections.push(verdict(findings.fits.size, open))
     sections.append(recipe_groups(listed))
     sections.append(omissions(findings, listed.size))
     if not open.is_empty() {
@@ -29,7 +60,7 @@ pub fn report(samples: Samples, scope: Scope, findings: Findings, top: ListSize)
     }
   }
 
-  sections.join("\n\n") + "\n"
+  sections.map(section => "\n\n" + section).join("")
 }
 
 fn describe_samples(samples: Samples) -> Text {
@@ -46,6 +77,7 @@ fn describe_scope(scope: Scope) -> Text {
 }
 
 fn verdict(count: Size, open: [Doubt]) -> Text {
+  if count == 0 { return nothing_fits }
   if open.is_empty() {
     return "Settled: of all that were tried, one recipe fits every sample."
   }

@@ -1,5 +1,3 @@
-import ./search { search }
-
 // Repetitive bytes make the algebra degenerate, which random ones almost never do.
 table Byte | value: u8 {
   zero     | 0
