@@ -184,3 +184,16 @@ test "when nothing fits because the search fell short, it says so" with scenario
       """)
   })
 }
+
+test "the ?? only cover the checks that the sample is sure to tell apart" with scenarios {
+  with_tool(() => {
+    report = run_command("", input: "daca1e948c958a48c23e5fbb3ab0e8e6fbc4339f00").stdout
+    expect report.contains(" E6 FB 45 C4 ?? ?? ??\n") and report.ends_with("""
+        C4 [78 9F 00]  by 9
+        [C4 33 9F 45]  by 10
+      Bytes before the brackets are data, and a prediction only holds if they're as shown.
+      A check that's longer than the ?? would replace the bytes before them too.
+
+      """)
+  })
+}

@@ -2,7 +2,7 @@
 import ./recipe { Recipe }
 import ./samples { Samples }
 import ./search { Fit }
-import ./suggest { confirming_message, separating_message, widest_check }
+import ./suggest { Request, confirming_message, separating_message, widest_check }
 import ./wording { bytes_text }
 
 // A listed recipe or its rival, with the number that the report gives it.
@@ -22,14 +22,14 @@ pub fn next_sample_text(samples: Samples, listed: [Fit]) -> Text {
   field = contenders(listed)
   recipes = field.map(contender => contender.recipe)
   suggestion = separating_message(samples, recipes) else {
-    message = confirming_message(samples, recipes)
+    request = confirming_message(samples, recipes)
     lead = if recipes.size == 1 {
       ""
     } else {
       "No message that was tried separates the first recipe from the others.\n"
     }
 
-    return "{lead}For more evidence, {request(message, field)}"
+    return "{lead}For more evidence, {request_text(request, field)}"
   }
 
   caution = match suggestion.departure {
@@ -38,22 +38,36 @@ pub fn next_sample_text(samples: Samples, listed: [Fit]) -> Text {
     :constants_changed => "\nThat changes bytes that are fixed in the samples. Nothing gentler that was tried\nseparates the recipes, so if the device never changes them, any of these may do."
   }
 
-  "To separate them, {request(suggestion.message, field)}{caution}"
+  "To separate them, {request_text(suggestion.request, field)}{caution}"
 }
 
-fn request(message: [u8], field: [Contender]) -> Text {
-  open_size = widest_check(field.map(contender => contender.recipe))
-  given_size = message.size - open_size
+fn request_text(request: Request, field: [Contender]) -> Text {
+  pattern = hex_pairs(request.given()) + List.filled(request.open_size, "??")
+  var text = "capture a message of {bytes_text(request.message.size)}, such as:\n"
+  text.add("  {pattern.join(" ")}\n{predictions(request.message, field)}")
+  if field.any(contender => contender.recipe.layout.size < request.open_size) {
+    text.add(
+      "\nBytes before the brackets are data, and a prediction only holds if they're as shown."
+    )
+  }
+
+  if field.any(contender => contender.recipe.layout.size > request.open_size) {
+    text.add("\nA check that's longer than the ?? would replace the bytes before them too.")
+  }
+
+  text
+}
+
+fn predictions(message: [u8], field: [Contender]) -> Text {
+  ending_size = widest_check(field.map(contender => contender.recipe))
   var labels_by_ending = Map<Text, List<Text>>()
   for contender in field {
-    ending =
-      ending_text(contender.recipe.signed(message)[given_size..], contender.recipe.layout.size)
+    sent = contender.recipe.signed(message)
+    ending = ending_text(sent.last_items(ending_size), contender.recipe.layout.size)
     labels_by_ending.get_or_insert(ending, []).push(contender.label)
   }
 
-  var text = "capture a message of {bytes_text(message.size)}, such as:\n"
-  text.add("  {(hex_pairs(message[..given_size]) + List.filled(open_size, "??")).join(" ")}\n")
-  text.add("Its ending would be as follows, with the check in brackets:")
+  var text = "Its ending would be as follows, with the check in brackets:"
   for ending, labels in labels_by_ending { text.add("\n  {ending}  by {labels.join(", ")}") }
   text
 }

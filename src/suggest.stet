@@ -1,7 +1,7 @@
 // Looks for a further message on which the recipes that fit would disagree. It tries messages like
 // the samples first, since a device can't be made to send just anything.
 import random
-import ./layout { bytes_of }
+import ./layout { CheckSize, bytes_of }
 import ./recipe { Recipe }
 import ./samples { Samples }
 import ./sums { Adder }
@@ -15,8 +15,22 @@ pub table Departure | growths: List<Size> | frees_constants: Bool {
   constants_changed | [0, 1]              | true
 }
 
-// The message's last bytes are only placeholders for the check.
-pub data Suggestion { message: List<u8>, departure: Departure }
+// What to capture: a message that starts with the given bytes, and has `open_size` more. Those are
+// left to the device. The predictions take any of them that are data from `message`.
+pub data Request { message: List<u8>, open_size: CheckSize } where open_size <= message.size
+
+pub data Suggestion { request: Request, departure: Departure }
+
+pub fn Request.given(self) -> [u8] { @message[..@message.size - @open_size] }
+
+// Either device can send what's asked for, and nothing that's asked for fits both.
+spec fn Request.decides_between(self, a: Recipe, b: Recipe) -> Bool {
+  max(a.layout.size, b.layout.size) <= @open_size and every capture: List<u8> {
+    if capture.size == @message.size and capture.starts_with(@given()) {
+      not (a.reproduces(capture) and b.reproduces(capture))
+    }
+  }
+}
 
 // A sample to build on, and which of its bytes may be changed.
 data Template { bytes: List<u8>, is_free: List<Bool> }
@@ -31,10 +45,7 @@ fn separates(message: [u8], a: Recipe, b: Recipe) -> Bool {
 // were tried, it's the one that does so for the most. Each recipe has to fit the samples.
 pub fn separating_message(samples: Samples, recipes: [Recipe]) -> Suggestion? {
   claim if result is some(suggestion) {
-    any other in recipes {
-      not other.reproduces(recipes[0].signed(suggestion.message))
-        and not recipes[0].reproduces(other.signed(suggestion.message))
-    }
+    any other in recipes { suggestion.request.decides_between(recipes[0], other) }
   }
 
   for departure in Departure.all {
@@ -47,26 +58,52 @@ pub fn separating_message(samples: Samples, recipes: [Recipe]) -> Suggestion? {
       (-separated, -ending_count(recipes, message))
     }) else continue
 
-    if recipes.any(other => separates(best, recipes[0], other)) {
-      return Suggestion { message: best, departure }
-    }
+    // If more were left open than one of the pair's checks, the rest would be data, and other data
+    // might not separate them.
+    separated = recipes.filter(other => separates(best, recipes[0], other))
+    widest = separated.max_by(other => other.layout.size) else continue
+    request = Request { message: best, open_size: max(recipes[0].layout.size, widest.layout.size) }
+    proof separation_decides(request, recipes[0], widest)
+    return Suggestion { request, departure }
   }
 
   none
 }
 
+// The longer check fills all that's open, so only one capture fits it, and the other refuses that.
+proof fn separation_decides(request: Request, a: Recipe, b: Recipe) {
+  require request.open_size == max(a.layout.size, b.layout.size)
+  require request.message.size >= max(a.layout.overhead(), b.layout.overhead())
+  require separates(request.message, a, b)
+  claim request.decides_between(a, b)
+
+  longer = if a.layout.size >= b.layout.size { a } else { b }
+  prove every capture: List<u8> {
+    if capture.size == request.message.size
+        and capture.starts_with(request.given())
+        and longer.reproduces(capture) {
+      capture == longer.signed(request.message)
+    }
+  } by {
+    prove longer.layout.covered(capture) == longer.layout.covered(request.message)
+  }
+}
+
 // Returns a message that's no sample's, and is longer if they all have one length.
-pub fn confirming_message(samples: Samples, recipes: [Recipe]) -> List<u8> {
+pub fn confirming_message(samples: Samples, recipes: [Recipe]) -> Request {
   var rng = random.new(u64(samples.messages.size)), growth = Int(samples.have_one_length())
   loop {
     message = template(samples, widest_check(recipes), growth, false)
       .filled(rng.bytes(samples.shortest().size + growth))
-    if not samples.messages.has(recipes[0].signed(message)) { return message }
+    if not samples.messages.has(recipes[0].signed(message)) {
+      return Request { message, open_size: widest_check(recipes) }
+    }
+
     growth += 1
   }
 }
 
-pub fn widest_check(recipes: [Recipe]) -> Size {
+pub fn widest_check(recipes: [Recipe]) -> CheckSize {
   recipes.map(recipe => recipe.layout.size).max() else panic("there's a recipe")
 }
 

@@ -40,8 +40,8 @@ fn suggestion_for(samples: Samples) -> Suggestion {
 
 test "samples of one length call for one that's a byte longer, with the same header" {
   suggestion = suggestion_for(capture(crc_16, [6, 6, 6, 6, 6], header: [0xaa, 0x55]))
-  expect suggestion.departure == :similar and suggestion.message.size == 11
-  expect suggestion.message.starts_with([0xaa, 0x55])
+  expect suggestion.departure == :similar and suggestion.request.message.size == 11
+  expect suggestion.request.message.starts_with([0xaa, 0x55])
 }
 
 test "a header is only changed when nothing else would help" {
@@ -72,7 +72,7 @@ test "Adler's modulus takes a long message to show" {
 test "one recipe has nothing to be separated from, but can be confirmed" {
   samples = capture(crc_16, [6, 6, 6])
   expect separating_message(samples, [crc_16]) is none
-  expect confirming_message(samples, [crc_16]).size == 11
+  expect confirming_message(samples, [crc_16]).message.size == 11
 }
 
 test "following the suggestions leads to the device's own recipe" {
@@ -81,8 +81,24 @@ test "following the suggestions leads to the device's own recipe" {
   var samples = capture(device, [8, 8, 8, 8], header: [0xaa, 0x55])
   for _ in 0..6 {
     suggestion = separating_message(samples, contenders(samples)) else break
-    samples = Samples.of(samples.messages + [device.signed(suggestion.message)])
+    samples = Samples.of(samples.messages + [device.signed(suggestion.request.message)])
   }
 
   expect contenders(samples) == [device]
+}
+
+test "no capture that matches the request fits both of two short checks, beside a longer one" {
+  // The XOR of 16-bit words implies that of bytes, so only the two short checks can be separated.
+  xor = Recipe { layout: Layout { size: 1 }, algorithm: :xor(0) }
+  adder = Adder { word: :byte, bits: 8, carry: :dropped }
+  sum = Recipe { layout: Layout { size: 1 }, algorithm: :sum(Sum { adder }) }
+  generator = Generator { width: 16, poly: 1 }
+  word_xor = Recipe { layout: Layout { size: 2 }, algorithm: :crc(Crc { generator }) }
+  samples = Samples.parse("0102 0102\n0408 0408")
+  request = separating_message(samples, [xor, sum, word_xor])?.request else panic("there's one")
+  expect request.open_size == 1
+  for byte in 0..256 {
+    sent = concat([request.given(), [u8(byte)]])
+    expect not (xor.reproduces(sent) and sum.reproduces(sent))
+  }
 }

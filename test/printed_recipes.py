@@ -5,6 +5,7 @@ Made-up devices send samples. Every recipe in each report has to reproduce them 
 alone, every predicted ending has to be right, and a settled recipe has to predict new messages.
 """
 import binascii
+import itertools
 import os
 import random
 import re
@@ -108,16 +109,39 @@ def read_recipes(report):
     return recipes
 
 
+def read_request(report):
+    pattern = re.search(r"such as:\n(.+)", report)[1]
+    return bytes.fromhex(pattern.replace("??", "")), pattern.count("??")
+
+
+def decides_between(given, open_size, a, b):
+    """Whether both can send what's asked for, and no way to fill in the ?? fits both."""
+    longer, other = (a, b) if a.size >= b.size else (b, a)
+    if open_size - longer.size not in (0, 1):
+        return False
+    fills = itertools.product(range(256), repeat=open_size - longer.size)
+    captures = (longer.signed(given + bytes(fill) + bytes(longer.size)) for fill in fills)
+    return all(other.signed(capture) != capture for capture in captures)
+
+
 def check_predictions(report, recipes):
-    given = bytes.fromhex(re.search(r"such as:\n([^?]+)", report)[1])
+    given, open_size = read_request(report)
     endings = re.findall(r"^  ([0-9A-F \[]+\])  by (.+)", report, re.M)
     assert sorted(label for _, by in endings for label in by.split(", ")) == sorted(recipes)
     messages = set()
     for ending, by in endings:
-        message = given + bytes.fromhex(re.sub(r"[][]", "", ending))
-        assert all(recipes[label].signed(message) == message for label in by.split(", "))
+        ending = bytes.fromhex(re.sub(r"[][]", "", ending))
+        message = given[: len(given) + open_size - len(ending)] + ending
+        for recipe in (recipes[label] for label in by.split(", ")):
+            assert recipe.signed(message) == message
+            assert message.startswith(given) or recipe.size > open_size
         messages.add(message)
-    assert len(messages) > 1 or "To separate them" not in report
+    sizes = [recipe.size for recipe in recipes.values()]
+    assert ("Bytes before the brackets are data" in report) == (min(sizes) < open_size)
+    assert ("longer than the ??" in report) == (max(sizes) > open_size)
+    if "To separate them" in report:
+        assert len(messages) > 1
+        assert any(decides_between(given, open_size, recipes["1"], other) for other in recipes.values())
 
 
 def random_device(rng):
