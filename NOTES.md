@@ -6,6 +6,9 @@
   skipped in the middle isn't looked for.
 - SPEC.md says that messages end in their check bytes. So a terminator after the check has to be
   removed from the samples first, and a check that's sent as ASCII digits has to be decoded.
+- A rival that only a huge message could rule out still stands in the way of "Settled", by rule 3.
+  So a 24- or 32-bit sum may stay unsettled beside a shorter check, until a sample of 64 KB or more
+  reaches its top bytes. `--size` settles it. Should messages that long be discounted?
 
 ## Rules that must always hold
 1. Every recipe that I'm shown reproduces the check bytes of every one of my samples, exactly.

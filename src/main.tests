@@ -197,3 +197,22 @@ test "the ?? only cover the checks that the sample is sure to tell apart" with s
       """)
   })
 }
+
+test "a start that only a message with no data shows is left open, and asked for" with scenarios {
+  // These are Fletcher-16's with added carries, from a=0xFF and b=0xFF.
+  input = "b165220239\n4a58b79133eb\ndf6af1d87b15\n303e61cdc36d61\nd1c427104c41695b\n000000ffff"
+  with_tool(() => {
+    expect run_command("", input: input).stdout.ends_with("""
+      To separate them, capture a message of 2 bytes, such as:
+        ?? ??
+      Its ending would be as follows, with the check in brackets:
+        [00 FF]  by 1
+        [FF FF]  by 1b
+      That has no covered bytes. If the device never sends such a message, any of these may do.
+
+      """)
+
+    report = run_command("", input: input + "\nffff").stdout
+    expect report.contains("\nSettled") and report.contains("1. covers every byte: a=0xFF b=0xFF")
+  })
+}

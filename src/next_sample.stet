@@ -33,8 +33,10 @@ pub fn next_sample_text(samples: Samples, listed: [Fit]) -> Text {
   }
 
   caution = match suggestion.departure {
-    :similar => ""
+    :similar | :swept => ""
     :longer => "\nMessages as short as the samples didn't separate them."
+    :emptied =>
+      "\nThat has no covered bytes. If the device never sends such a message, any of these may do."
     :constants_changed => "\nThat changes bytes that are fixed in the samples. Nothing gentler that was tried\nseparates the recipes, so if the device never changes them, any of these may do."
   }
 

@@ -11,8 +11,10 @@ const random_tries = 24
 // The ways to depart from the samples, gentlest first. Some sums only overflow in a long message.
 pub table Departure | growths: List<Size> | frees_constants: Bool {
   similar           | [0, 1]              | false
+  swept             | [0]                 | false
   longer            | [32, 300]           | false
   constants_changed | [0, 1]              | true
+  emptied           | [0]                 | true
 }
 
 // What to capture: a message that starts with the given bytes, and has `open_size` more. Those are
@@ -50,7 +52,12 @@ pub fn separating_message(samples: Samples, recipes: [Recipe]) -> Suggestion? {
 
   for departure in Departure.all {
     messages = departure.growths.flat_map(growth => {
-      trials(template(samples, widest_check(recipes), growth, departure.frees_constants), recipes)
+      base = template(samples, widest_check(recipes), growth, departure.frees_constants)
+      match departure {
+        :similar | :longer | :constants_changed => trials(base, recipes)
+        :swept => sweeps(base, recipes)
+        :emptied => without_covered_bytes(base, recipes)
+      }
     })
 
     best = messages.min_by(message => {
@@ -152,6 +159,38 @@ fn trials(template: Template, recipes: [Recipe]) -> List<List<u8>> {
   for _ in 0..random_tries { messages.push(template.filled(rng.bytes(size))) }
   for byte in [u8(0xff), 0] { messages.push(template.filled(List.filled(size, byte))) }
   messages + recipes.filter_map(recipe => with_total_of_zero(template, recipe))
+}
+
+// A longer check may imply an 8-bit sum with a carry for all but one value of its own last byte.
+// This tries every value of each of the last two bytes that are free, to reach that one.
+fn sweeps(template: Template, recipes: [Recipe]) -> List<List<u8>> {
+  var messages = List<List<u8>>(), free = List<Size>()
+  if not recipes.any(recipe => is_byte_sum_with_carry(recipe)) { return messages }
+  for at, is_free in template.is_free {
+    if is_free { free.push(at) }
+  }
+
+  for at in free.last_items(2) {
+    var message = copy template.bytes
+    for byte in 0..256 {
+      message[at] = u8(byte)
+      messages.push(message)
+    }
+  }
+
+  messages
+}
+
+fn is_byte_sum_with_carry(recipe: Recipe) -> Bool {
+  recipe.algorithm is :sum(sum) and sum.adder.bits == 8 and sum.adder.carry is not :dropped
+}
+
+// Some starts of a running sum only show when nothing is added to them. Every recipe needs room to
+// make a prediction, so there may be no such message.
+fn without_covered_bytes(template: Template, recipes: [Recipe]) -> List<List<u8>> {
+  layout = recipes[0].layout
+  if recipes.any(recipe => recipe.layout.overhead() > layout.overhead()) { return [] }
+  [concat([template.bytes[..layout.head], template.bytes.last_items(layout.tail + layout.size)])]
 }
 
 // A remainder and an end-around carry differ only where the remainder is 0, which a random message
