@@ -21,6 +21,9 @@
 5. A line that can't be read is refused by its number, and is never skipped or guessed at.
 
 ## Other rules that a user would notice
+- Lines end in LF or CR LF. One with a carriage return inside it, even in a comment, is refused.
+- Any run of spaces, tabs, commas, colons and hyphens only separates bytes, so a line of nothing
+  else, such as `-----`, is blank.
 - A repeated sample counts once.
 - Every sample has to be long enough for a recipe's skipped bytes and check, and at least one has to
   have a byte that's covered. So one very short sample narrows the search.

@@ -27,6 +27,11 @@ test "input that can't be read exits with 2" with scenarios {
       stderr: "findsum: line 2: expected pairs of hex digits, as in 01 03 A4 or 0103a4\n",
     }
 
+    expect run_command("", input: "01 02 03\r04 05 09\r") == CommandResult {
+      exit_code: 2,
+      stderr: "findsum: line 1: a carriage return splits it: end lines with LF or CR LF\n",
+    }
+
     expect run_command("", input: "").exit_code == 2
   })
 }

@@ -9,12 +9,14 @@ const separators = ascii_set(" \t\r,:-")
 pub type Samples { pub readonly messages: List<List<u8>> } where messages.size > 0
   claim @messages.sorted((a, b) => a.size < b.size)
 
-pub type BadInput = not_hex(line_number: Int) | no_samples
+pub type BadInput = not_hex(line_number: Int) | lone_return(line_number: Int) | no_samples
 
 BadInput is Shown {
   fn text(self) -> LogLine {
     match self {
       :not_hex(number) => "line {number}: expected pairs of hex digits, as in 01 03 A4 or 0103a4"
+      :lone_return(number) =>
+        "line {number}: a carriage return splits it: end lines with LF or CR LF"
       :no_samples => "there are no samples: write one message on each line, in hex"
     }
   }
@@ -22,6 +24,11 @@ BadInput is Shown {
 
 // A repeated message is kept once, because it's no further evidence for a recipe.
 pub fn Samples.of(messages: [List<u8>]) -> Samples {
+  claim fails == messages.is_empty()
+  claim if succeeds {
+    every message: List<u8> { result.messages.has(message) == messages.has(message) }
+  }
+
   var different = Set.of(messages).keys()
   different.sort_by_int(message => message.size)
   if different.is_empty() { fail BadInput.no_samples }
@@ -29,14 +36,53 @@ pub fn Samples.of(messages: [List<u8>]) -> Samples {
 }
 
 pub fn Samples.parse(text: [u8]) -> Samples {
+  // No line is skipped, and no sample is made up.
+  claim if succeeds {
+    every line in lines_of(text) { is_read_into(result.messages, line) }
+  }
+
+  claim if succeeds {
+    every message in result.messages {
+      any line in lines_of(text) { parse_line(line) == message }
+    }
+  }
+
+  // A refusal names a line that's at fault, counting from 1.
+  claim if fails :not_hex(number) {
+    1 <= number <= lines_of(text).size and parse_line(lines_of(text)[number - 1]) is none
+  }
+
+  claim if fails :lone_return(number) {
+    1 <= number <= lines_of(text).size and has_lone_return(lines_of(text)[number - 1])
+  }
+
+  claim if fails :no_samples {
+    every line in lines_of(text) { parse_line(line) is some(message) and message.is_empty() }
+  }
+
   var messages = List<List<u8>>()
-  for index, line in (text.strip_prefix("\u{feff}") else text).lines() {
+  for index, line in lines_of(text) {
+    invariant every earlier in lines_of(text)[..index] { is_read_into(messages, earlier) }
+
+    if has_lone_return(line) { fail BadInput.lone_return(index + 1) }
     message = parse_line(line) else fail BadInput.not_hex(index + 1)
     if not message.is_empty() { messages.push(message) }
   }
 
   Samples.of(messages)
 }
+
+spec fn is_read_into(messages: [List<u8>], line: [u8]) -> Bool {
+  not has_lone_return(line)
+    and parse_line(line) is some(message)
+    and (message.is_empty() or messages.has(message))
+}
+
+fn lines_of(text: [u8]) -> List<[u8]> { (text.strip_prefix("\u{feff}") else text).lines() }
+
+// It may have been meant to end the line. Reading on would join two samples, or lose one in a
+// comment. At either end of a line it can do no harm.
+fn has_lone_return(line: [u8]) -> Bool { line.trim().has('\r') }
 
 // Returns no bytes for a line that's blank or only has a comment.
 fn parse_line(line: [u8]) -> List<u8>? {

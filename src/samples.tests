@@ -24,3 +24,53 @@ test "every message that's written is read" (first: List<u8>, others: List<List<
   samples = Samples.parse(messages.map(message => codec.hex(message)).join("\n"))
   expect Set.of(samples.messages) == Set.of(messages)
 }
+
+test "lines that end in a lone carriage return are refused, even after a comment" {
+  expect Samples.parse(
+    each("01 02\r03 04\r", "01 02 # on\r03 04", "# capture\r01 02\n03 04")
+  ) fails :lone_return(1)
+  expect Samples.parse("01 02\r\n03 04\r05 06\r\n") fails :lone_return(2)
+}
+
+test "a carriage return at either end of a line is ignored" {
+  text = each("01\r\r\n02\r", "01\n\r02\n\r", "01\r \n02")
+  expect Samples.parse(text).messages == [[1], [2]]
+}
+
+// Reads a line a character at a time, as README.md describes it.
+fn plain_line(line: [u8]) -> List<u8>? {
+  var bytes = List<u8>(), at = 0, starts_word = true
+  while at < line.size and line[at] != '#' {
+    if line[at] is ' ' | '\t' | ',' | ':' | '-' {
+      starts_word = true
+      at += 1
+      continue
+    }
+
+    if starts_word and line[at..].first_items(2).equals_no_case_ascii("0x") { at += 2 }
+    high = try line.get(at)?.to_digit(16)
+    low = try line.get(at + 1)?.to_digit(16)
+    bytes.push(u8(16 * Int(high) + Int(low)))
+    starts_word = false
+    at += 2
+  }
+
+  bytes
+}
+
+test "every short line is read or refused as a plain reader would" {
+  alphabet = "0aFxg -#".bytes
+  size = each(0..=6)
+  for number in 0..alphabet.size.pow(size) {
+    line = List.filled_by(size, at => alphabet[number / alphabet.size.pow(at) % alphabet.size])
+    expect parse_line(line) == plain_line(line)
+  }
+}
+
+test "only hex digits, separators and comments are accepted" {
+  for byte in 0..256 {
+    for line in [concat(["01", [u8(byte)], "02"]), concat(["0", [u8(byte)]])] {
+      if not has_lone_return(line) { expect parse_line(line) == plain_line(line) }
+    }
+  }
+}
