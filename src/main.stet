@@ -34,6 +34,10 @@ fn main() -> u8 {
     }
   }
 
+  // A script can trust the exit code: 0 and 1 both mean that the whole report was written.
+  claim if search called { (result == 3) == (io.write_stdout failed) }
+  claim every search returned findings { result == 3 or result == Int(findings.fits.is_empty()) }
+
   options = cli.read<Options>("findsum") catch e { return cli.report(e) }
   samples = read_samples(options.file) catch e { return io.report(2, "findsum: {e}") }
   scope = Scope { size: options.size, max_head: options.max_head, max_tail: options.max_tail }

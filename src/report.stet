@@ -14,7 +14,8 @@ const nothing_fits = """
   If more bytes may be left out of the check, raise --max-head or --max-tail.
   """
 
-pub fn report(samples: Samples, scope: Scope, findings: Findings, top: ListSize) -> Text {
+pub fn report(samples: Samples, scope: Scope, findings: Findings, top: ListSize) -> Text
+    uses nothing {
   claim result.ends_with("\n\n{conclusion(samples, findings, top)}\n")
 
   "{describe_samples(samples)}\n{describe_scope(scope)}\n\n{conclusion(samples, findings, top)}\n"

@@ -57,7 +57,8 @@ spec fn is_kept_or_implied(fit: Fit, kept: [Fit]) -> Bool {
   kept.has(fit) or any whole in kept { is_fragment(fit, whole) }
 }
 
-pub fn search(samples: Samples, scope: Scope) -> Findings {
+// It may use no port, so neither a clock nor chance can change what it finds.
+pub fn search(samples: Samples, scope: Scope) -> Findings uses nothing {
   claim every fit in result.fits { fit.holds_for(samples) }
   claim every layout: Layout {
     if scope.includes(layout, samples) { result.accounts_for(solve_layout(samples, layout)) }

@@ -25,5 +25,12 @@ expect_text out 'Read 2 samples of 3 to 4 bytes.'
 expect_exit 2 "$PROGRAM" missing
 expect_text err 'no such file or folder'
 
+# A report that can't be written exits with 3, whether or not a recipe fits.
+to_full_disk() { "$PROGRAM" "$@" > /dev/full; }
+expect_exit 3 to_full_disk capture
+expect_text err 'findsum: output was lost'
+expect_exit 1 "$PROGRAM" capture --size 8
+expect_exit 3 to_full_disk capture --size 8
+
 expect_exit 0 "$PROGRAM" --help
 expect_text out usage
