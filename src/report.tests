@@ -1,3 +1,5 @@
+import random
+
 // Repetitive bytes make the algebra degenerate, which random ones almost never do.
 table Byte | value: u8 {
   zero     | 0
@@ -21,4 +23,15 @@ test "any samples get a report, and one length is never settled" (
 test "large sizes are written alike" {
   samples = Samples.of([List.filled(1000, u8(0)), List.filled(2000, u8(0))])
   expect describe_samples(samples) == "Read 2 samples of 1,000 to 2,000 bytes."
+}
+
+test "messages that have no check at all are never settled" {
+  var rng = random.new(u64(each(0..40))), messages = List<List<u8>>()
+  for _ in 0..8 {
+    messages.push(rng.bytes(3 + rng.below(3)))
+    samples = Samples.of(messages)
+    findings = search(samples, Scope {})
+    expect not conclusion(samples, findings, 10).starts_with("Settled")
+    expect messages.size < 3 or findings.fits.all(fit => fit.could_be_luck())
+  }
 }

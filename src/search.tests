@@ -121,3 +121,28 @@ test "a CRC's factors are set aside even while one length leaves its start open"
   expect findings.fits.size == 1 and findings.fits[0].rival is not none
   expect findings.fragment_count == 2
 }
+
+test "a CRC that only XORs words is found in every bit order, though some are left out as repeats" {
+  width = each(3..=64)
+  generator = Generator { width, poly: 1 }
+  init = 0x9e37_79b9_7f4a_7c15 & generator.ones()
+  crc = Crc { generator, init, reflects_in: each(false, true), reflects_out: each(false, true) }
+  layout = Layout { size: width.ceil_div(8), order: each(ByteOrder.all) }
+  device = Recipe { layout, algorithm: :crc(crc) }
+  samples = capture(device, [9, 9, 9, 10, 12, 12, 15, 20])
+  fresh = capture(device, [0, 1, 2, 3, 11, 30, 41], 2)
+  expect recipes(samples, Scope { size: layout.size, max_head: 0, max_tail: 0 })
+    .any(recipe => reproduces_all(recipe, fresh))
+}
+
+test "a fit doesn't hold if its recipe or its rival misses one sample" {
+  samples = Samples.parse("0102 03\n0304 07")
+  (layout, spare_bits) = (Layout { size: 1 }, 0)
+  (right, wrong) = (Recipe { layout, algorithm: byte_sum }, Recipe { layout, algorithm: :xor(0) })
+  expect Fit { recipe: wrong, rival: none, spare_bits }.holds_for(samples)
+
+  more = Samples.of(samples.messages + [[1, 1, 2]])
+  expect Fit { recipe: right, rival: none, spare_bits }.holds_for(more)
+  expect not Fit { recipe: wrong, rival: none, spare_bits }.holds_for(more)
+  expect not Fit { recipe: right, rival: wrong, spare_bits }.holds_for(more)
+}

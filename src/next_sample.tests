@@ -1,0 +1,36 @@
+import ./cyclic { Crc, Generator }
+import ./devices { capture }
+import ./layout { Layout }
+import ./running { Running }
+import ./search { Scope, search }
+import ./sums { Adder }
+
+// This generator has two 8-bit factors.
+const crc_16 = Recipe {
+  layout: Layout { size: 2, head: 2 },
+  algorithm: :crc(Crc {
+    generator: Generator { width: 16, poly: 0x6f63 },
+    init: 0x1234,
+    xorout: 7,
+  }),
+}
+
+fn advice_for(samples: Samples) -> Text {
+  next_sample_text(samples, search(samples, Scope {}).fits)
+}
+
+test "a sample that separates nothing isn't said to" {
+  advice = advice_for(capture(crc_16, [4, 4, 5, 6, 6, 9]))
+  expect advice.starts_with("No message that was tried separates the first recipe from the others.")
+  expect not advice.contains("To separate them")
+}
+
+test "a request that's unlike the samples says how" {
+  with_header = capture(crc_16, [4, 4, 5, 6, 6, 9, 9, 9], header: [0xaa, 0x55])
+  expect advice_for(with_header).contains("\nThat changes bytes that are fixed in the samples.")
+
+  adder = Adder { word: :byte, bits: 16, carry: :adler }
+  adler = Recipe { layout: Layout { size: 4 }, algorithm: :running(Running { adder }) }
+  expect advice_for(capture(adler, [4, 4, 5, 6, 6, 9]))
+    .ends_with("\nMessages as short as the samples didn't separate them.")
+}
