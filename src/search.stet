@@ -115,18 +115,8 @@ fn layouts(samples: Samples, scope: Scope) -> List<Layout> {
   room = min(samples.shortest().size, samples.longest().size - 1)
   var layouts = List<Layout>()
   for size in 1..min(max_check_size, room) + 1 {
-    invariant every layout: Layout {
-      if scope.includes(layout, samples) and layout.size < size { layouts.has(layout) }
-    }
-
     if scope.size is some(wanted) and size != wanted { continue }
     for tail in 0..min(scope.max_tail, room - size) + 1 {
-      invariant every layout: Layout {
-        if scope.includes(layout, samples) and comes_before(layout, size, tail, 0) {
-          layouts.has(layout)
-        }
-      }
-
       for head in 0..min(scope.max_head, room - size - tail) + 1 {
         invariant every layout: Layout {
           if scope.includes(layout, samples) and comes_before(layout, size, tail, head) {

@@ -91,8 +91,6 @@ proof fn separation_decides(request: Request, a: Recipe, b: Recipe) {
         and longer.reproduces(capture) {
       capture == longer.signed(request.message)
     }
-  } by {
-    prove longer.layout.covered(capture) == longer.layout.covered(request.message)
   }
 }
 
