@@ -72,18 +72,33 @@ lower `--max-head` cut that down.
 
 ## What's proved, checked and tested
 
-**Checked on every run:** each recipe, and each alternative start, is run on every sample before
-it's reported, and the program stops rather than print one that doesn't match. A message that's
-suggested to separate recipes is checked too: it tells the first recipe from at least one other,
-whichever of the two is right. It's proved that the search and the suggester can't return an answer
-that skips these checks.
+The rules are numbered as in NOTES.md. The proofs are about runs that finish without a panic.
 
-**Proved:** the list of doubts about a recipe is only empty if it's the only fit, the search was
-complete, it has no alternative start, its evidence isn't rated as possible luck, and the samples
-have more than one length. Reading samples has no index or arithmetic that can panic.
+**Checked on every run.** It's proved that neither check can be skipped.
 
-**Only tested:** that the sums and CRCs are computed as they're described; that the solvers miss no
-recipe and no alternative start; the rating of evidence; which shorter checks are set aside; that
-bad lines are refused; and the wording of the report, including that it says "Settled" only when
-there's no doubt. The tests use published check values, plain versions of the algebra, and a Python
-script that follows the printed recipes for 300 made-up devices.
+- Each recipe, and each alternative start, is run on every sample before it's reported. The program
+  stops rather than print one that doesn't match (rule 1).
+- A message is only suggested to separate recipes after it has been tried on them (rule 4).
+
+**Proved**
+
+| Rule | What's proved | Where the proof stops |
+|-|-|-|
+| 2 | Every layout within the options that the samples have room for is given to the solvers. Each fit that they return is kept, or is set aside for a longer one that's kept. If the samples leave a CRC's polynomial open, the solver says so, and what any layout leaves unfinished is among the doubts. | That the solvers miss nothing, that a layout passes on all their answers, and that the doubts are printed. |
+| 3 | The verdict begins with "Settled" exactly when one fit is kept, it has no alternative start and 16 or more bits to spare, the search was complete, and the samples have more than one length. Then any other fit that the solvers returned has no alternative start either, and passed the test for being implied by that one. | That this test is right, the count of spare bits, and that the solvers notice every alternative start. |
+| 4 | For the first recipe and at least one other, both checks lie within the `??`, and no message that matches the request fits both, whatever is in the `??`. | That a request is found when one exists, and how it and the predictions are printed. It needn't separate every pair that's listed. |
+| 5 | If the input is accepted, every line was readable and its message is a sample, no sample came from anywhere else, and no line has a carriage return inside it. A refusal's number is that of a line that's at fault. Reading has no index or arithmetic that can panic. | How one line's hex is read. |
+
+It's also proved that the report that's written is the one on what the search found in the samples
+that were read, and that after a search the exit code is 3 if writing failed, and otherwise 0 or 1
+by whether a recipe was kept. The search and the report can't use a clock, a file or true chance.
+
+**Only tested:** all of the last column, that sums and CRCs are computed as they're described, and
+the rest of the report's wording. The tests include:
+
+- every kind of sum under "What it tries", from a list and arithmetic of their own, and CRCs with
+  generated parameters (src/promised.tests, src/search.tests);
+- published check values, plain versions of the algebra, and a plain reader of hex lines;
+- the test for an implied check, against a search for a message that refutes it;
+- a Python script that follows the printed recipes and requests for 300 made-up devices;
+- the built program's exit codes, and that its report is the same on any number of cores.

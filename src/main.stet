@@ -25,7 +25,7 @@ fn read_samples(file: cli.FileOrDash?) -> Samples {
 }
 
 fn main() -> u8 {
-  // All that's printed is the report on what the search found, in the samples that were read.
+  // What's written is the report on what the search found, in the samples that were read.
   claim before io.write_stdout(text) {
     any report(samples, scope, findings, _) returned written {
       text == written.bytes
