@@ -40,6 +40,6 @@
 - Pairs of init and xorout that agree on every possible message count as one recipe.
 - A suggested sample keeps the bytes that are the same in every sample, and keeps a one-byte length
   field right, unless only changing them separates the recipes. The report then says so.
-- In a suggested sample, `??` stands over the longest check among the first recipe and those that
-  it's separated from. Whatever the device puts there rules out the first recipe or a certain other.
+- In a sample that's to separate recipes, `??` stands over the longest check among the first recipe
+  and those that it's separated from. Whatever is sent there rules out the first or one of those.
 - The same input always gives the same report.
