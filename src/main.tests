@@ -221,3 +221,19 @@ test "a start that only a message with no data shows is left open, and asked for
     expect report.contains("\nSettled") and report.contains("1. covers every byte: a=0xFF b=0xFF")
   })
 }
+
+test "a capture whose last line is cut short doesn't settle a CRC's start" with scenarios {
+  // These are CRC-32/ISO-HDLC's, and the last has lost a byte.
+  input = """
+    fd3feb3c 6be59ae8
+    9250b797 1be65e9f
+    4a9b528b 2a554cd6
+    69636321 d63a422f
+    a461b55e 57d639bf
+    f55b7bea 835301
+    """
+
+  with_tool(() => {
+    expect run_command("", input: input).stdout.contains("\nNot settled: ")
+  })
+}
