@@ -1,3 +1,4 @@
+import random
 import ./cyclic { Crc, Generator }
 import ./devices { capture }
 import ./layout { Layout }
@@ -44,4 +45,35 @@ test "a sum with an end-around carry has a rival start" {
 test "two samples leave nearly everything open" {
   expect doubts_about(capture(xmodem, [4, 5]))[..3]
     == [:several_fit, :incomplete_search, :could_be_luck]
+}
+
+type WideSize = Int where 3 <= it <= 8
+type BodySize = Int where 1 <= it <= 12
+
+test "one stray message never gets a wrong CRC settled" (
+  size: WideSize,
+  bits: [u64; 4],
+  reflects: Bool,
+  body_size: BodySize,
+  other_size: BodySize?,
+  stray_size: BodySize,
+) {
+  // Shorter checks are left out, since a stray message would now and then fit one by pure chance.
+  spare = 64 - 8 * size
+  crc = Crc {
+    generator: Generator { width: 8 * size, poly: (bits[0] >> spare) | 1 },
+    init: bits[1] >> spare,
+    reflects_in: reflects,
+    reflects_out: reflects,
+    xorout: bits[2] >> spare,
+  }
+
+  device = Recipe { layout: Layout { size }, algorithm: :crc(crc) }
+  sent = capture(device, List.filled(8, body_size) + [other_size else body_size], bits[3])
+  var rng = random.new(~bits[3])
+  samples = Samples.of(sent.messages + [rng.bytes(stray_size + size)])
+  findings = search(samples, Scope { size, max_head: 0, max_tail: 0 })
+  if findings.fits is [only] and doubts(samples, findings, 10).is_empty() {
+    expect only.holds_for(capture(device, [1, 2, 3, 30]))
+  }
 }
