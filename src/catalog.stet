@@ -79,10 +79,17 @@ pub fn generators_of(width: Width) -> List<Generator> {
   generators
 }
 
+// Whether both init and xorout are ones that could have been guessed.
+pub fn has_customary_start(crc: Crc) -> Bool {
+  name_of(crc) is not none or (is_uniform(crc, crc.init) and is_uniform(crc, crc.xorout))
+}
+
+fn is_uniform(crc: Crc, value: u64) -> Bool { value == 0 or value == crc.generator.ones() }
+
 // Roughly how many bits it takes to write down a CRC's init and xorout: few if they're customary.
 pub fn start_bits(crc: Crc) -> Int {
   if name_of(crc) is not none { return 0 }
   [crc.init, crc.xorout].sum(value => {
-    if value == 0 or value == crc.generator.ones() { 2 } else { crc.generator.width + 1 }
+    if is_uniform(crc, value) { 2 } else { crc.generator.width + 1 }
   })
 }

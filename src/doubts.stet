@@ -1,6 +1,8 @@
 // Decides what the samples leave open. A recipe is only called settled if there's nothing.
+import ./catalog
 import ./samples { Samples }
 import ./search { Findings, Fit }
+import ./starts { lengths_fix_init }
 
 pub type ListSize = Int where 1 <= it
 
@@ -10,6 +12,7 @@ pub type Doubt =
   | could_be_luck
   | one_length
   | open_crc_start
+  | untested_crc_start
   | open_sum_start
   | constant_bytes
 
@@ -17,6 +20,7 @@ pub spec fn is_settled(samples: Samples, findings: Findings) -> Bool {
   findings.fits.size == 1
     and findings.is_complete
     and findings.fits[0].rival is none
+    and untested_length(samples, findings.fits[0]) is none
     and findings.fits[0].spare_bits >= 16
     and any message in samples.messages { message.size != samples.messages[0].size }
 }
@@ -34,12 +38,32 @@ pub fn doubts(samples: Samples, findings: Findings, top: ListSize) -> List<Doubt
   if listed.any(fit => fit.could_be_luck()) { found.push(:could_be_luck) }
   if samples.have_one_length() { found.push(:one_length) }
   if listed.any(fit => fit.rival is not none and is_crc(fit)) { found.push(:open_crc_start) }
+  if listed.first() is some(first) and untested_length(samples, first) is not none {
+    found.push(:untested_crc_start)
+  }
+
   if listed.any(fit => fit.rival is not none and not is_crc(fit)) { found.push(:open_sum_start) }
   if listed.any(a => listed.any(b => skips_a_constant(a, b, samples))) {
     found.push(:constant_bytes)
   }
 
   found
+}
+
+// Returns the length of a sample that's all that separates a CRC's init from its xorout. They were
+// solved to fit it, so it's no test of them, unless they came out as customary ones.
+pub fn untested_length(samples: Samples, fit: Fit) -> Size? {
+  :crc(crc) = fit.recipe.algorithm else return none
+  if fit.rival is not none or catalog.has_customary_start(crc) { return none }
+
+  var counts = Map<Size, Int>()
+  for message in samples.messages { counts.increment(message.size) }
+  for length, count in counts {
+    others = counts.keys().filter(other => other != length)
+    if count == 1 and not lengths_fix_init(crc.generator, others) { return length }
+  }
+
+  none
 }
 
 fn is_crc(fit: Fit) -> Bool { fit.recipe.algorithm is :crc(_) }

@@ -47,6 +47,14 @@ test "two samples leave nearly everything open" {
     == [:several_fit, :incomplete_search, :could_be_luck]
 }
 
+test "a customary start needs one sample of another length, and any other start needs two" {
+  crc = Crc { generator: Generator { width: 16, poly: 0x1021 }, init: 0x1234 }
+  unusual = Recipe { ..xmodem, algorithm: :crc(crc) }
+  expect doubts_about(capture(xmodem, [6, 6, 6, 6, 6, 7])) == []
+  expect doubts_about(capture(unusual, [6, 6, 6, 6, 6, 7])) == [:untested_crc_start]
+  expect doubts_about(capture(unusual, [6, 6, 6, 6, 6, 7, each(5, 7, 9)])) == []
+}
+
 type WideSize = Int where 3 <= it <= 8
 type BodySize = Int where 1 <= it <= 12
 
@@ -73,7 +81,7 @@ test "one stray message never gets a wrong CRC settled" (
   var rng = random.new(~bits[3])
   samples = Samples.of(sent.messages + [rng.bytes(stray_size + size)])
   findings = search(samples, Scope { size, max_head: 0, max_tail: 0 })
-  if findings.fits is [only] and doubts(samples, findings, 10).is_empty() {
-    expect only.holds_for(capture(device, [1, 2, 3, 30]))
-  }
+  fresh = capture(device, [1, 2, 3, 30])
+  is_doubted = not doubts(samples, findings, 10).is_empty()
+  expect is_doubted or findings.fits.all(fit => fit.holds_for(fresh))
 }

@@ -1,4 +1,5 @@
 // The end of a report that isn't settled: what to capture next, and what each recipe predicts.
+import ./doubts { untested_length }
 import ./recipe { Recipe }
 import ./samples { Samples }
 import ./search { Fit }
@@ -22,7 +23,7 @@ pub fn next_sample_text(samples: Samples, listed: [Fit]) -> Text {
   field = contenders(listed)
   recipes = field.map(contender => contender.recipe)
   suggestion = separating_message(samples, recipes) else {
-    request = confirming_message(samples, recipes)
+    request = confirming_message(samples, recipes, untested_length(samples, listed[0]))
     lead = if recipes.size == 1 {
       ""
     } else {

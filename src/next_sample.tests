@@ -34,3 +34,11 @@ test "a request that's unlike the samples says how" {
   expect advice_for(capture(adler, [4, 4, 5, 6, 6, 9]))
     .ends_with("\nMessages as short as the samples didn't separate them.")
 }
+
+test "a start that rests on one sample calls for another of that length" {
+  crc = Crc { generator: Generator { width: 16, poly: 0x1021 }, init: 0x1234 }
+  device = Recipe { layout: Layout { size: 2 }, algorithm: :crc(crc) }
+  lone = each(4, 9)
+  expect advice_for(capture(device, [6, 6, 6, 6, 6, lone]))
+    .starts_with("For more evidence, capture a message of {lone + 2} bytes")
+}

@@ -160,6 +160,10 @@ fn explain(doubt: Doubt) -> Text {
       The samples' lengths can't separate a CRC's init from its xorout. The pairs that are shown
       are only examples. Every pair that fits gives the same checks at these lengths.
       """
+    :untested_crc_start => """
+      The first recipe's init and xorout rest on one sample, the only one of its length. They can
+      be bent to fit even a line that's damaged or cut short. Another of that length will test them.
+      """
     :open_sum_start => """
       With an end-around carry, a sum can start from 0 or from all ones. That only matters when
       every covered byte is 0, or a message has none.

@@ -57,9 +57,20 @@ fn shortfall(crc: Crc, one: Observation) -> u64 {
 fn byte_step(generator: Generator) -> u64 { generator.power_of_x(8) ^ 1 }
 
 // Returns how many pairs of init and xorout give the same checks as any one pair, counting itself.
-pub fn equivalent_pairs(generator: Generator) -> Int {
-  unseen = all_inits(generator).solving(byte_step(generator), 0) else panic("0 is a solution")
-  1 << unseen.free.size
+pub fn equivalent_pairs(generator: Generator) -> Int { 1 << unseen_bits(generator, 1) }
+
+// Whether messages of these lengths say as much about init as any could.
+pub fn lengths_fix_init(generator: Generator, lengths: [Size]) -> Bool {
+  var spacing = 0
+  for length in lengths { spacing = spacing.gcd((length - lengths[0]).abs()) }
+  unseen_bits(generator, spacing) == unseen_bits(generator, 1)
+}
+
+// Returns how many bits of init stay open if lengths only differ by multiples of `spacing` bytes.
+fn unseen_bits(generator: Generator, spacing: Size) -> Size {
+  step = generator.power_of_x(u64(8 * spacing)) ^ 1
+  unseen = all_inits(generator).solving(step, 0) else panic("0 is a solution")
+  unseen.free.size
 }
 
 // Fills in the most customary init and xorout that fit. `blank` has 0 for both.

@@ -94,9 +94,11 @@ proof fn separation_decides(request: Request, a: Recipe, b: Recipe) {
   }
 }
 
-// Returns a message that's no sample's, and is longer if they all have one length.
-pub fn confirming_message(samples: Samples, recipes: [Recipe]) -> Request {
+// Returns a message that's no sample's. Unless a length is wanted, it's as long as the shortest, or
+// longer if they all have one length.
+pub fn confirming_message(samples: Samples, recipes: [Recipe], length: Size? = none) -> Request {
   var rng = random.new(u64(samples.messages.size)), growth = Int(samples.have_one_length())
+  if length is some(wanted) { growth = wanted - samples.shortest().size }
   loop {
     message = template(samples, widest_check(recipes), growth, false)
       .filled(rng.bytes(samples.shortest().size + growth))
