@@ -237,3 +237,31 @@ test "a capture whose last line is cut short doesn't settle a CRC's start" with 
     expect run_command("", input: input).stdout.contains("\nNot settled: ")
   })
 }
+
+test "a longer sample that's suggested has its header where the samples do" with scenarios {
+  // A sequence number, the command 10, a length, that much data and an Adler-32.
+  input = "071000 00380018\n011001 03 003d0016\n091002 a8e8 02b001ac\n041003 5f64d6 033501b1"
+  with_tool(() => {
+    request = requested_bytes(run_command("--size 4", input: input).stdout)
+    expect request.size == 39 and request[1] == "10" and request[2] == "20"
+  })
+}
+
+test "a suggested sample is no longer than its length field can say" with scenarios {
+  with_tool(() => {
+    request = requested_bytes(run_command("", input: "cbee 03 39303603025e\ncbee 00 0301bc").stdout)
+    expect request[2].parse_digits(16) == u64(request.size - 6)
+  })
+}
+
+test "a suggested sample with no data says so in its length field" with scenarios {
+  input = "02 1631 5d47\n03 94e2fe 8276\n04 860397b7 0ad8\n05 743063788a ac0b\n03 000000 ffff"
+  with_tool(() => {
+    expect requested_bytes(run_command("", input: input).stdout) == ["00", "??", "??"]
+  })
+}
+
+fn requested_bytes(text: Str) -> List<Text> {
+  (_, some(rest)) = text.cut_text("such as:\n") else panic("nothing was suggested")
+  rest.lines()[0].words().map(word => copy word)
+}
