@@ -1,6 +1,7 @@
 import ./cyclic { Crc, Generator }
 import ./devices { capture }
 import ./layout { Layout }
+import ./recipe { Algorithm }
 import ./running { Running }
 import ./search { Scope, search }
 import ./sums { Sum }
@@ -100,5 +101,83 @@ test "no capture that matches the request fits both of two short checks, beside 
   for byte in 0..256 {
     sent = concat([request.given(), [u8(byte)]])
     expect not (xor.reproduces(sent) and sum.reproduces(sent))
+  }
+}
+
+type Field = fixed(u8) | varying | length(offset: LengthOffset)
+type LengthOffset = Int where 0 <= it <= 250
+type Fields = List<Field> where it.size <= 4
+
+// A device's frames have these fields before and after their data, and then the check.
+data Format { header: Fields, trailer: List<u8?> } where trailer.size <= 2
+
+// What each byte before the check has to be, or none if it may be anything.
+fn Format.pattern(self, data_size: Size) -> List<Int?> {
+  var pattern = List<Int?>()
+  for field in @header {
+    pattern.push(match field {
+      :fixed(byte) => Int(byte)
+      :varying => none
+      :length(offset) => offset + data_size
+    })
+  }
+
+  pattern.grow_by(data_size, none)
+  pattern + @trailer.map(field => field.map(byte => Int(byte)))
+}
+
+fn Format.allows(self, request: Request, check_size: Size) -> Bool {
+  data_size = request.message.size - @header.size - @trailer.size - check_size
+  for at, wanted in @pattern(data_size).first_items(request.given().size) {
+    if wanted is some(value) and request.given()[at] != value { return false }
+  }
+
+  true
+}
+
+test "a request keeps to the device's frame format" (
+  format: Format,
+  has_empty_sample: Bool,
+  seed: u64,
+) {
+  // Between them, these call for a similar message, a longer one, a far longer one and an empty
+  // one.
+  wide = Adder { word: :byte, bits: 16, carry: :dropped }
+  carried = Adder { word: :byte, bits: 8, carry: :added_back }
+  pairs: List<(CheckSize, Algorithm, Algorithm)> = [
+    (1, :xor(0), :xor(1)),
+    (4, running_sum(wide).algorithm, running_sum(Adder { ..wide, carry: :adler }).algorithm),
+    (3, :sum(Sum { adder: wide }), :sum(Sum { adder: Adder { ..wide, bits: 24 } })),
+    (
+      2,
+      :running(Running { adder: carried, first_start: 255 }),
+      :running(Running { adder: carried, first_start: 255, second_start: 255 }),
+    ),
+  ]
+
+  var rng = random.new(seed)
+  for (size, algorithm, other) in pairs {
+    layout = Layout { size, head: format.header.size, tail: format.trailer.size }
+    device = Recipe { layout, algorithm }
+    var messages = List<List<u8>>()
+    for data_size in [Int(not has_empty_sample), 2, 3, 4, 4, 5, 5, 5] {
+      var message = rng.bytes(layout.overhead() + data_size)
+      for at, wanted in format.pattern(data_size) {
+        if wanted is some(value) { message[at] = u8(value) }
+      }
+
+      messages.push(device.signed(message))
+    }
+
+    samples = Samples.of(messages)
+    expect format.allows(confirming_message(samples, [device]), size)
+    expect format.allows(confirming_message(samples, [device], samples.longest().size), size)
+
+    suggestion = separating_message(samples, [device, Recipe { layout, algorithm: other }]) else {
+      expect format.header.any(field => field is :length(_))  // It may leave too little room.
+      continue
+    }
+
+    expect suggestion.departure != :constants_changed and format.allows(suggestion.request, size)
   }
 }
