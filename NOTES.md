@@ -41,7 +41,8 @@
   carry that doesn't start from 0 is shown as an inverted sum modulo 255 or 65535, from one less.
 - Pairs of init and xorout that agree on every possible message count as one recipe.
 - A suggested sample keeps the bytes that are the same in every sample, and keeps a one-byte length
-  field right, unless only changing them separates the recipes. The report then says so.
+  field right, unless only changing them separates the recipes. The report then says so. It's never
+  longer than that field can count. Samples of one length can't show such a field, so it's left as is.
 - In a sample that's to separate recipes, `??` stands over the longest check among the first recipe
   and those that it's separated from. Whatever is sent there rules out the first or one of those.
 - The same input always gives the same report.

@@ -51,12 +51,13 @@ pub fn separating_message(samples: Samples, recipes: [Recipe]) -> Suggestion? {
   }
 
   for departure in Departure.all {
-    messages = departure.growths.flat_map(growth => {
+    messages = departure.growths.flat_map(wanted => {
+      growth = countable_growth(samples, wanted)
       base = template(samples, widest_check(recipes), growth, departure.frees_constants)
       match departure {
         :similar | :longer | :constants_changed => trials(base, recipes)
         :swept => sweeps(base, recipes)
-        :emptied => without_covered_bytes(base, recipes)
+        :emptied => without_covered_bytes(samples, recipes)
       }
     })
 
@@ -94,15 +95,16 @@ proof fn separation_decides(request: Request, a: Recipe, b: Recipe) {
   }
 }
 
-// Returns a message that's no sample's. Unless a length is wanted, it's as long as the shortest, or
-// longer if they all have one length.
+// Returns a message that's no sample's, if its length field has room for one. Unless a length is
+// wanted, it's as long as the shortest, or longer if they all have one length.
 pub fn confirming_message(samples: Samples, recipes: [Recipe], length: Size? = none) -> Request {
   var rng = random.new(u64(samples.messages.size)), growth = Int(samples.have_one_length())
   if length is some(wanted) { growth = wanted - samples.shortest().size }
   loop {
     message = template(samples, widest_check(recipes), growth, false)
       .filled(rng.bytes(samples.shortest().size + growth))
-    if not samples.messages.has(recipes[0].signed(message)) {
+    is_longest = countable_growth(samples, growth + 1) == growth
+    if is_longest or not samples.messages.has(recipes[0].signed(message)) {
       return Request { message, open_size: widest_check(recipes) }
     }
 
@@ -118,35 +120,53 @@ fn ending_count(recipes: [Recipe], message: [u8]) -> Size {
   Set.of(recipes.map(recipe => recipe.signed(message))).size
 }
 
-// Lengthens the shortest sample after its last byte that varies, and keeps a length field right.
+// Lengthens the shortest sample. A byte that's fixed keeps its distance from the start, from the
+// end or from both, whichever the samples show, and a length field is kept right.
 fn template(samples: Samples, check_size: Size, growth: Size, frees_constants: Bool) -> Template {
-  var bytes = copy samples.shortest(), is_free = List.filled(bytes.size, false)
-  data_size = bytes.size - check_size
-  var last_varying: Size? = none
-  for at in 0..data_size {
-    if samples.agree_at(at) or samples.agree_before_last(bytes.size - 1 - at) {
-      is_free[at] = frees_constants
-    } else if is_length_field(samples, at) {
-      bytes[at] = bytes[at] +% u8.wrap(growth)
-      is_free[at] = frees_constants
-    } else {
-      is_free[at] = true
-      last_varying = at
-    }
-  }
+  shortest = samples.shortest()
+  data_size = shortest.size - check_size
+  from_start = List.filled_by(shortest.size, at => samples.agree_at(at))
+  from_end = List.filled_by(shortest.size, at => samples.agree_before_last(shortest.size - 1 - at))
 
+  // Samples of one length don't show where they'd grow, so it's taken to be after what varies.
+  is_gap_guessed = samples.have_one_length()
+  last_varying = from_start[..data_size].find_last_where(is_fixed => not is_fixed)
   gap = last_varying.map(at => at + 1) else data_size
-  for _ in 0..growth {
-    bytes.insert(gap, 0)
-    is_free.insert(gap, true)
+
+  var fixed = Map<Size, u8>()
+  for at, byte in shortest {
+    if from_end[at] and not (is_gap_guessed and at < gap) { fixed[at + growth] = byte }
+    if from_start[at] and not (is_gap_guessed and at >= gap) { fixed[at] = byte }
   }
 
-  Template { bytes, is_free }
+  for at in length_fields(samples) { fixed[at] = u8(shortest[at] + growth) }
+
+  grown = concat([shortest[..gap], List.filled(growth, u8(0)), shortest[gap..]])
+  Template {
+    bytes: List.filled_by(grown.size, at => fixed.get(at) else grown[at]),
+    is_free: List.filled_by(grown.size, at => {
+      at < data_size + growth and (frees_constants or not fixed.has(at))
+    }),
+  }
 }
 
-fn is_length_field(samples: Samples, at: Size) -> Bool {
-  offset = samples.shortest()[at] - samples.shortest().size
-  samples.messages.all(message => message[at] - message.size == offset)
+// Returns where each byte is that goes up by one as the samples' length does.
+fn length_fields(samples: Samples) -> List<Size> {
+  var found = List<Size>()
+  if samples.have_one_length() { return found }
+  for at, byte in samples.shortest() {
+    offset = byte - samples.shortest().size
+    if samples.messages.all(message => message[at] - message.size == offset) { found.push(at) }
+  }
+
+  found
+}
+
+// Returns as much of the growth as every length field can count.
+fn countable_growth(samples: Samples, wanted: Size) -> Size {
+  var growth = wanted
+  for at in length_fields(samples) { growth = min(growth, 255 - samples.shortest()[at]) }
+  growth
 }
 
 fn Template.filled(self, filler: [u8]) -> List<u8> {
@@ -186,11 +206,18 @@ fn is_byte_sum_with_carry(recipe: Recipe) -> Bool {
 }
 
 // Some starts of a running sum only show when nothing is added to them. Every recipe needs room to
-// make a prediction, so there may be no such message.
-fn without_covered_bytes(template: Template, recipes: [Recipe]) -> List<List<u8>> {
+// make a prediction, and a length field can't go below 0, so there may be no such message.
+fn without_covered_bytes(samples: Samples, recipes: [Recipe]) -> List<List<u8>> {
   layout = recipes[0].layout
   if recipes.any(recipe => recipe.layout.overhead() > layout.overhead()) { return [] }
-  [concat([template.bytes[..layout.head], template.bytes.last_items(layout.tail + layout.size)])]
+
+  shortest = samples.shortest()
+  var message = concat([shortest[..layout.head], shortest.last_items(layout.tail + layout.size)])
+  for at in length_fields(samples).filter(at => at < layout.head) {
+    message[at] = u8.of(shortest[at] - layout.covered(shortest).size) else return []
+  }
+
+  [message]
 }
 
 // A remainder and an end-around carry differ only where the remainder is 0, which a random message
