@@ -1,0 +1,24 @@
+#!/usr/bin/env python3
+"""Long logs whose lines differ only in bytes that may be skipped take seconds at most.
+
+They say no more than one sample does, so thousands of recipes fit them.
+"""
+import os
+import subprocess
+
+POLL = "01030000000a"
+MODBUS = "init=0xFFFF xorout=0x0000 (CRC-16/MODBUS)"
+
+for line, expected in [
+    ("{:08x}" + POLL + "c5cd", f"1. skips the first 4 bytes: {MODBUS}"),
+]:
+    text = "\n".join(line.format(37 * at) for at in range(100_000))
+    report = subprocess.run(
+        [os.environ["PROGRAM"], "--max-tail", "3"],
+        input=text,
+        capture_output=True,
+        text=True,
+        check=True,
+        timeout=20,
+    ).stdout
+    assert report.startswith("Read 100,000 samples") and expected in report, report
