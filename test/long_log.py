@@ -4,15 +4,20 @@
 They say no more than one sample does, so thousands of recipes fit them.
 """
 import os
+import random
 import subprocess
 
 POLL = "01030000000a"
 MODBUS = "init=0xFFFF xorout=0x0000 (CRC-16/MODBUS)"
 
+rng = random.Random(1)
 for line, expected in [
     ("{:08x}" + POLL + "c5cd", f"1. skips the first 4 bytes: {MODBUS}"),
+    (POLL + "{:06x}c5cd", f"1. skips the 3 bytes before the check: {MODBUS}"),
+    ("{:06x}" + POLL + "{:06x}c5cd", f"the first 3 bytes and the 3 bytes before the check: {MODBUS}"),
+    ("{:08x}" + "00" * 60, "Not settled"),
 ]:
-    text = "\n".join(line.format(37 * at) for at in range(100_000))
+    text = "\n".join(line.format(37 * at, rng.getrandbits(24)) for at in range(100_000))
     report = subprocess.run(
         [os.environ["PROGRAM"], "--max-tail", "3"],
         input=text,
