@@ -26,6 +26,19 @@ pub fn Layout.covered(self, message: [u8]) -> [u8] {
   message[@head..message.size - @size - @tail]
 }
 
+// Returns the message with zeros for the bytes that are skipped.
+pub fn Layout.blanked(self, message: [u8]) -> List<u8> {
+  require message.size >= @overhead()
+  claim result.size == message.size
+  claim @covered(result) == @covered(message)
+  claim result[message.size - @size..] == message[message.size - @size..]
+
+  var blank = copy message
+  blank[..@head].fill(0)
+  blank[message.size - @size - @tail..message.size - @size].fill(0)
+  blank
+}
+
 pub fn Layout.observe(self, message: [u8]) -> Observation {
   require message.size >= @overhead()
 

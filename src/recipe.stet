@@ -40,6 +40,11 @@ pub fn Recipe.reproduces(self, message: [u8]) -> Bool {
   message.size >= @layout.overhead() and message.ends_with(@check_bytes(message))
 }
 
+pub proof fn skipped_bytes_are_ignored(recipe: Recipe, message: [u8]) {
+  require message.size >= recipe.layout.overhead()
+  claim recipe.reproduces(recipe.layout.blanked(message)) == recipe.reproduces(message)
+}
+
 test "a recipe reproduces only the right check, of a message that's long enough" {
   recipe = Recipe { layout: Layout { size: 1, head: 1, tail: 1 }, algorithm: :xor(0) }
   expect recipe.reproduces([9, 1, 2, 9, 3]) and recipe.reproduces([9, 9, 0])

@@ -4,10 +4,12 @@ import ./crc_search { solve_crcs }
 import ./evidence { convincing_bits, description_bits, predicted_bits }
 import ./implication { implies, implies_apart_from_start }
 import ./layout { ByteOrder, CheckSize, Layout, Observation, Solved, max_check_size }
-import ./recipe { Algorithm, Recipe }
+import ./recipe { Algorithm, Recipe, skipped_bytes_are_ignored }
 import ./running { solve_running }
 import ./samples { Samples }
 import ./sums
+
+const screening_count = 32
 
 // Which layouts to try.
 pub data Scope { size: CheckSize? = none, max_head: Size = 8, max_tail: Size = 2 }
@@ -59,7 +61,10 @@ spec fn is_kept_or_implied(fit: Fit, kept: [Fit]) -> Bool {
 
 // It may use no port, so neither a clock nor chance can change what it finds.
 pub fn search(samples: Samples, scope: Scope) -> Findings uses nothing {
-  claim every fit in result.fits { fit.holds_for(samples) }
+  claim every fit in result.fits {
+    if fit.holds_for(samples) returns holds { holds }
+  }
+
   claim every layout: Layout {
     if scope.includes(layout, samples) { result.accounts_for(solve_layout(samples, layout)) }
   }
@@ -68,9 +73,6 @@ pub fn search(samples: Samples, scope: Scope) -> Findings uses nothing {
   var found = parts.flat_map(part => part.fits)
   found.sort_by_int(fit => -fit.spare_bits)
   fits = without_fragments(found)
-
-  // The solvers' algebra isn't trusted: each recipe is run on the whole messages.
-  if not fits.all(fit => fit.holds_for(samples)) { panic("a solver's recipe doesn't fit") }
   Findings {
     fits,
     is_complete: parts.all(part => part.is_complete),
@@ -81,6 +83,7 @@ pub fn search(samples: Samples, scope: Scope) -> Findings uses nothing {
 // The fits come most plausible first, so a fragment comes after the check that it's part of.
 fn without_fragments(found: [Fit]) -> List<Fit> {
   claim every fit in found { is_kept_or_implied(fit, result) }
+  claim every fit in result { found.has(fit) }
 
   var kept = List<Fit>(), convincing = List<Fit>()
   for at, fit in found {
@@ -141,7 +144,65 @@ spec fn comes_before(layout: Layout, size: Int, tail: Int, head: Int) -> Bool {
 
 // All that the solvers find for one layout.
 pub fn solve_layout(samples: Samples, layout: Layout) -> Findings {
-  seen = samples.messages.map(message => layout.observe(message))
+  claim every fit in result.fits {
+    if fit.holds_for(samples) returns holds { holds }
+  }
+
+  // A few samples rule out most layouts, which saves going through a long capture for each.
+  if samples.messages.size > screening_count {
+    screened = run_solvers(samples.messages[..screening_count], layout)
+    if screened.fits.is_empty() and screened.is_complete { return screened }
+  }
+
+  // A log may repeat one frame with a new timestamp each time, and thousands of recipes fit that.
+  different = Samples.of(samples.messages.map(message => layout.blanked(message))) catch _ {
+    panic("there's a sample")
+  }
+
+  findings = run_solvers(different.messages, layout)
+
+  // The solvers' algebra isn't trusted: each recipe is run on the messages.
+  if not findings.fits.all(fit => fit.holds_for(different)) {
+    panic("a solver's recipe doesn't fit")
+  }
+
+  prove every fit in findings.fits {
+    if fit.holds_for(samples) returns holds { holds }
+  } by {
+    holds_without_blanks(fit, samples, different)
+  }
+
+  findings
+}
+
+proof fn holds_without_blanks(fit: Fit, samples: Samples, blanked: Samples) {
+  require if fit.rival is some(rival) { rival.layout == fit.recipe.layout }
+  require every message in samples.messages {
+    message.size >= fit.recipe.layout.overhead()
+      and blanked.messages.has(fit.recipe.layout.blanked(message))
+  }
+
+  require fit.holds_for(blanked)
+  claim if fit.holds_for(samples) returns holds { holds }
+
+  prove every message in samples.messages { fit.recipe.reproduces(message) } by {
+    skipped_bytes_are_ignored(fit.recipe, message)
+  }
+
+  if fit.rival is some(rival) {
+    prove every message in samples.messages { rival.reproduces(message) } by {
+      skipped_bytes_are_ignored(rival, message)
+    }
+  }
+}
+
+// The messages come shortest first.
+fn run_solvers(messages: [List<u8>], layout: Layout) -> Findings {
+  claim every fit in result.fits {
+    fit.recipe.layout == layout and if fit.rival is some(rival) { rival.layout == layout }
+  }
+
+  seen = messages.map(message => layout.observe(message))
   var solutions = List<Solved<Algorithm>>()
   if layout.size == 1 and sums.solve_xor(seen) is some(start) {
     solutions.push(Solved { chosen: :xor(start) })

@@ -146,3 +146,13 @@ test "a fit doesn't hold if its recipe or its rival misses one sample" {
   expect not Fit { recipe: wrong, rival: none, spare_bits }.holds_for(more)
   expect not Fit { recipe: right, rival: wrong, spare_bits }.holds_for(more)
 }
+
+test "every line of a long capture counts, however many before it are alike" {
+  recipe = Recipe { layout: Layout { size: 1, head: 1, tail: 1 }, algorithm: byte_sum }
+  repeats = List.filled_by(100, at => recipe.signed([u8.wrap(at), 5, 6, u8.wrap(7 * at), 0]))
+  is_right = each(true, false)
+  samples = Samples.of(repeats + [[9, 1, 2, 3, 9, if is_right { 6 } else { 7 }]])
+  fits = search(samples, Scope { size: 1 }).fits
+  expect fits.any(fit => fit.recipe == recipe) == is_right
+  expect fits.all(fit => fit.holds_for(samples))
+}
