@@ -265,3 +265,21 @@ fn requested_bytes(text: Str) -> List<Text> {
   (_, some(rest)) = text.cut_text("such as:\n") else panic("nothing was suggested")
   rest.lines()[0].words().map(word => copy word)
 }
+
+test "a terminator that was left on isn't settled as part of a CRC" with scenarios {
+  // Each has a CRC-32/ISO-HDLC, and then CR LF.
+  input = """
+    3feb3c 1f2d9342 0d0a
+    50b797 3ac91256 0d0a
+    4a9b528b 2a554cd6 0d0a
+    69636321 d63a422f 0d0a
+    a461b55eea 6a196d67 0d0a
+    fd809a9a79 e4432cc9 0d0a
+    a6342fa0b294 79349e2a 0d0a
+    d97fc610089b 3449751f 0d0a
+    """
+
+  with_tool(() => {
+    expect run_command("", input: input).stdout.contains("\nNot settled: ")
+  })
+}
