@@ -1,7 +1,7 @@
 import random
-import ./cyclic { Crc, Generator }
+import ./cyclic { Crc, Generator, Width }
 import ./devices { capture }
-import ./layout { Layout }
+import ./layout { ByteOrder, Layout }
 import ./recipe { Recipe }
 import ./search { Scope, search }
 import ./sums { Adder, Sum }
@@ -84,4 +84,40 @@ test "one stray message never gets a wrong CRC settled" (
   fresh = capture(device, [1, 2, 3, 30])
   is_doubted = not doubts(samples, findings, 10).is_empty()
   expect is_doubted or findings.fits.all(fit => fit.holds_for(fresh))
+}
+
+test "frames that end in a terminator are never settled" (
+  width: Width,
+  bits: [u64; 4],
+  reflects: Bool,
+  terminator: (u8?, u8),
+) {
+  spare = 64 - width
+  crc = Crc {
+    generator: Generator { width, poly: (bits[0] >> spare) | 1 },
+    init: bits[1] >> spare,
+    reflects_in: reflects,
+    reflects_out: reflects,
+    xorout: bits[2] >> spare,
+  }
+
+  order = if reflects { ByteOrder.low_first } else { ByteOrder.high_first }
+  device = Recipe { layout: Layout { size: width.ceil_div(8), order }, algorithm: :crc(crc) }
+  var ending: List<u8> = [terminator.1]
+  if terminator.0 is some(byte) { ending.push(byte) }
+  expect not is_settled_with_ending(device, ending, bits[3])
+}
+
+test "nor is a terminator taken for the high byte of a sum" {
+  sum = Sum { adder: Adder { word: :byte, bits: 16, carry: :dropped } }
+  device = Recipe { layout: Layout { size: 2, order: :low_first }, algorithm: :sum(sum) }
+  expect is_settled_with_ending(device, [], 1)
+  expect not is_settled_with_ending(device, each("\r", "\r\n", "~"), 1)
+}
+
+fn is_settled_with_ending(device: Recipe, ending: [u8], seed: u64) -> Bool {
+  sent = capture(device, List.filled_by(24, at => 6 + at % 4), seed)
+  samples = Samples.of(sent.messages.map(message => concat([message, ending])))
+  findings = search(samples, Scope { max_head: 0, max_tail: 0 })
+  not findings.fits.is_empty() and doubts(samples, findings, 10).is_empty()
 }
