@@ -31,6 +31,8 @@
   customary ones come first. One with fewer than 16 bits to spare is marked "could be luck".
 - A CRC isn't settled while just one sample separates its init from its xorout, since they can be
   bent to fit a damaged line. One is enough if they're a well-known pair, or each is 0 or all ones.
+- Nothing is settled while every sample ends in the same byte, which may be a terminator. The
+  exception is 00 or FF as the top byte of a sum that's wider than its words.
 - A shorter check that a longer one implies, such as the low byte of a 16-bit sum, is mentioned but
   not listed, once the longer one has 16 more bits to spare. `--size` lists it. It has to be implied
   for every possible message, or if both have an open start, for every one of the samples' lengths.

@@ -15,12 +15,14 @@ pub type Doubt =
   | untested_crc_start
   | open_sum_start
   | constant_bytes
+  | possible_terminator
 
 pub spec fn is_settled(samples: Samples, findings: Findings) -> Bool {
   findings.fits.size == 1
     and findings.is_complete
     and findings.fits[0].rival is none
     and untested_length(samples, findings.fits[0]) is none
+    and not may_end_in_terminator(samples, findings.fits[0])
     and findings.fits[0].spare_bits >= 16
     and any message in samples.messages { message.size != samples.messages[0].size }
 }
@@ -47,6 +49,10 @@ pub fn doubts(samples: Samples, findings: Findings, top: ListSize) -> List<Doubt
     found.push(:constant_bytes)
   }
 
+  if listed.first() is some(first) and may_end_in_terminator(samples, first) {
+    found.push(:possible_terminator)
+  }
+
   found
 }
 
@@ -64,6 +70,17 @@ pub fn untested_length(samples: Samples, fit: Fit) -> Size? {
   }
 
   none
+}
+
+// Fixed bytes after a check can pass for its end, with another start or xorout. But the top byte of
+// a sum that's wider than its words is expected to stay at 0, or at FF if it's negated.
+fn may_end_in_terminator(samples: Samples, fit: Fit) -> Bool {
+  layout = fit.recipe.layout
+  is_unreached_top = fit.recipe.algorithm is :sum(sum)
+    and sum.adder.word.size < layout.size
+    and layout.order is :low_first
+    and samples.shortest().last() is some(0 | 0xff)
+  samples.messages.size > 1 and samples.agree_before_last(0) and not is_unreached_top
 }
 
 fn is_crc(fit: Fit) -> Bool { fit.recipe.algorithm is :crc(_) }

@@ -1,7 +1,7 @@
 import random
 import ./cyclic { Crc, Generator, Width }
 import ./devices { capture }
-import ./layout { ByteOrder, Layout }
+import ./layout { ByteOrder, CheckSize, Layout }
 import ./recipe { Recipe }
 import ./search { Scope, search }
 import ./sums { Adder, Sum }
@@ -105,7 +105,9 @@ test "frames that end in a terminator are never settled" (
   device = Recipe { layout: Layout { size: width.ceil_div(8), order }, algorithm: :crc(crc) }
   var ending: List<u8> = [terminator.1]
   if terminator.0 is some(byte) { ending.push(byte) }
-  expect not is_settled_with_ending(device, ending, bits[3])
+
+  // Only its own size is searched, since x^63 + 1 has thousands of shorter checks to set aside.
+  expect not is_settled_with_ending(device, ending, bits[3], device.layout.size)
 }
 
 test "nor is a terminator taken for the high byte of a sum" {
@@ -115,9 +117,14 @@ test "nor is a terminator taken for the high byte of a sum" {
   expect not is_settled_with_ending(device, each("\r", "\r\n", "~"), 1)
 }
 
-fn is_settled_with_ending(device: Recipe, ending: [u8], seed: u64) -> Bool {
+fn is_settled_with_ending(
+  device: Recipe,
+  ending: [u8],
+  seed: u64,
+  size: CheckSize? = none,
+) -> Bool {
   sent = capture(device, List.filled_by(24, at => 6 + at % 4), seed)
   samples = Samples.of(sent.messages.map(message => concat([message, ending])))
-  findings = search(samples, Scope { max_head: 0, max_tail: 0 })
+  findings = search(samples, Scope { size, max_head: 0, max_tail: 0 })
   not findings.fits.is_empty() and doubts(samples, findings, 10).is_empty()
 }

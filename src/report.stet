@@ -172,5 +172,9 @@ fn explain(doubt: Doubt) -> Text {
       Some bytes are the same in every sample, so they may be covered or not: another starting
       value makes up the difference. That only matters if those bytes can change.
       """
+    :possible_terminator => """
+      Every sample ends in the same byte. If that's a terminator and not part of the check, what's
+      shown is wrong: remove it from the samples, and try again.
+      """
   }
 }
