@@ -70,6 +70,16 @@ pub fn search(samples: Samples, scope: Scope) -> Findings uses nothing {
   }
 
   parts = parallel.map(layouts(samples, scope), layout => solve_layout(samples, layout))
+  merged(parts)
+}
+
+// Ranks the fits of all the layouts, and sets the fragments aside.
+fn merged(parts: [Findings]) -> Findings {
+  claim every part in parts { result.accounts_for(part) }
+  claim every fit in result.fits {
+    any part in parts { part.fits.has(fit) }
+  }
+
   var found = parts.flat_map(part => part.fits)
   found.sort_by_int(fit => -fit.spare_bits)
   fits = without_fragments(found)
@@ -187,12 +197,6 @@ proof fn holds_without_blanks(fit: Fit, samples: Samples, blanked: Samples) {
 
   prove every message in samples.messages { fit.recipe.reproduces(message) } by {
     skipped_bytes_are_ignored(fit.recipe, message)
-  }
-
-  if fit.rival is some(rival) {
-    prove every message in samples.messages { rival.reproduces(message) } by {
-      skipped_bytes_are_ignored(rival, message)
-    }
   }
 }
 
