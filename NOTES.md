@@ -9,6 +9,15 @@
 - A rival that only a huge message could rule out still stands in the way of "Settled", by rule 3.
   So a 24- or 32-bit sum may stay unsettled beside a shorter check, until a sample of 64 KB or more
   reaches its top bytes. `--size` settles it. Should messages that long be discounted?
+- Data that repeats can pass for a longer check, and hide the real one. With frames `AA v v v` and
+  an XOR, 30 CRCs are listed, and the XOR is only counted as implied. It isn't called settled, and
+  `--size 1` shows it. Should implied checks be listed until something is settled?
+- "Any of these may do", after a suggested sample, can take in a shorter check that explains only
+  part of the real one, such as the low byte of a 16-bit sum. Should it name the recipes it means?
+- `01 -- 03` is read as two bytes, though a sniffer may write `--` for a byte that it missed. Should
+  such a line be refused, by rule 5?
+- SPEC.md says "in seconds", but eight samples of 32 KB take over a minute. Do messages that long
+  have to be quick?
 
 ## Rules that must always hold
 1. Every recipe that I'm shown reproduces the check bytes of every one of my samples, exactly.

@@ -76,8 +76,9 @@ The rules are numbered as in NOTES.md. The proofs are about runs that finish wit
 
 **Checked on every run.** It's proved that neither check can be skipped.
 
-- Each recipe, and each alternative start, is run on every sample before it's reported. The program
-  stops rather than print one that doesn't match (rule 1).
+- Each recipe, and each alternative start, is run on the samples before it's reported. The program
+  stops rather than print one that doesn't match (rule 1). Samples that differ only in bytes that it
+  skips are run once, which is proved to stand for them all.
 - A message is only suggested to separate recipes after it has been tried on them (rule 4).
 
 **Proved**
@@ -85,8 +86,8 @@ The rules are numbered as in NOTES.md. The proofs are about runs that finish wit
 | Rule | What's proved | Where the proof stops |
 |-|-|-|
 | 2 | Every layout within the options that the samples have room for is given to the solvers. Each fit that they return is kept, or is set aside for a longer one that's kept. If the samples leave a CRC's polynomial open, the solver says so, and what any layout leaves unfinished is among the doubts. | That the solvers miss nothing, that a layout passes on all their answers, and that the doubts are printed. |
-| 3 | The verdict begins with "Settled" exactly when one fit is kept, it has no alternative start and 16 or more bits to spare, the search was complete, and the samples have more than one length. Then any other fit that the solvers returned has no alternative start either, and passed the test for being implied by that one. | That this test is right, the count of spare bits, and that the solvers notice every alternative start. |
-| 4 | For the first recipe and at least one other, both checks lie within the `??`, and no message that matches the request fits both, whatever is in the `??`. | That a request is found when one exists, and how it and the predictions are printed. It needn't separate every pair that's listed. |
+| 3 | The verdict begins with "Settled" exactly when one fit is kept, it has no alternative start and 16 or more bits to spare, the search was complete, the samples have more than one length, and neither a start that rests on one sample nor a terminator is suspected. Then any other fit that the solvers returned has no alternative start either, and passed the test for being implied by that one. | That this test is right, the count of spare bits, how those two suspicions arise, and that the solvers notice every alternative start. |
+| 4 | For the first recipe and at least one other, both checks lie within the `??`, and no message that matches the request fits both, whatever is in the `??`. | That a request is found when one exists, that it keeps to the device's frame format, and how it and the predictions are printed. It needn't separate every pair that's listed. |
 | 5 | If the input is accepted, every line was readable and its message is a sample, no sample came from anywhere else, and no line has a carriage return inside it. A refusal's number is that of a line that's at fault. Reading has no index or arithmetic that can panic. | How one line's hex is read. |
 
 It's also proved that the report that's written is the one on what the search found in the samples
@@ -100,5 +101,6 @@ the rest of the report's wording. The tests include:
   generated parameters (src/promised.tests, src/search.tests);
 - published check values, plain versions of the algebra, and a plain reader of hex lines;
 - the test for an implied check, against a search for a message that refutes it;
+- generated captures with a stray message or a terminator, and requests for generated frame formats;
 - a Python script that follows the printed recipes and requests for 300 made-up devices;
 - the built program's exit codes, and that its report is the same on any number of cores.
