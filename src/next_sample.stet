@@ -3,7 +3,7 @@ import ./doubts { untested_length }
 import ./recipe { Recipe }
 import ./samples { Samples }
 import ./search { Fit }
-import ./suggest { Request, confirming_message, separating_message, widest_check }
+import ./suggest { Departure, Request, confirming_message, separating_message, tried, widest_check }
 import ./wording { bytes_text }
 
 // A listed recipe or its rival, with the number that the report gives it.
@@ -33,15 +33,50 @@ pub fn next_sample_text(samples: Samples, listed: [Fit]) -> Text {
     return "{lead}For more evidence, {request_text(request, field)}"
   }
 
-  caution = match suggestion.departure {
+  "To separate them, {request_text(suggestion.request, field)}{caution(suggestion.departure)}"
+}
+
+// Says how a request is unlike the samples, and what's left if the device can't send it.
+fn caution(departure: Departure) -> Text {
+  match departure {
     :similar | :swept => ""
     :longer => "\nMessages as short as the samples didn't separate them."
     :emptied =>
       "\nThat has no covered bytes. If the device never sends such a message, any of these may do."
     :constants_changed => "\nThat changes bytes that are fixed in the samples. Nothing gentler that was tried\nseparates the recipes, so if the device never changes them, any of these may do."
   }
+}
 
-  "To separate them, {request_text(suggestion.request, field)}{caution}"
+spec fn says_may_do(text: Str, recipe: Recipe) -> Bool {
+  text.ends_with("any of these may do.")
+    or text.ends_with("any with a check of {bytes_text(recipe.layout.size)} may do.")
+}
+
+// The harm to rule out is an engineer who picks a recipe that may do, and has frames refused.
+pub proof fn what_may_do_agrees(
+  samples: Samples,
+  recipes: [Recipe],
+  picked: Recipe,
+  way: Departure,
+  message: List<u8>,
+) {
+  require recipes.has(picked), not way.frees_constants
+  require separating_message(samples, recipes) is some(suggestion)
+    and says_may_do(caution(suggestion.departure), picked)
+  require tried(samples, recipes, way).has(message)
+  claim picked.check_bytes(message) == recipes[0].check_bytes(message)
+
+  suggestion = separating_message(samples, recipes) else return
+  promise_is_spelled(caution(suggestion.departure), picked)
+  prove suggestion.departure.frees_constants and picked.layout.size == recipes[0].layout.size
+  prove Departure.all[..Int(suggestion.departure)].has(way)
+}
+
+// One letter is enough to tell which promise a text ends in: the t of "these", or the digit.
+proof fn promise_is_spelled(text: Str, recipe: Recipe) {
+  require says_may_do(text, recipe)
+  claim text[text.size - 13] == 't'
+    or text[text.size - 13 - min(recipe.layout.size, 2)] == '0' + recipe.layout.size
 }
 
 fn request_text(request: Request, field: [Contender]) -> Text {

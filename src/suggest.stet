@@ -40,42 +40,81 @@ data Template { bytes: List<u8>, is_free: List<Bool> }
 // Whichever of the two the device follows, what it sends doesn't fit the other. Different endings
 // aren't enough for that, since a short check may fit the end of a longer one.
 fn separates(message: [u8], a: Recipe, b: Recipe) -> Bool {
+  claim if not result { agree_if_one_size(message, a, b) }
+
   not b.reproduces(a.signed(message)) and not a.reproduces(b.signed(message))
 }
 
-// Returns the gentlest kind of message that separates the first recipe from another. Of those that
-// were tried, it's the one that does so for the most. Each recipe has to fit the samples.
+// Returns the gentlest kind of message that separates the first recipe from another. Each recipe
+// has to fit the samples.
 pub fn separating_message(samples: Samples, recipes: [Recipe]) -> Suggestion? {
   claim if result is some(suggestion) {
     any other in recipes { suggestion.request.decides_between(recipes[0], other) }
   }
 
-  for departure in Departure.all {
-    messages = departure.growths.flat_map(wanted => {
-      growth = countable_growth(samples, wanted)
-      base = template(samples, widest_check(recipes), growth, departure.frees_constants)
-      match departure {
-        :similar | :longer | :constants_changed => trials(base, recipes)
-        :swept => sweeps(base, recipes)
-        :emptied => without_covered_bytes(samples, recipes)
-      }
-    })
+  claim if result is some(suggestion) {
+    every gentler in Departure.all[..Int(suggestion.departure)] {
+      agree_with_first(tried(samples, recipes, gentler), recipes)
+    }
+  }
 
-    best = messages.min_by(message => {
-      separated = recipes.count(other => separates(message, recipes[0], other))
-      (-separated, -ending_count(recipes, message))
-    }) else continue
+  for at, departure in Departure.all {
+    invariant every gentler in Departure.all[..at] {
+      agree_with_first(tried(samples, recipes, gentler), recipes)
+    }
 
-    // If more were left open than one of the pair's checks, the rest would be data, and other data
-    // might not separate them.
-    separated = recipes.filter(other => separates(best, recipes[0], other))
-    widest = separated.max_by(other => other.layout.size) else continue
-    request = Request { message: best, open_size: max(recipes[0].layout.size, widest.layout.size) }
-    proof separation_decides(request, recipes[0], widest)
+    request = best_request(tried(samples, recipes, departure), recipes) else continue
     return Suggestion { request, departure }
   }
 
   none
+}
+
+// Both have room in the message, and their checks are the same unless they differ in length.
+spec fn agree_if_one_size(message: [u8], a: Recipe, b: Recipe) -> Bool {
+  message.size >= max(a.layout.overhead(), b.layout.overhead())
+    and if a.layout.size == b.layout.size { a.check_bytes(message) == b.check_bytes(message) }
+}
+
+spec fn agree_with_first(messages: [List<u8>], recipes: [Recipe]) -> Bool {
+  every message in messages {
+    every other in recipes { agree_if_one_size(message, recipes[0], other) }
+  }
+}
+
+// The messages that are tried for one way of departing from the samples.
+pub fn tried(samples: Samples, recipes: [Recipe], departure: Departure) -> List<List<u8>> {
+  departure.growths.flat_map(wanted => {
+    growth = countable_growth(samples, wanted)
+    base = template(samples, widest_check(recipes), growth, departure.frees_constants)
+    match departure {
+      :similar | :longer | :constants_changed => trials(base, recipes)
+      :swept => sweeps(base, recipes)
+      :emptied => without_covered_bytes(samples, recipes)
+    }
+  })
+}
+
+// Asks for the message that separates the first recipe from the most others.
+fn best_request(messages: [List<u8>], recipes: [Recipe]) -> Request? {
+  claim if result is some(request) {
+    any other in recipes { request.decides_between(recipes[0], other) }
+  }
+
+  claim if result is none { agree_with_first(messages, recipes) }
+
+  best = try messages.min_by(message => {
+    separated = recipes.count(other => separates(message, recipes[0], other))
+    (-separated, -ending_count(recipes, message))
+  })
+
+  // If more were left open than one of the pair's checks, the rest would be data, and other data
+  // might not separate them.
+  separated = recipes.filter(other => separates(best, recipes[0], other))
+  widest = try separated.max_by(other => other.layout.size)
+  request = Request { message: best, open_size: max(recipes[0].layout.size, widest.layout.size) }
+  proof separation_decides(request, recipes[0], widest)
+  request
 }
 
 // The longer check fills all that's open, so only one capture fits it, and the other refuses that.

@@ -77,9 +77,11 @@ class Recipe:
     def __init__(self, check, size, order, head, tail):
         self.check, self.size, self.order, self.head, self.tail = check, size, order, head, tail
 
+    def check_bytes(self, message):
+        return self.check(message[self.head : -self.size - self.tail]).to_bytes(self.size, self.order)
+
     def signed(self, message):
-        body = message[: -self.size]
-        return body + self.check(body[self.head : len(body) - self.tail]).to_bytes(self.size, self.order)
+        return message[: -self.size] + self.check_bytes(message)
 
 
 def byte_count(pattern, text):
@@ -144,6 +146,15 @@ def check_predictions(report, recipes):
         assert any(decides_between(given, open_size, recipes["1"], other) for other in recipes.values())
 
 
+def check_promise(report, recipes, samples):
+    """A recipe that may do has to give all of the first's check bytes, and no others."""
+    promise = re.search(r"any (?:of these|with a check of (\d) bytes) may do", report)
+    assert bool(promise) == ("may do" in report)
+    for recipe in recipes.values():
+        if promise and promise[1] in (None, str(recipe.size)):
+            assert all(recipe.check_bytes(s) == recipes["1"].check_bytes(s) for s in samples)
+
+
 def random_device(rng):
     width = rng.choice([5, 7, 8, 8, 12, 16, 16, 24, 32, 40, 64])
     poly, init, xorout = rng.getrandbits(width) | 1, rng.getrandbits(width), rng.getrandbits(width)
@@ -165,8 +176,15 @@ def random_device(rng):
     return Recipe(check, size, rng.choice(["big", "little"]), rng.choice([0, 0, 1, 3]), rng.choice([0, 0, 1]))
 
 
-def try_device(rng):
-    device = random_device(rng)
+def wide_sum(rng):
+    """Shorter checks fit part of these, and short messages never reach their top bytes."""
+    size, sign = rng.choice([2, 3, 4]), rng.choice([1, -1])
+    check = lambda data: sign * sum(data) % 256**size
+    return Recipe(check, size, rng.choice(["big", "little"]), rng.choice([0, 2]), 0)
+
+
+def try_device(rng, make_device):
+    device = make_device(rng)
     header = rng.choice([b"", b"", b"\xaa\x55"])
     lengths = rng.choice([[14], range(14, 24), range(14, 24)])
     count = rng.choice([1, 2, 3, 5, 12, 12])
@@ -189,6 +207,7 @@ def try_device(rng):
             assert len(recipes) == 1 and predicts(recipes["1"], range(14, 60))
         else:
             check_predictions(report, recipes)
+            check_promise(report, recipes, samples)
         if count == 12:
             assert any(predicts(recipe, list(lengths) * 5) for recipe in recipes.values())
         return is_settled
@@ -197,5 +216,7 @@ def try_device(rng):
         raise
 
 
-settled_count = sum(try_device(random.Random(seed)) for seed in range(300))
+settled_count = sum(try_device(random.Random(seed), random_device) for seed in range(300))
 assert settled_count >= 20, settled_count
+for seed in range(150):
+    try_device(random.Random(seed), wide_sum)
