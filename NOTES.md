@@ -12,8 +12,6 @@
 - Data that repeats can pass for a longer check, and hide the real one. With frames `AA v v v` and
   an XOR, 30 CRCs are listed, and the XOR is only counted as implied. It isn't called settled, and
   `--size 1` shows it. Should implied checks be listed until something is settled?
-- "Any of these may do", after a suggested sample, can take in a shorter check that explains only
-  part of the real one, such as the low byte of a 16-bit sum. Should it name the recipes it means?
 - `01 -- 03` is read as two bytes, though a sniffer may write `--` for a byte that it missed. Should
   such a line be refused, by rule 5?
 - SPEC.md says "in seconds", but eight samples of 32 KB take over a minute. Do messages that long
@@ -28,6 +26,8 @@
 4. A sample that I'm asked to capture to separate recipes really does: whichever of two recipes
    is right, what the device sends rules out the other.
 5. A line that can't be read is refused by its number, and is never skipped or guessed at.
+6. Any recipe that I'm told may do gives the same check bytes as the first, on every message like my
+   samples that was tried.
 
 ## Other rules that a user would notice
 - Lines end in LF or CR LF. One with a carriage return inside it, even in a comment, is refused.
@@ -56,4 +56,7 @@
   longer than that field can count. Samples of one length can't show such a field, so it's left as is.
 - In a sample that's to separate recipes, `??` stands over the longest check among the first recipe
   and those that it's separated from. Whatever is sent there rules out the first or one of those.
+- When only changing fixed bytes, or sending no covered bytes, separates the recipes, the report
+  says which may do otherwise: "any of these" if the listed checks have one length, those of the
+  first's length if the rest are shorter, and none if one is longer. Unlisted ones aren't meant.
 - The same input always gives the same report.

@@ -33,18 +33,37 @@ pub fn next_sample_text(samples: Samples, listed: [Fit]) -> Text {
     return "{lead}For more evidence, {request_text(request, field)}"
   }
 
-  "To separate them, {request_text(suggestion.request, field)}{caution(suggestion.departure)}"
+  "To separate them, {request_text(suggestion.request, field)}{caution(suggestion.departure, recipes)}"
 }
 
 // Says how a request is unlike the samples, and what's left if the device can't send it.
-fn caution(departure: Departure) -> Text {
+fn caution(departure: Departure, recipes: [Recipe]) -> Text {
   match departure {
     :similar | :swept => ""
     :longer => "\nMessages as short as the samples didn't separate them."
-    :emptied =>
-      "\nThat has no covered bytes. If the device never sends such a message, any of these may do."
-    :constants_changed => "\nThat changes bytes that are fixed in the samples. Nothing gentler that was tried\nseparates the recipes, so if the device never changes them, any of these may do."
+    :emptied => {
+      warning = "\nThat has no covered bytes."
+      choice = interchangeable(recipes) else return warning
+      "{warning} If the device never sends such a message, {choice} may do."
+    }
+    :constants_changed => {
+      warning = "\nThat changes bytes that are fixed in the samples. Nothing gentler that was tried\nseparates the recipes"
+      choice = interchangeable(recipes) else return "{warning}."
+      "{warning}, so if the device never changes them, {choice} may do."
+    }
   }
+}
+
+// Names the recipes that can stand in for the first where no message separates them. A shorter
+// check may explain only part of the first's, and the first may explain only part of a longer one.
+fn interchangeable(recipes: [Recipe]) -> Text? {
+  size = recipes[0].layout.size
+  if recipes.any(recipe => recipe.layout.size > size) { return none }
+  if have_one_size(recipes) { "any of these" } else { "any with a check of {bytes_text(size)}" }
+}
+
+fn have_one_size(recipes: [Recipe]) -> Bool {
+  recipes.all(recipe => recipe.layout.size == recipes[0].layout.size)
 }
 
 spec fn says_may_do(text: Str, recipe: Recipe) -> Bool {
@@ -62,12 +81,12 @@ pub proof fn what_may_do_agrees(
 ) {
   require recipes.has(picked), not way.frees_constants
   require separating_message(samples, recipes) is some(suggestion)
-    and says_may_do(caution(suggestion.departure), picked)
+    and says_may_do(caution(suggestion.departure, recipes), picked)
   require tried(samples, recipes, way).has(message)
   claim picked.check_bytes(message) == recipes[0].check_bytes(message)
 
   suggestion = separating_message(samples, recipes) else return
-  promise_is_spelled(caution(suggestion.departure), picked)
+  promise_is_spelled(caution(suggestion.departure, recipes), picked)
   prove suggestion.departure.frees_constants and picked.layout.size == recipes[0].layout.size
   prove Departure.all[..Int(suggestion.departure)].has(way)
 }

@@ -1,6 +1,6 @@
 import ./cyclic { Crc, Generator }
 import ./devices { capture }
-import ./layout { Layout }
+import ./layout { CheckSize, Layout }
 import ./running { Running }
 import ./search { Scope, search }
 import ./sums { Adder }
@@ -41,4 +41,15 @@ test "a start that rests on one sample calls for another of that length" {
   lone = each(4, 9)
   expect advice_for(capture(device, [6, 6, 6, 6, 6, lone]))
     .starts_with("For more evidence, capture a message of {lone + 2} bytes")
+}
+
+fn caution_without_data(sizes: [CheckSize]) -> Text {
+  caution(:emptied, sizes.map(size => Recipe { ..crc_16, layout: Layout { size } }))
+}
+
+test "what may do without a message that has no data goes by the lengths of the checks" {
+  condition = "\nThat has no covered bytes. If the device never sends such a message"
+  expect caution_without_data([3, 3]) == "{condition}, any of these may do."
+  expect caution_without_data([3, 2, 3]) == "{condition}, any with a check of 3 bytes may do."
+  expect caution_without_data([3, 2, 4]) == "\nThat has no covered bytes."
 }
