@@ -439,3 +439,61 @@ test "when a listed check is longer than the first, none is said to do" with sce
     }
   })
 }
+
+// Each has a 16-bit sum, low byte first, and then 00.
+const terminated_sums = """
+  45 CF ED 92 93 02 00
+  99 73 5B 03 BB 25 02 00
+  6C 96 7C 68 47 2D 02 00
+  21 9C 95 EA DE 1A 03 00
+  5E D2 DB 28 8B 0D C3 8E 03 00
+  EA 42 86 23 D5 01 00
+  66 5C 6F 20 89 DA 21 D5 02 00
+  B9 18 EB F8 B4 02 00
+  """
+
+test "a 00 terminator isn't settled as the top byte of a sum" with scenarios {
+  with_tool(() => {
+    expect run_command("", input: terminated_sums) == CommandResult {
+      stdout: """
+        Read 8 samples of 7 to 10 bytes.
+        Tried checks of 1 to 8 bytes, skipping up to 8 bytes at the start and 2 before the check.
+
+        Not settled: one recipe fits every sample, but see what's open below.
+
+        Sum of bytes modulo 16777216
+        Stored in the last 3 bytes, low byte first.
+          1. covers every byte: start=0x000000
+
+        What's open:
+        - Every sample ends in the same byte. If that's a terminator and not part of the check, what's
+          shown is wrong: remove it from the samples, and try again.
+          If it's the top byte of this sum, give --size 3.
+
+        For more evidence, capture a message of 7 bytes, such as:
+          BF 16 0C 87 ?? ?? ??
+        Its ending would be as follows, with the check in brackets:
+          [68 01 00]  by 1
+
+        """,
+    }
+  })
+}
+
+test "with --size, the top byte of a wide sum may be 00 in every sample" with scenarios {
+  with_tool(() => {
+    expect run_command("--size 3", input: terminated_sums) == CommandResult {
+      stdout: """
+        Read 8 samples of 7 to 10 bytes.
+        Tried checks of 3 bytes, skipping up to 8 bytes at the start and 2 before the check.
+
+        Settled: of all that were tried, one recipe fits every sample.
+
+        Sum of bytes modulo 16777216
+        Stored in the last 3 bytes, low byte first.
+          1. covers every byte: start=0x000000
+
+        """,
+    }
+  })
+}
