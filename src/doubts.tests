@@ -4,7 +4,7 @@ import ./devices { capture }
 import ./layout { ByteOrder, CheckSize, Layout }
 import ./recipe { Recipe }
 import ./search { Scope, search }
-import ./sums { Adder, Sum }
+import ./sums { Adder, Finish, Sum }
 
 const xmodem = Recipe {
   layout: Layout { size: 2, head: 2 },
@@ -115,6 +115,14 @@ test "nor is a terminator taken for the high byte of a sum" {
   device = Recipe { layout: Layout { size: 2, order: :low_first }, algorithm: :sum(sum) }
   expect is_settled_with_ending(device, [], 1)
   expect not is_settled_with_ending(device, each("\r", "\r\n", "~"), 1)
+}
+
+test "unless its size is given, no sum is settled with 00 or FF after it" {
+  size = each(1..=4)
+  adder = Adder { word: :byte, bits: 8 * size, carry: :dropped }
+  sum = Sum { adder, finish: each(Finish.all) }
+  device = Recipe { layout: Layout { size, order: each(ByteOrder.all) }, algorithm: :sum(sum) }
+  expect not is_settled_with_ending(device, List.filled(each(1, 2), each(u8(0), 0xff)), 1)
 }
 
 fn is_settled_with_ending(

@@ -34,6 +34,11 @@ fn main() -> u8 {
     }
   }
 
+  // The search is only told the check's length by --size.
+  claim before search(_, scope) {
+    any cli.read<Options> returned options { scope.size == options.size }
+  }
+
   // A script can trust the exit code: 0 and 1 both mean that the whole report was written.
   claim if search called { (result == 3) == (io.write_stdout failed) }
   claim every search returned findings { result == 3 or result == Int(findings.fits.is_empty()) }

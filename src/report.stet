@@ -48,6 +48,16 @@ pub proof fn settled_leaves_no_other(
   }
 }
 
+// Another is one who trusts a recipe that has taken a terminator for the end of the check.
+pub proof fn settled_has_no_fixed_ending(samples: Samples, scope: Scope, top: ListSize) {
+  require scope.size is none
+  claim if search(samples, scope) returns findings {
+    if conclusion(samples, findings, top).starts_with("Settled") {
+      any message in samples.messages { message.last() != samples.messages[0].last() }
+    }
+  }
+}
+
 fn details(samples: Samples, findings: Findings, top: ListSize, open: [Doubt]) -> Text {
   listed = findings.fits.first_items(top)
   var sections = List<Text>()
