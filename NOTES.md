@@ -28,6 +28,7 @@
 5. A line that can't be read is refused by its number, and is never skipped or guessed at.
 6. Any recipe that I'm told may do gives the same check bytes as the first, on every message like my
    samples that was tried.
+7. Unless I give `--size`, nothing is settled while all my samples end in the same byte.
 
 ## Other rules that a user would notice
 - Lines end in LF or CR LF. One with a carriage return inside it, even in a comment, is refused.
@@ -40,8 +41,9 @@
   customary ones come first. One with fewer than 16 bits to spare is marked "could be luck".
 - A CRC isn't settled while just one sample separates its init from its xorout, since they can be
   bent to fit a damaged line. One is enough if they're a well-known pair, or each is 0 or all ones.
-- Nothing is settled while every sample ends in the same byte, which may be a terminator. The
-  exception is 00 or FF as the top byte of a sum that's wider than its words.
+- A last byte that's the same in every sample may be a terminator, even with `--size`. The exception
+  is 00 or FF as the top byte of a sum that's wider than its words, and it only applies with
+  `--size`. Without it, the report says which size to give, if the first recipe is such a sum.
 - A shorter check that a longer one implies, such as the low byte of a 16-bit sum, is mentioned but
   not listed, once the longer one has 16 more bits to spare. `--size` lists it. It has to be implied
   for every possible message, or if both have an open start, for every one of the samples' lengths.

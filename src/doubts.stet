@@ -1,7 +1,8 @@
 // Decides what the samples leave open. A recipe is only called settled if there's nothing.
 import ./catalog
+import ./layout { CheckSize }
 import ./samples { Samples }
-import ./search { Findings, Fit }
+import ./search { Findings, Fit, Scope }
 import ./starts { lengths_fix_init }
 
 pub type ListSize = Int where 1 <= it
@@ -15,21 +16,21 @@ pub type Doubt =
   | untested_crc_start
   | open_sum_start
   | constant_bytes
-  | possible_terminator
+  | possible_terminator(sum_size: CheckSize?)  // It may be the top byte of a sum of that size.
 
-pub spec fn is_settled(samples: Samples, findings: Findings) -> Bool {
+pub spec fn is_settled(samples: Samples, scope: Scope, findings: Findings) -> Bool {
   findings.fits.size == 1
     and findings.is_complete
     and findings.fits[0].rival is none
     and untested_length(samples, findings.fits[0]) is none
-    and not may_end_in_terminator(samples, findings.fits[0])
+    and not may_end_in_terminator(samples, scope, findings.fits[0])
     and findings.fits[0].spare_bits >= 16
     and any message in samples.messages { message.size != samples.messages[0].size }
 }
 
 // Returns the doubts about the search as a whole, and about the `top` fits that are listed.
-pub fn doubts(samples: Samples, findings: Findings, top: ListSize) -> List<Doubt> {
-  claim if findings.fits.size > 0 { result.is_empty() == is_settled(samples, findings) }
+pub fn doubts(samples: Samples, scope: Scope, findings: Findings, top: ListSize) -> List<Doubt> {
+  claim if findings.fits.size > 0 { result.is_empty() == is_settled(samples, scope, findings) }
   claim result.has(:incomplete_search) == not findings.is_complete
   claim result.has(:one_length) == samples.have_one_length()
 
@@ -49,8 +50,14 @@ pub fn doubts(samples: Samples, findings: Findings, top: ListSize) -> List<Doubt
     found.push(:constant_bytes)
   }
 
-  if listed.first() is some(first) and may_end_in_terminator(samples, first) {
-    found.push(:possible_terminator)
+  if listed.first() is some(first) and may_end_in_terminator(samples, scope, first) {
+    sum_size = if may_end_in_unreached_top(samples, first) {
+      first.recipe.layout.size
+    } else {
+      none
+    }
+
+    found.push(:possible_terminator(sum_size))
   }
 
   found
@@ -72,15 +79,20 @@ pub fn untested_length(samples: Samples, fit: Fit) -> Size? {
   none
 }
 
-// Fixed bytes after a check can pass for its end, with another start or xorout. But the top byte of
-// a sum that's wider than its words is expected to stay at 0, or at FF if it's negated.
-fn may_end_in_terminator(samples: Samples, fit: Fit) -> Bool {
+// Fixed bytes after a check can pass for its end, with another start or xorout. The samples can't
+// tell one from a sum's unreached top byte, so that takes the user's word for the check's size.
+fn may_end_in_terminator(samples: Samples, scope: Scope, fit: Fit) -> Bool {
+  is_explained = scope.size is not none and may_end_in_unreached_top(samples, fit)
+  samples.messages.size > 1 and samples.agree_before_last(0) and not is_explained
+}
+
+// The top byte of a sum that's wider than its words stays at 0, or at FF if it's negated.
+fn may_end_in_unreached_top(samples: Samples, fit: Fit) -> Bool {
   layout = fit.recipe.layout
-  is_unreached_top = fit.recipe.algorithm is :sum(sum)
+  fit.recipe.algorithm is :sum(sum)
     and sum.adder.word.size < layout.size
     and layout.order is :low_first
     and samples.shortest().last() is some(0 | 0xff)
-  samples.messages.size > 1 and samples.agree_before_last(0) and not is_unreached_top
 }
 
 fn is_crc(fit: Fit) -> Bool { fit.recipe.algorithm is :crc(_) }

@@ -1,9 +1,9 @@
 import random
 import ./cyclic { Crc, Generator, Width }
 import ./devices { capture }
-import ./layout { ByteOrder, CheckSize, Layout }
+import ./layout { ByteOrder, Layout }
 import ./recipe { Recipe }
-import ./search { Scope, search }
+import ./search { search }
 import ./sums { Adder, Finish, Sum }
 
 const xmodem = Recipe {
@@ -16,7 +16,7 @@ fn sum_with(adder: Adder) -> Recipe {
 }
 
 fn doubts_about(samples: Samples, scope: Scope = Scope {}) -> List<Doubt> {
-  doubts(samples, search(samples, scope), 10)
+  doubts(samples, scope, search(samples, scope), 10)
 }
 
 test "varied samples leave no doubt" {
@@ -80,9 +80,10 @@ test "one stray message never gets a wrong CRC settled" (
   sent = capture(device, List.filled(8, body_size) + [other_size else body_size], bits[3])
   var rng = random.new(~bits[3])
   samples = Samples.of(sent.messages + [rng.bytes(stray_size + size)])
-  findings = search(samples, Scope { size, max_head: 0, max_tail: 0 })
+  scope = Scope { size, max_head: 0, max_tail: 0 }
+  findings = search(samples, scope)
   fresh = capture(device, [1, 2, 3, 30])
-  is_doubted = not doubts(samples, findings, 10).is_empty()
+  is_doubted = not doubts(samples, scope, findings, 10).is_empty()
   expect is_doubted or findings.fits.all(fit => fit.holds_for(fresh))
 }
 
@@ -125,6 +126,25 @@ test "unless its size is given, no sum is settled with 00 or FF after it" {
   expect not is_settled_with_ending(device, List.filled(each(1, 2), each(u8(0), 0xff)), 1)
 }
 
+test "--size settles a wide sum whose top byte is never reached, and the doubt names that size" {
+  size = each(3, 4)
+  adder = Adder { word: :byte, bits: 8 * size, carry: :dropped }
+  sum = Sum { adder, finish: each(Finish.all) }
+  device = Recipe { layout: Layout { size, order: :low_first }, algorithm: :sum(sum) }
+  samples = capture(device, List.filled_by(24, at => 6 + at % 4))
+  expect doubts_about(samples).has(:possible_terminator(size))
+  expect doubts_about(samples, Scope { size }) == []
+}
+
+test "--size is no answer to a fixed last byte that isn't a sum's unreached top" {
+  sum = Sum { adder: Adder { word: :byte, bits: 16, carry: :dropped } }
+  sum_16 = Recipe { layout: Layout { size: 2, order: :low_first }, algorithm: :sum(sum) }
+  (device, ending, size) = each((sum_16, u8('\r'), 3), (xmodem, u8(0), 2))
+  sent = capture(device, List.filled_by(24, at => 6 + at % 4))
+  samples = Samples.of(sent.messages.map(message => message + [ending]))
+  expect doubts_about(samples, each(Scope {}, Scope { size })).has(:possible_terminator(none))
+}
+
 fn is_settled_with_ending(
   device: Recipe,
   ending: [u8],
@@ -133,6 +153,7 @@ fn is_settled_with_ending(
 ) -> Bool {
   sent = capture(device, List.filled_by(24, at => 6 + at % 4), seed)
   samples = Samples.of(sent.messages.map(message => concat([message, ending])))
-  findings = search(samples, Scope { size, max_head: 0, max_tail: 0 })
-  not findings.fits.is_empty() and doubts(samples, findings, 10).is_empty()
+  scope = Scope { size, max_head: 0, max_tail: 0 }
+  findings = search(samples, scope)
+  not findings.fits.is_empty() and doubts(samples, scope, findings, 10).is_empty()
 }

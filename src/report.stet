@@ -16,16 +16,16 @@ const nothing_fits = """
 
 pub fn report(samples: Samples, scope: Scope, findings: Findings, top: ListSize) -> Text
     uses nothing {
-  claim result.ends_with("\n\n{conclusion(samples, findings, top)}\n")
+  claim result.ends_with("\n\n{conclusion(samples, scope, findings, top)}\n")
 
-  "{describe_samples(samples)}\n{describe_scope(scope)}\n\n{conclusion(samples, findings, top)}\n"
+  "{describe_samples(samples)}\n{describe_scope(scope)}\n\n{conclusion(samples, scope, findings, top)}\n"
 }
 
 // The verdict, and all that follows it.
-fn conclusion(samples: Samples, findings: Findings, top: ListSize) -> Text {
-  claim result.starts_with("Settled") == is_settled(samples, findings)
+fn conclusion(samples: Samples, scope: Scope, findings: Findings, top: ListSize) -> Text {
+  claim result.starts_with("Settled") == is_settled(samples, scope, findings)
 
-  open = doubts(samples, findings, top)
+  open = doubts(samples, scope, findings, top)
   verdict(findings.fits.size, open) + details(samples, findings, top, open)
 }
 
@@ -38,7 +38,7 @@ pub proof fn settled_leaves_no_other(
 ) {
   require scope.includes(layout, samples)
   claim if search(samples, scope) returns findings {
-    if conclusion(samples, findings, top).starts_with("Settled") {
+    if conclusion(samples, scope, findings, top).starts_with("Settled") {
       solve_layout(samples, layout).is_complete
         and every fit in solve_layout(samples, layout).fits {
           fit.rival is none
@@ -52,7 +52,7 @@ pub proof fn settled_leaves_no_other(
 pub proof fn settled_has_no_fixed_ending(samples: Samples, scope: Scope, top: ListSize) {
   require scope.size is none
   claim if search(samples, scope) returns findings {
-    if conclusion(samples, findings, top).starts_with("Settled") {
+    if conclusion(samples, scope, findings, top).starts_with("Settled") {
       any message in samples.messages { message.last() != samples.messages[0].last() }
     }
   }
@@ -182,9 +182,13 @@ fn explain(doubt: Doubt) -> Text {
       Some bytes are the same in every sample, so they may be covered or not: another starting
       value makes up the difference. That only matters if those bytes can change.
       """
-    :possible_terminator => """
-      Every sample ends in the same byte. If that's a terminator and not part of the check, what's
-      shown is wrong: remove it from the samples, and try again.
-      """
+    :possible_terminator(sum_size) => {
+      warning = """
+        Every sample ends in the same byte. If that's a terminator and not part of the check, what's
+        shown is wrong: remove it from the samples, and try again.
+        """
+      size = sum_size else return warning
+      "{warning}\nIf it's the top byte of this sum, give --size {size}."
+    }
   }
 }

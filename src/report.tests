@@ -31,7 +31,7 @@ test "messages that have no check at all are never settled" {
     messages.push(rng.bytes(3 + rng.below(3)))
     samples = Samples.of(messages)
     findings = search(samples, Scope {})
-    expect not conclusion(samples, findings, 10).starts_with("Settled")
+    expect not conclusion(samples, Scope {}, findings, 10).starts_with("Settled")
     expect messages.size < 3 or findings.fits.all(fit => fit.could_be_luck())
   }
 }
