@@ -497,3 +497,61 @@ test "with --size, the top byte of a wide sum may be 00 in every sample" with sc
     }
   })
 }
+
+test "when samples may never tell checks of two lengths apart, it points to --size" with scenarios {
+  // Each has a 32-bit sum, high byte first.
+  input = """
+    03 EE 9E 35 00 00 01 C4
+    04 BF E3 CA F5 00 00 03 65
+    04 80 1D 56 DF 00 00 01 D6
+    04 5D E7 0F 4A 00 00 01 A1
+    05 F2 6B 23 F6 32 00 00 02 AD
+    04 6D D6 81 2E 00 00 01 F6
+    04 26 C2 70 F7 00 00 02 53
+    06 F0 6D 7D 4C 85 05 00 00 02 B6
+    """
+
+  with_tool(() => {
+    expect run_command("", input: input) == CommandResult {
+      stdout: """
+        Read 8 samples of 8 to 11 bytes.
+        Tried checks of 1 to 8 bytes, skipping up to 8 bytes at the start and 2 before the check.
+
+        Not settled: 6 recipes fit every sample. They're numbered from the most plausible.
+
+        Sum of bytes modulo 65536
+        Stored in the last 2 bytes, high byte first.
+          1. covers every byte: start=0x0000
+          4. skips the byte before the check: start=0x0000
+          6. skips the 2 bytes before the check: start=0x0000
+
+        Sum of bytes modulo 16777216
+        Stored in the last 3 bytes, high byte first.
+          2. covers every byte: start=0x000000
+          5. skips the byte before the check: start=0x000000
+
+        Sum of bytes modulo 4294967296
+        Stored in the last 4 bytes, high byte first.
+          3. covers every byte: start=0x00000000
+
+        Not counted: 2 shorter checks that a longer one implies. Give --size to see them.
+
+        What's open:
+        - The samples can't tell these recipes apart.
+        - Some bytes are the same in every sample, so they may be covered or not: another starting
+          value makes up the difference. That only matters if those bytes can change.
+
+        No message that was tried separates the first recipe from the others.
+        Their checks differ in length. If more samples don't settle it, give --size.
+        For more evidence, capture a message of 8 bytes, such as:
+          03 16 0C 87 ?? ?? ?? ??
+        Its ending would be as follows, with the check in brackets:
+          00 00 [00 AC]  by 1, 4, 6
+          00 [00 00 AC]  by 2, 5
+          [00 00 00 AC]  by 3
+        Bytes before the brackets are data, and a prediction only holds if they're as shown.
+
+        """,
+    }
+  })
+}
