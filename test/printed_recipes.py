@@ -183,14 +183,22 @@ def wide_sum(rng):
     return Recipe(check, size, rng.choice(["big", "little"]), rng.choice([0, 2]), 0)
 
 
+def as_text(samples):
+    return "\n".join(sample.hex() for sample in samples)
+
+
+def run_on(text, *options):
+    return subprocess.run([os.environ["PROGRAM"], *options], input=text, capture_output=True, text=True)
+
+
 def try_device(rng, make_device):
     device = make_device(rng)
     header = rng.choice([b"", b"", b"\xaa\x55"])
     lengths = rng.choice([[14], range(14, 24), range(14, 24)])
     count = rng.choice([1, 2, 3, 5, 12, 12])
     samples = [device.signed(header + rng.randbytes(rng.choice(lengths))) for _ in range(count)]
-    text = "\n".join(sample.hex() for sample in samples)
-    run = subprocess.run([os.environ["PROGRAM"]], input=text, capture_output=True, text=True)
+    text = as_text(samples)
+    run = run_on(text)
     report = run.stdout
     try:
         assert run.returncode == 0, run.stderr
@@ -216,7 +224,26 @@ def try_device(rng, make_device):
         raise
 
 
+def follow_advice(rng):
+    """An engineer who does as each report says has a wide sum settled after a few more captures."""
+    device = wide_sum(rng)
+    samples = [device.signed(rng.randbytes(rng.randrange(10, 16))) for _ in range(8)]
+    options = []
+    for _ in range(6):
+        report = run_on(as_text(samples), *options).stdout
+        if "\nSettled" in report:
+            fresh = device.signed(rng.randbytes(1000))
+            assert read_recipes(report)["1"].signed(fresh) == fresh, report
+            return
+        if "give --size" in report:
+            options = ["--size", str(device.size)]
+        given, open_size = read_request(report)
+        samples.append(device.signed(given + bytes(open_size)))
+    raise AssertionError(f"{as_text(samples)}\n\n{report}")
+
+
 settled_count = sum(try_device(random.Random(seed), random_device) for seed in range(300))
 assert settled_count >= 20, settled_count
 for seed in range(150):
     try_device(random.Random(seed), wide_sum)
+    follow_advice(random.Random(seed))
