@@ -61,4 +61,6 @@
 - When only changing fixed bytes, or sending no covered bytes, separates the recipes, the report
   says which may do otherwise: "any of these" if the listed checks have one length, those of the
   first's length if the rest are shorter, and none if one is longer. Unlisted ones aren't meant.
+- When no message that was tried separates the first recipe from the others, and the listed checks
+  differ in length, the report says to give `--size` if more samples don't settle it.
 - The same input always gives the same report.

@@ -24,10 +24,13 @@ pub fn next_sample_text(samples: Samples, listed: [Fit]) -> Text {
   recipes = field.map(contender => contender.recipe)
   suggestion = separating_message(samples, recipes) else {
     request = confirming_message(samples, recipes, untested_length(samples, listed[0]))
-    lead = if recipes.size == 1 {
-      ""
-    } else {
-      "No message that was tried separates the first recipe from the others.\n"
+    var lead = ""
+    if recipes.size > 1 {
+      lead.add("No message that was tried separates the first recipe from the others.\n")
+    }
+
+    if not have_one_size(recipes) {
+      lead.add("Their checks differ in length. If more samples don't settle it, give --size.\n")
     }
 
     return "{lead}For more evidence, {request_text(request, field)}"

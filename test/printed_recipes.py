@@ -141,6 +141,8 @@ def check_predictions(report, recipes):
     sizes = [recipe.size for recipe in recipes.values()]
     assert ("Bytes before the brackets are data" in report) == (min(sizes) < open_size)
     assert ("longer than the ??" in report) == (max(sizes) > open_size)
+    is_stuck = "No message that was tried separates" in report
+    assert ("Their checks differ in length" in report) == (is_stuck and min(sizes) < max(sizes))
     if "To separate them" in report:
         assert len(messages) > 1
         assert any(decides_between(given, open_size, recipes["1"], other) for other in recipes.values())
