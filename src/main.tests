@@ -555,3 +555,43 @@ test "when samples may never tell checks of two lengths apart, it points to --si
     }
   })
 }
+
+test "a line with a byte that's marked as lost is refused" with scenarios {
+  with_tool(() => {
+    expect run_command("", input: "01 03 00 00 00 0A C5 CD\n01 -- 00 00 00 01 84 0A\n")
+      == CommandResult {
+        exit_code: 2,
+        stderr: "findsum: line 2: expected pairs of hex digits, as in 01 03 A4 or 0103a4\n",
+      }
+  })
+}
+
+test "hyphens may still separate bytes, rule off a line or stand in a comment" with scenarios {
+  input = """
+    -----
+    8A-F1-76-5C-5D-96
+    91 53 37 - 6A 2A D6 28  # retry -- twice
+    93 1B 90 EF 4C 25 90 94
+    FC 2D 89 43 AC 10 1F 65
+    69 6A F4 54 4D DA D6
+    84 25 41 D1 6A 65 9A 56 29
+    -- -- --
+    """
+
+  with_tool(() => {
+    expect run_command("", input: input) == CommandResult {
+      stdout: """
+        Read 6 samples of 6 to 9 bytes.
+        Tried checks of 1 to 8 bytes, skipping up to 8 bytes at the start and 2 before the check.
+
+        Settled: of all that were tried, one recipe fits every sample.
+
+        CRC, low bit first: width=16 poly=0x8005 refin=true refout=true
+        Stored in the last 2 bytes, low byte first.
+        Pairs of init and xorout come in sets of 2 that agree on every message. One is shown.
+          1. covers every byte: init=0xFFFF xorout=0x0000 (CRC-16/MODBUS)
+
+        """,
+    }
+  })
+}
