@@ -47,6 +47,14 @@ pub fn Samples.parse(text: [u8]) -> Samples {
     }
   }
 
+  // No line with a lost byte is accepted, or passed over on the way to a later fault.
+  claim every index, line in lines_of(text) {
+    if has_lost_byte(line) {
+      (fails :not_hex(number) and number <= index + 1)
+        or (fails :lone_return(last) and last <= index + 1)
+    }
+  }
+
   // A refusal names a line that's at fault, counting from 1.
   claim if fails :not_hex(number) {
     1 <= number <= lines_of(text).size and parse_line(lines_of(text)[number - 1]) is none
@@ -78,6 +86,13 @@ spec fn is_read_into(messages: [List<u8>], line: [u8]) -> Bool {
     and (message.is_empty() or messages.has(message))
 }
 
+// A sniffer writes two hyphens for a byte that it missed. Without any bytes, they only rule a line.
+spec fn has_lost_byte(line: [u8]) -> Bool {
+  end = line.find('#') else line.size
+  (any at in 1..end { line[at - 1] == '-' and line[at] == '-' })
+    and any at in 0..end { line[at] is '0'..='9' | 'a'..='f' | 'A'..='F' }
+}
+
 fn lines_of(text: [u8]) -> List<[u8]> { (text.strip_prefix("\u{feff}") else text).lines() }
 
 // It may have been meant to end the line. Reading on would join two samples, or lose one in a
@@ -86,6 +101,8 @@ fn has_lone_return(line: [u8]) -> Bool { line.trim().has('\r') }
 
 // Returns no bytes for a line that's blank or only has a comment.
 fn parse_line(line: [u8]) -> List<u8>? {
+  claim if has_lost_byte(line) { result is none }
+
   var message = List<u8>()
   for word in line[..line.find_or_end('#')].split_in(separators) {
     digits = word.strip_prefix("0x") else word.strip_prefix("0X") else word

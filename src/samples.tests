@@ -39,9 +39,10 @@ test "a carriage return at either end of a line is ignored" {
 
 // Reads a line a character at a time, as README.md describes it.
 fn plain_line(line: [u8]) -> List<u8>? {
-  var bytes = List<u8>(), at = 0, starts_word = true
+  var bytes = List<u8>(), at = 0, starts_word = true, has_gap = false
   while at < line.size and line[at] != '#' {
     if line[at] is ' ' | '\t' | ',' | ':' | '-' {
+      if line[at] == '-' and line.get(at + 1) is some('-') { has_gap = true }
       starts_word = true
       at += 1
       continue
@@ -55,6 +56,7 @@ fn plain_line(line: [u8]) -> List<u8>? {
     at += 2
   }
 
+  if has_gap and not bytes.is_empty() { return none }
   bytes
 }
 
