@@ -12,8 +12,6 @@
 - Data that repeats can pass for a longer check, and hide the real one. With frames `AA v v v` and
   an XOR, 30 CRCs are listed, and the XOR is only counted as implied. It isn't called settled, and
   `--size 1` shows it. Should implied checks be listed until something is settled?
-- `01 -- 03` is read as two bytes, though a sniffer may write `--` for a byte that it missed. Should
-  such a line be refused, by rule 5?
 - SPEC.md says "in seconds", but eight samples of 32 KB take over a minute. Do messages that long
   have to be quick?
 
@@ -29,11 +27,13 @@
 6. Any recipe that I'm told may do gives the same check bytes as the first, on every message like my
    samples that was tried.
 7. Unless I give `--size`, nothing is settled while all my samples end in the same byte.
+8. A line with a byte that's marked as lost is refused by its number.
 
 ## Other rules that a user would notice
 - Lines end in LF or CR LF. One with a carriage return inside it, even in a comment, is refused.
-- Any run of spaces, tabs, commas, colons and hyphens only separates bytes, so a line of nothing
-  else, such as `-----`, is blank.
+- Spaces, tabs, commas, colons and hyphens separate bytes, and a line of nothing else, such as `-----`
+  or `-- -- --`, is blank. In a line that has any byte, two hyphens in a row anywhere before the
+  comment mark a lost byte.
 - A repeated sample counts once.
 - Every sample has to be long enough for a recipe's skipped bytes and check, and at least one has to
   have a byte that's covered. So one very short sample narrows the search.

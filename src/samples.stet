@@ -103,8 +103,15 @@ fn has_lone_return(line: [u8]) -> Bool { line.trim().has('\r') }
 fn parse_line(line: [u8]) -> List<u8>? {
   claim if has_lost_byte(line) { result is none }
 
+  content = line[..line.find_or_end('#')]
+  prove every at in 1..content.size {
+    if content[at - 1] == '-' and content[at] == '-' { appears_at(content, "--", at - 1) }
+  }
+
+  if content.contains("--") and not content.all(byte => separators.has(byte)) { return none }
+
   var message = List<u8>()
-  for word in line[..line.find_or_end('#')].split_in(separators) {
+  for word in content.split_in(separators) {
     digits = word.strip_prefix("0x") else word.strip_prefix("0X") else word
     if digits.is_empty() and not word.is_empty() { return none }
     message.append(try codec.from_hex(digits))

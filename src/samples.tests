@@ -15,6 +15,11 @@ test "a line that isn't hex is refused by its number" {
   expect Samples.parse("# first\n\n00 00\n{bad_line}\n01 02") fails :not_hex(4)
 }
 
+test "a lost byte is refused wherever it is in the line" {
+  bad_line = each("-- 01", "01 -- 03", "01--03", "01-----03", "0x01, --, 0x03", "01 02 -- # late")
+  expect Samples.parse("-- --\n01 - - 02 # --\n{bad_line}\n01 02") fails :not_hex(3)
+}
+
 test "there has to be a sample" {
   expect Samples.parse(each("", "\n", "# 01")) fails :no_samples
 }
