@@ -1,20 +1,5 @@
 # Notes
 
-## Open questions
-- SPEC.md says that the command "tests which bytes are covered". That's taken to mean one unbroken
-  run of bytes, which may leave out some at the start and some just before the check. A byte that's
-  skipped in the middle isn't looked for.
-- SPEC.md says that messages end in their check bytes. So a terminator after the check has to be
-  removed from the samples first, and a check that's sent as ASCII digits has to be decoded.
-- A rival that only a huge message could rule out still stands in the way of "Settled", by rule 3.
-  So a 24- or 32-bit sum may stay unsettled beside a shorter check, until a sample of 64 KB or more
-  reaches its top bytes. `--size` settles it. Should messages that long be discounted?
-- Data that repeats can pass for a longer check, and hide the real one. With frames `AA v v v` and
-  an XOR, 30 CRCs are listed, and the XOR is only counted as implied. It isn't called settled, and
-  `--size 1` shows it. Should implied checks be listed until something is settled?
-- SPEC.md says "in seconds", but eight samples of 32 KB take over a minute. Do messages that long
-  have to be quick?
-
 ## Rules that must always hold
 1. Every recipe that I'm shown reproduces the check bytes of every one of my samples, exactly.
 2. If my device uses a recipe of a kind that's searched for, it's found, or I'm told that the

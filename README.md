@@ -10,9 +10,9 @@ are covered. It prints the recipes that fit, what the samples leave open, and wh
     tmp/findsum examples/modbus.txt
 
 Write one whole message on each line, in hex, with its check bytes at the end. `01 A4`, `01a4`,
-`01:A4`, `01-A4` and `0x01, 0xA4` all work, and `#` starts a comment. With no file, or `-`, it reads
-standard input. Six to ten samples usually settle it, if two of their lengths differ by one byte.
-Here are four of one length:
+`01:A4`, `01-A4` and `0x01, 0xA4` all work, and `#` starts a comment. A line with a lost byte, as in
+`01 -- 03`, is refused. With no file, or `-`, it reads standard input. Six to ten samples usually
+settle it, if two of their lengths differ by one byte. Here are four of one length:
 
     $ head -5 examples/modbus.txt | tmp/findsum
     Read 4 samples of 8 bytes.
@@ -66,9 +66,22 @@ For a CRC, samples are combined so that `init` and `xorout` cancel, which leaves
 polynomial. Their greatest common divisor is factored, and each divisor of the right degree is a
 candidate. `init` then comes from linear equations over the samples' lengths.
 
-On four cores, 100,000 short samples take under a second, and eight of 4 KB about one second. Time
-grows with the square of the shortest samples' length, to about a minute at 32 KB. `--size` and a
-lower `--max-head` cut that down.
+## Limits
+
+- **The covered bytes are one unbroken run.** It may leave out some at the start and some just
+  before the check. A byte that's skipped in the middle isn't looked for.
+- **The check is raw bytes at the very end.** Remove any terminator first, and decode a check that's
+  sent as ASCII digits. A last byte that never changes may be a terminator, so nothing is settled
+  then, unless you give `--size` and it's 00 or FF as the top byte of a wide sum.
+- **A rival that only a huge message could rule out still stands in the way of "Settled".** So a 24-
+  or 32-bit sum may stay unsettled beside a shorter check, until a sample of 64 KB or more reaches
+  its top bytes. `--size` settles it.
+- **A shorter check that a longer one implies is counted, but not listed.** Data that repeats can
+  pass for a longer check, and so hide a short one: with frames `AA v v v` and an XOR, only CRCs
+  are listed. `--size 1` shows the XOR.
+- **Messages of 32 KB aren't quick.** On four cores, 100,000 short samples take under a second, and
+  eight of 4 KB about one second. Time grows with the square of the shortest samples' length, to a
+  minute or more at 16 to 32 KB. `--size` and a lower `--max-head` cut that down.
 
 ## What's proved, checked and tested
 
