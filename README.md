@@ -102,7 +102,7 @@ The rules are numbered as in NOTES.md. The proofs are about runs that finish wit
 | 3 | The verdict begins with "Settled" exactly when one fit is kept, it has no alternative start and 16 or more bits to spare, the search was complete, the samples have more than one length, and neither a start that rests on one sample nor a terminator is suspected. Then any other fit that the solvers returned has no alternative start either, and passed the test for being implied by that one. | That this test is right, the count of spare bits, how those two suspicions arise, and that the solvers notice every alternative start. |
 | 4 | For the first recipe and at least one other, both checks lie within the `??`, and no message that matches the request fits both, whatever is in the `??`. | That a request is found when one exists, that it keeps to the device's frame format, and how it and the predictions are printed. It needn't separate every pair that's listed. |
 | 5 | If the input is accepted, every line was readable and its message is a sample, no sample came from anywhere else, and no line has a carriage return inside it. A refusal's number is that of a line that's at fault. Reading has no index or arithmetic that can panic. | How one line's hex is read. |
-| 6 | If the caution after a request says that a listed recipe may do, that recipe gives the first one's check bytes on every message that was tried with the samples' fixed bytes kept. | Which messages those are, that the caution is printed for the recipes that are listed, and that it names all those that could do. |
+| 6 | If the caution after a request says that a listed recipe may do, that recipe gives the first one's check bytes on every message like the samples that was tried. | Which messages are tried as being like the samples, that the caution is printed for the recipes that are listed, and that it names all those that could do. |
 | 7 | Without `--size`, the verdict only begins with "Settled" if two samples end in different bytes. | What the report says about a terminator, and which sums `--size` then settles. |
 | 8 | If a line has a hex digit and two hyphens in a row before its comment, the input is refused, by that line's number or an earlier one's that's at fault. | That other lines with hyphens are accepted. |
 

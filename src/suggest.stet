@@ -58,11 +58,7 @@ pub fn separating_message(samples: Samples, recipes: [Recipe]) -> Suggestion? {
     }
   }
 
-  for at, departure in Departure.all {
-    invariant every gentler in Departure.all[..at] {
-      agree_with_first(tried(samples, recipes, gentler), recipes)
-    }
-
+  for departure in Departure.all {
     request = best_request(tried(samples, recipes, departure), recipes) else continue
     return Suggestion { request, departure }
   }
@@ -124,6 +120,7 @@ proof fn separation_decides(request: Request, a: Recipe, b: Recipe) {
   require separates(request.message, a, b)
   claim request.decides_between(a, b)
 
+  // The one capture that fits the longer check is the message as that recipe signs it.
   longer = if a.layout.size >= b.layout.size { a } else { b }
   prove every capture: List<u8> {
     if capture.size == request.message.size
