@@ -1,5 +1,12 @@
 # Notes
 
+## Open questions
+- With `--text`, should a request change fixed bytes, or have no covered bytes, rather than invent a
+  byte that isn't printable? It does, since the ticket allows such a byte only if nothing else
+  separates the recipes. Rule 6 then keeps the report from saying that any recipe may do.
+- With `--text`, is a byte-order mark at the start of the input part of the first frame? It's taken
+  to be the editor's, and is dropped, as it is for hex. `\xEF\xBB\xBF` keeps one.
+
 ## Rules that must always hold
 1. Every recipe that I'm shown reproduces the check bytes of every one of my samples, exactly.
 2. If my device uses a recipe of a kind that's searched for, it's found, or I'm told that the
@@ -11,14 +18,29 @@
 5. A line that can't be read is refused by its number, and is never skipped or guessed at.
 6. Any recipe that I'm told may do gives the same check bytes as the first, on every message like my
    samples that was tried.
-7. Unless I give `--size`, nothing is settled while all my samples end in the same byte.
-8. A line with a byte that's marked as lost is refused by its number.
+7. Unless I give `--size` or `--digits`, nothing is settled while all my samples end in the same
+   byte, once the terminator is removed.
+8. A line of hex with a byte that's marked as lost is refused by its number.
+9. Every recipe that I'm shown rebuilds each of my frames exactly, digits and terminator included.
+10. A frame that I'm asked to capture, with a predicted ending put in, is accepted with the same
+    options, and fits the recipe that predicted it.
+11. Options that I'm told to try are accepted for my samples, and give a recipe that isn't marked
+    "could be luck".
 
 ## Other rules that a user would notice
-- Lines end in LF or CR LF. One with a carriage return inside it, even in a comment, is refused.
-- Spaces, tabs, commas, colons and hyphens separate bytes, and a line of nothing else, such as `-----`
-  or `-- -- --`, is blank. In a line that has any byte, two hyphens in a row anywhere before the
-  comment mark a lost byte.
+- Lines end in LF or CR LF. A line of hex with a carriage return inside it, even in a comment, is
+  refused. With `--text`, so is one with any other carriage return, even at the end of the input.
+- In hex, spaces, tabs, commas, colons and hyphens separate bytes, and a line of nothing else, such
+  as `-----` or `-- -- --`, is blank. In a line that has any byte, two hyphens in a row anywhere
+  before the comment mark a lost byte.
+- `--end` is written like a line of hex, without a comment. The NN of `\xNN` may be in either case.
+- A frame is refused if it lacks the terminator, has nothing before it or lacks the digits, or if its
+  check mixes upper and lower case or contradicts an earlier check's. One that's only a check and
+  a terminator is read. If several lines are at fault, in any of these ways, the first is named.
+- With `--end` or `--digits`, the search and all the rules below are about what's left once the
+  terminator is removed and the digits are decoded. Only the lengths in the report's first line and
+  in a request count whole frames. "Stored as" gives the terminator in hex, even with `--text`.
+- If no check's digits have a letter, nothing is settled, and predictions use upper case.
 - A repeated sample counts once.
 - Every sample has to be long enough for a recipe's skipped bytes and check, and at least one has to
   have a byte that's covered. So one very short sample narrows the search.
@@ -41,6 +63,9 @@
 - A suggested sample keeps the bytes that are the same in every sample, and keeps a one-byte length
   field right, unless only changing them separates the recipes. The report then says so. It's never
   longer than that field can count. Samples of one length can't show such a field, so it's left as is.
+- With `--text`, a request invents only printable bytes, unless none that was tried separates the
+  recipes and others do. Fixed bytes and a length field aren't invented, so they may be any byte,
+  but a length field that's printable in every sample doesn't grow past `~`.
 - In a sample that's to separate recipes, `??` stands over the longest check among the first recipe
   and those that it's separated from. Whatever is sent there rules out the first or one of those.
 - When only changing fixed bytes, or sending no covered bytes, separates the recipes, the report
@@ -48,4 +73,9 @@
   first's length if the rest are shorter, and none if one is longer. Unlisted ones aren't meant.
 - When no message that was tried separates the first recipe from the others, and the listed checks
   differ in length, the report says to give `--size` if more samples don't settle it.
+- Given neither `--end` nor `--digits`, a report that isn't settled tries each terminator of up to
+  four bytes and each number of digits that the samples and `--size` allow. A framing counts if its
+  first recipe isn't marked "could be luck", and has as many bits to spare as the report's own first.
+  The last line names the one with the most to spare, then the shortest terminator, then the fewest
+  digits. Those options are to be added to the ones that were given. The exit code doesn't change.
 - The same input always gives the same report.
