@@ -1,10 +1,12 @@
 // The command: reads the samples, and prints the report.
 import cli
+import codec
 import io
 import ./doubts { ListSize }
+import ./framing { Framing }
 import ./layout { CheckSize }
 import ./report { report }
-import ./samples { Samples }
+import ./samples { Samples, parse_line }
 import ./search { Scope, search }
 
 // Works out which checksum a device uses. FILE, or standard input, has one whole message on each
@@ -12,16 +14,34 @@ import ./search { Scope, search }
 data Options {
   file: cli.FileOrDash?,
   size: CheckSize?,    // the number of check bytes, if it's known
+  end: Terminator?,    // the bytes that follow every check, as in 0D0A
   max_head: Size = 8,  // try skipping up to N bytes at the start
   max_tail: Size = 2,  // try skipping up to N bytes just before the check
   top: ListSize = 10,  // list up to N recipes
 }
 
-Options is cli.Cli { file as "FILE" }
+Options is cli.Cli { file as "FILE", end as "--end HEX" }
 
-fn read_samples(file: cli.FileOrDash?) -> Samples {
+type Terminator { bytes: List<u8> }
+
+Terminator is Shown {
+  fn text(self) -> Text { codec.hex(@bytes) }
+}
+
+Terminator is FromText {
+  misfit = "must be one or more bytes in hex, as in 0D0A"
+
+  fn read(text: Str) -> Terminator? {
+    bytes = try parse_line(text)
+    if bytes.is_empty() or text.has('#') { none } else { Terminator { bytes } }
+  }
+}
+
+fn Options.framing(self) -> Framing { Framing { end: @end?.bytes else [] } }
+
+fn read_samples(file: cli.FileOrDash?, framing: Framing) -> Samples {
   input = io.reader_or_stdin(file?.path())
-  Samples.parse(input.read_all())
+  Samples.parse(input.read_all(), framing)
 }
 
 fn main() -> u8 {
@@ -29,7 +49,7 @@ fn main() -> u8 {
   claim before io.write_stdout(text) {
     any report(samples, scope, findings, _) returned written {
       text == written.bytes
-        and (any read_samples(_) returned given { given == samples })
+        and (any read_samples(_, _) returned given { given == samples })
         and findings == search(samples, scope)
     }
   }
@@ -44,7 +64,10 @@ fn main() -> u8 {
   claim every search returned findings { result == 3 or result == Int(findings.fits.is_empty()) }
 
   options = cli.read<Options>("findsum") catch e { return cli.report(e) }
-  samples = read_samples(options.file) catch e { return io.report(2, "findsum: {e}") }
+  samples = read_samples(options.file, options.framing()) catch e {
+    return io.report(2, "findsum: {e}")
+  }
+
   scope = Scope { size: options.size, max_head: options.max_head, max_tail: options.max_tail }
   findings = search(samples, scope)
   io.write_stdout(report(samples, scope, findings, options.top)) catch e {

@@ -1,10 +1,11 @@
 // The end of a report that isn't settled: what to capture next, and what each recipe predicts.
 import ./doubts { untested_length }
+import ./framing { Framing }
 import ./recipe { Recipe }
 import ./samples { Samples }
 import ./search { Fit }
 import ./suggest { Departure, Request, confirming_message, separating_message, tried, widest_check }
-import ./wording { bytes_text }
+import ./wording { bytes_text, hex_pairs }
 
 // A listed recipe or its rival, with the number that the report gives it.
 data Contender { label: Text, recipe: Recipe }
@@ -33,10 +34,11 @@ pub fn next_sample_text(samples: Samples, listed: [Fit]) -> Text {
       lead.add("Their checks differ in length. If more samples don't settle it, give --size.\n")
     }
 
-    return "{lead}For more evidence, {request_text(request, field)}"
+    return "{lead}For more evidence, {request_text(request, field, samples.framing)}"
   }
 
-  "To separate them, {request_text(suggestion.request, field)}{caution(suggestion.departure, recipes)}"
+  asked = request_text(suggestion.request, field, samples.framing)
+  "To separate them, {asked}{caution(suggestion.departure, recipes)}"
 }
 
 // Says how a request is unlike the samples, and what's left if the device can't send it.
@@ -101,10 +103,10 @@ proof fn promise_is_spelled(text: Str, recipe: Recipe) {
     or text[text.size - 13 - min(recipe.layout.size, 2)] == '0' + recipe.layout.size
 }
 
-fn request_text(request: Request, field: [Contender]) -> Text {
-  pattern = hex_pairs(request.given()) + List.filled(request.open_size, "??")
-  var text = "capture a message of {bytes_text(request.message.size)}, such as:\n"
-  text.add("  {pattern.join(" ")}\n{predictions(request.message, field)}")
+fn request_text(request: Request, field: [Contender], framing: Framing) -> Text {
+  size = request.message.size + framing.added_size()
+  var text = "capture a message of {bytes_text(size)}, such as:\n"
+  text.add("  {pattern_text(request, framing)}\n{predictions(request.message, field, framing)}")
   if field.any(contender => contender.recipe.layout.size < request.open_size) {
     text.add(
       "\nBytes before the brackets are data, and a prediction only holds if they're as shown."
@@ -118,12 +120,17 @@ fn request_text(request: Request, field: [Contender]) -> Text {
   text
 }
 
-fn predictions(message: [u8], field: [Contender]) -> Text {
+fn pattern_text(request: Request, framing: Framing) -> Text {
+  open: List<Text> = List.filled(request.open_size, "??")
+  (hex_pairs(request.given()) + open + hex_pairs(framing.end)).join(" ")
+}
+
+fn predictions(message: [u8], field: [Contender], framing: Framing) -> Text {
   ending_size = widest_check(field.map(contender => contender.recipe))
   var labels_by_ending = Map<Text, List<Text>>()
   for contender in field {
     sent = contender.recipe.signed(message)
-    ending = ending_text(sent.last_items(ending_size), contender.recipe.layout.size)
+    ending = ending_text(sent.last_items(ending_size), contender.recipe.layout.size, framing)
     labels_by_ending.get_or_insert(ending, []).push(contender.label)
   }
 
@@ -133,14 +140,14 @@ fn predictions(message: [u8], field: [Contender]) -> Text {
 }
 
 // A recipe with a shorter check than the others' reads the first of these bytes as data.
-fn ending_text(ending: [u8], check_size: Size) -> Text {
+fn ending_text(ending: [u8], check_size: Size, framing: Framing) -> Text {
   data_size = ending.size - check_size
-  (hex_pairs(ending[..data_size]) + ["[{hex_pairs(ending[data_size..]).join(" ")}]"]).join(" ")
+  check = "[{hex_pairs(ending[data_size..]).join(" ")}]"
+  (hex_pairs(ending[..data_size]) + [check] + hex_pairs(framing.end)).join(" ")
 }
 
-fn hex_pairs(bytes: [u8]) -> List<Text> { bytes.map(byte => u64(byte).hex(2).upper_ascii()) }
-
 test "an ending marks the check" {
-  expect ending_text([0x0a, 0xb1, 0xff], 3) == "[0A B1 FF]"
-  expect ending_text([0x0a, 0xb1, 0xff], 1) == "0A B1 [FF]"
+  expect ending_text([0x0a, 0xb1, 0xff], 3, Framing {}) == "[0A B1 FF]"
+  expect ending_text([0x0a, 0xb1, 0xff], 1, Framing {}) == "0A B1 [FF]"
+  expect ending_text([0x0a, 0xb1, 0xff], 1, Framing { end: [13, 10] }) == "0A B1 [FF] 0D 0A"
 }

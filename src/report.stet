@@ -1,12 +1,13 @@
 // Words the results for the engineer who ran the command.
 import ./doubts { Doubt, ListSize, doubts, is_settled }
+import ./framing { Framing }
 import ./implication { implies }
 import ./layout { Layout, max_check_size }
 import ./next_sample { next_sample_text }
 import ./samples { Samples }
 import ./search { Findings, Fit, Scope, search, solve_layout }
 import ./starts { equivalent_pairs }
-import ./wording { bytes_text, coverage_text, method_text, position_text, start_text }
+import ./wording { bytes_text, coverage_text, method_text, start_text, storage_text }
 
 const nothing_fits = """
   No recipe was found that fits every sample.
@@ -64,7 +65,7 @@ fn details(samples: Samples, findings: Findings, top: ListSize, open: [Doubt]) -
   if listed.is_empty() {
     if open.has(:incomplete_search) { sections.push(explain(:incomplete_search)) }
   } else {
-    sections.append(recipe_groups(listed))
+    sections.append(recipe_groups(listed, samples.framing))
     sections.append(omissions(findings, listed.size))
     if not open.is_empty() {
       sections.extend([describe_doubts(open), next_sample_text(samples, listed)])
@@ -76,9 +77,10 @@ fn details(samples: Samples, findings: Findings, top: ListSize, open: [Doubt]) -
 
 fn describe_samples(samples: Samples) -> Text {
   count = samples.messages.size.with_noun("sample", "samples")
-  longest = bytes_text(samples.longest().size)
+  added = samples.framing.added_size()
+  longest = bytes_text(samples.longest().size + added)
   if samples.have_one_length() { return "Read {count} of {longest}." }
-  "Read {count} of {samples.shortest().size.with_commas()} to {longest}."
+  "Read {count} of {(samples.shortest().size + added).with_commas()} to {longest}."
 }
 
 fn describe_scope(scope: Scope) -> Text {
@@ -101,18 +103,18 @@ fn verdict(count: Size, open: [Doubt]) -> Text {
 }
 
 // Recipes that differ only in their coverage and starting values share a heading.
-fn recipe_groups(listed: [Fit]) -> List<Text> {
+fn recipe_groups(listed: [Fit], framing: Framing) -> List<Text> {
   var groups = Map<Text, Text>()
   for index, fit in listed {
-    groups.get_or_insert(heading(fit), "").add(entry(index + 1, fit))
+    groups.get_or_insert(heading(fit, framing), "").add(entry(index + 1, fit))
   }
 
   groups.map((title, entries) => title + entries)
 }
 
-fn heading(fit: Fit) -> Text {
+fn heading(fit: Fit, framing: Framing) -> Text {
   algorithm = fit.recipe.algorithm
-  var text = "{method_text(algorithm)}\nStored in {position_text(fit.recipe.layout)}."
+  var text = "{method_text(algorithm)}\n{storage_text(fit.recipe.layout, framing)}"
   if algorithm is :crc(crc) and equivalent_pairs(crc.generator) > 1 {
     count = equivalent_pairs(crc.generator)
     text.add(
@@ -185,7 +187,7 @@ fn explain(doubt: Doubt) -> Text {
     :possible_terminator(sum_size) => {
       warning = """
         Every sample ends in the same byte. If that's a terminator and not part of the check, what's
-        shown is wrong: remove it from the samples, and try again.
+        shown is wrong: add it to --end, and try again.
         """
       size = sum_size else return warning
       "{warning}\nIf it's the top byte of this sum, give --size {size}."

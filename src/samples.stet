@@ -2,14 +2,22 @@
 must only panic explicitly
 
 import codec
+import ./framing { Flaw, Framing }
 
 const separators = ascii_set(" \t\r,:-")
 
-// The different messages that were captured, shortest first. Each includes its check bytes.
-pub type Samples { pub readonly messages: List<List<u8>> } where messages.size > 0
+// The different messages that were captured, shortest first. Each ends in its check bytes.
+pub type Samples {
+  pub readonly messages: List<List<u8>>,
+  pub readonly framing: Framing,  // How they were sent.
+} where messages.size > 0
   claim @messages.sorted((a, b) => a.size < b.size)
 
-pub type BadInput = not_hex(line_number: Int) | lone_return(line_number: Int) | no_samples
+pub type BadInput =
+  | not_hex(line_number: Int)
+  | lone_return(line_number: Int)
+  | bad_frame(line_number: Int, flaw: Flaw)
+  | no_samples
 
 BadInput is Shown {
   fn text(self) -> LogLine {
@@ -17,13 +25,14 @@ BadInput is Shown {
       :not_hex(number) => "line {number}: expected pairs of hex digits, as in 01 03 A4 or 0103a4"
       :lone_return(number) =>
         "line {number}: a carriage return splits it: end lines with LF or CR LF"
+      :bad_frame(number, flaw) => "line {number}: {flaw.message}"
       :no_samples => "there are no samples: write one message on each line, in hex"
     }
   }
 }
 
 // A repeated message is kept once, because it's no further evidence for a recipe.
-pub fn Samples.of(messages: [List<u8>]) -> Samples {
+pub fn Samples.of(messages: [List<u8>], framing: Framing = Framing {}) -> Samples {
   claim fails == messages.is_empty()
   claim if succeeds {
     every message: List<u8> { result.messages.has(message) == messages.has(message) }
@@ -32,18 +41,18 @@ pub fn Samples.of(messages: [List<u8>]) -> Samples {
   var different = Set.of(messages).keys()
   different.sort_by_int(message => message.size)
   if different.is_empty() { fail BadInput.no_samples }
-  Samples { messages: different }
+  Samples { messages: different, framing }
 }
 
-pub fn Samples.parse(text: [u8]) -> Samples {
+pub fn Samples.parse(text: [u8], framing: Framing = Framing {}) -> Samples {
   // No line is skipped, and no sample is made up.
   claim if succeeds {
-    every line in lines_of(text) { is_read_into(result.messages, line) }
+    every line in lines_of(text) { is_read_into(result.messages, result.framing, line) }
   }
 
   claim if succeeds {
     every message in result.messages {
-      any line in lines_of(text) { parse_line(line) == message }
+      any line in lines_of(text) { parse_line(line) == result.framing.frame_of(message) }
     }
   }
 
@@ -52,6 +61,7 @@ pub fn Samples.parse(text: [u8]) -> Samples {
     if has_lost_byte(line) {
       (fails :not_hex(number) and number <= index + 1)
         or (fails :lone_return(last) and last <= index + 1)
+        or (fails :bad_frame(earlier, _) and earlier <= index)
     }
   }
 
@@ -70,20 +80,22 @@ pub fn Samples.parse(text: [u8]) -> Samples {
 
   var messages = List<List<u8>>()
   for index, line in lines_of(text) {
-    invariant every earlier in lines_of(text)[..index] { is_read_into(messages, earlier) }
+    invariant every earlier in lines_of(text)[..index] { is_read_into(messages, framing, earlier) }
 
     if has_lone_return(line) { fail BadInput.lone_return(index + 1) }
-    message = parse_line(line) else fail BadInput.not_hex(index + 1)
-    if not message.is_empty() { messages.push(message) }
+    frame = parse_line(line) else fail BadInput.not_hex(index + 1)
+    if frame.is_empty() { continue }
+    message = framing.message_in(frame) catch flaw { fail BadInput.bad_frame(index + 1, flaw) }
+    messages.push(message)
   }
 
-  Samples.of(messages)
+  Samples.of(messages, framing)
 }
 
-spec fn is_read_into(messages: [List<u8>], line: [u8]) -> Bool {
+spec fn is_read_into(messages: [List<u8>], framing: Framing, line: [u8]) -> Bool {
   not has_lone_return(line)
-    and parse_line(line) is some(message)
-    and (message.is_empty() or messages.has(message))
+    and parse_line(line) is some(frame)
+    and (frame.is_empty() or any message in messages { framing.frame_of(message) == frame })
 }
 
 // A sniffer writes two hyphens for a byte that it missed. Without any bytes, they only rule a line.
@@ -100,7 +112,7 @@ fn lines_of(text: [u8]) -> List<[u8]> { (text.strip_prefix("\u{feff}") else text
 fn has_lone_return(line: [u8]) -> Bool { line.trim().has('\r') }
 
 // Returns no bytes for a line that's blank or only has a comment.
-fn parse_line(line: [u8]) -> List<u8>? {
+pub fn parse_line(line: [u8]) -> List<u8>? {
   claim if has_lost_byte(line) { result is none }
 
   content = line[..line.find_or_end('#')]

@@ -1,6 +1,7 @@
 // Describes recipes in words, completely enough to write the code from.
 import ./catalog
 import ./cyclic { Crc }
+import ./framing { Framing }
 import ./layout { Layout }
 import ./recipe { Algorithm }
 import ./running { Running }
@@ -9,6 +10,8 @@ import ./sums { Adder }
 pub fn bytes_text(count: Int) -> Text { count.with_noun("byte", "bytes") }
 
 fn hex(value: u64, bits: Int) -> Text { "0x{value.hex(bits.ceil_div(4)).upper_ascii()}" }
+
+pub fn hex_pairs(bytes: [u8]) -> List<Text> { bytes.map(byte => u64(byte).hex(2).upper_ascii()) }
 
 // All but the starting values.
 pub fn method_text(algorithm: Algorithm) -> Text {
@@ -56,9 +59,19 @@ pub fn start_text(algorithm: Algorithm) -> Text {
   }
 }
 
-pub fn position_text(layout: Layout) -> Text {
-  if layout.size == 1 { return "the last byte" }
-  "the last {layout.size} bytes, {if layout.order is :high_first { "high" } else { "low" }} byte first"
+pub fn storage_text(layout: Layout, framing: Framing) -> Text {
+  var text = if framing.is_bare() {
+    "Stored in the last {counted_bytes(layout.size)}"
+  } else {
+    "Stored as {bytes_text(layout.size)}"
+  }
+
+  if layout.size > 1 {
+    text.add(if layout.order is :high_first { ", high byte first" } else { ", low byte first" })
+  }
+
+  if not framing.end.is_empty() { text.add(", and then {hex_pairs(framing.end).join(" ")}") }
+  text + "."
 }
 
 pub fn coverage_text(layout: Layout) -> Text {
