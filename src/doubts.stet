@@ -17,6 +17,7 @@ pub type Doubt =
   | open_sum_start
   | constant_bytes
   | possible_terminator(sum_size: CheckSize?)  // It may be the top byte of a sum of that size.
+  | open_letter_case
 
 pub spec fn is_settled(samples: Samples, scope: Scope, findings: Findings) -> Bool {
   findings.fits.size == 1
@@ -24,6 +25,7 @@ pub spec fn is_settled(samples: Samples, scope: Scope, findings: Findings) -> Bo
     and findings.fits[0].rival is none
     and untested_length(samples, findings.fits[0]) is none
     and not may_end_in_terminator(samples, scope, findings.fits[0])
+    and not samples.framing.has_open_case()
     and findings.fits[0].spare_bits >= 16
     and any message in samples.messages { message.size != samples.messages[0].size }
 }
@@ -60,6 +62,7 @@ pub fn doubts(samples: Samples, scope: Scope, findings: Findings, top: ListSize)
     found.push(:possible_terminator(sum_size))
   }
 
+  if samples.framing.has_open_case() { found.push(:open_letter_case) }
   found
 }
 

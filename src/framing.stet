@@ -2,29 +2,79 @@
 // raw bytes of their check.
 //
 //   message:  | data | check |
-//   frame:    | data | check | terminator |
+//   frame:    | data | check, raw or in hex digits | terminator |
 must only panic explicitly
 
-pub data Framing { end: List<u8> = [] }
+import codec
+import ./layout { max_check_size }
+
+pub type DigitCount = Int
+  where 2 <= it <= 2 * max_check_size and it % 2 == 0, "must be an even number from 2 to 16"
+
+pub table LetterCase | digits: Str {
+  upper              | "0123456789ABCDEF"
+  lower              | "0123456789abcdef"
+}
+
+pub data Framing {
+  end: List<u8> = [],
+  digits: DigitCount? = none,
+  letter_case: LetterCase? = none,  // It's only known once a check's digits have a letter.
+}
 
 // Why some bytes aren't a frame.
 pub table Flaw    | message: LogLine {
   no_terminator   | "it doesn't end in the bytes that --end gives"
   only_terminator | "there's nothing before its terminator"
+  no_digits       | "its check isn't as many hex digits as --digits gives"
+  mixed_case      | "the checks so far mix upper and lower case"
 }
 
 // Whether a frame is just its message.
-pub fn Framing.is_bare(self) -> Bool { @end.is_empty() }
+pub fn Framing.is_bare(self) -> Bool { @end.is_empty() and @digits is none }
+
+pub fn Framing.has_open_case(self) -> Bool { @digits is not none and @letter_case is none }
+
+// How many bytes at the end of a message are sent as digits.
+pub fn Framing.spelled_size(self) -> Size { (@digits else 0) / 2 }
 
 // How much longer a frame is than its message.
-pub fn Framing.added_size(self) -> Int { @end.size }
+pub fn Framing.added_size(self) -> Int { @spelled_size() + @end.size }
 
-pub spec fn Framing.frame_of(self, message: [u8]) -> [u8] { message + @end }
+// Returns a check as the device sends it.
+pub fn Framing.sent_check(self, check: [u8]) -> List<u8> {
+  if @digits is none { return check }
+
+  digits = (@letter_case else :upper).digits
+  List.filled_by(2 * check.size, at => {
+    digits[if at % 2 == 0 { check[at / 2] / 16 } else { check[at / 2] % 16 }]
+  })
+}
+
+// Whether the device sends this frame for this message.
+pub spec fn Framing.sends(self, message: [u8], frame: [u8]) -> Bool {
+  at = message.size - @spelled_size()
+  at >= 0 and frame == message[..at] + @sent_check(message[at..]) + @end
+}
 
 pub fn Framing.message_in(self, frame: [u8]) -> List<u8> {
-  claim if succeeds { @frame_of(result) == frame }
+  claim if succeeds { @sends(result, frame) }
 
   body = frame.strip_suffix(@end) else fail Flaw.no_terminator
   if body.is_empty() { fail Flaw.only_terminator }
-  body
+  count = @digits else return body
+  if body.size < count { fail Flaw.no_digits }
+
+  at = body.size - count
+  check = codec.from_hex(body[at..]) else fail Flaw.no_digits
+  if @sent_check(check) != body[at..] { fail Flaw.mixed_case }
+  concat([body[..at], check])
+}
+
+// Returns the case of the first letter in a frame's check. It means nothing if the frame has a
+// flaw.
+pub fn Framing.case_in(self, frame: [u8]) -> LetterCase? {
+  body = try frame.strip_suffix(@end)
+  letter = try body.last_items(@digits else 0).first_where(byte => not byte.is_digit())
+  if letter is 'a'..='f' { :lower } else { :upper }
 }

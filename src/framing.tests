@@ -7,3 +7,27 @@ test "a frame needs all of its terminator, and something before it" {
   expect framing.message_in(each("ab", "ab\r", "ab\n", "\n", "a\r\nb")) fails :no_terminator
   expect framing.message_in("\r\n") fails :only_terminator
 }
+
+test "digits are decoded, and hex before them is left alone" {
+  expect Framing { digits: 4, end: [13] }.message_in("ab4A5B\r") == "abJ["
+  expect Framing { digits: 2, letter_case: :lower }.message_in("4a") == "J"
+}
+
+test "a frame needs all of its digits" {
+  expect Framing { digits: 4 }.message_in(
+    each("123", "x123", "12 4", "0x12", "123G", "1234\r")
+  ) fails :no_digits
+}
+
+test "every check is spelled as std spells it, and read back" {
+  for byte in 0..256 {
+    check: List<u8> = [u8(byte), 0xa7]
+    for (letter_case, digits) in [
+      (LetterCase.lower, codec.hex(check)),
+      (LetterCase.upper, codec.hex(check).upper_ascii()),
+    ] {
+      framing = Framing { digits: 4, letter_case }
+      expect framing.sent_check(check) == digits.bytes and framing.message_in(digits) == check
+    }
+  }
+}

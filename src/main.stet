@@ -3,7 +3,7 @@ import cli
 import codec
 import io
 import ./doubts { ListSize }
-import ./framing { Framing }
+import ./framing { DigitCount, Framing }
 import ./layout { CheckSize }
 import ./report { report }
 import ./samples { Samples, parse_line }
@@ -13,12 +13,15 @@ import ./search { Scope, search }
 // line, in hex, with its check bytes at the end.
 data Options {
   file: cli.FileOrDash?,
-  size: CheckSize?,    // the number of check bytes, if it's known
-  end: Terminator?,    // the bytes that follow every check, as in 0D0A
-  max_head: Size = 8,  // try skipping up to N bytes at the start
-  max_tail: Size = 2,  // try skipping up to N bytes just before the check
-  top: ListSize = 10,  // list up to N recipes
+  size: CheckSize?,     // the number of check bytes, if it's known
+  end: Terminator?,     // the bytes that follow every check, as in 0D0A
+  digits: DigitCount?,  // the check is written as N hex digits
+  max_head: Size = 8,   // try skipping up to N bytes at the start
+  max_tail: Size = 2,   // try skipping up to N bytes just before the check
+  top: ListSize = 10,   // list up to N recipes
 }
+  where size is none or digits is none or size == digits.map(count => count / 2),
+    "--size has to be half of --digits"
 
 Options is cli.Cli { file as "FILE", end as "--end HEX" }
 
@@ -37,7 +40,7 @@ Terminator is FromText {
   }
 }
 
-fn Options.framing(self) -> Framing { Framing { end: @end?.bytes else [] } }
+fn Options.framing(self) -> Framing { Framing { end: @end?.bytes else [], digits: @digits } }
 
 fn read_samples(file: cli.FileOrDash?, framing: Framing) -> Samples {
   input = io.reader_or_stdin(file?.path())
@@ -54,9 +57,15 @@ fn main() -> u8 {
     }
   }
 
-  // The search is only told the check's length by --size.
+  // The search is only told the check's length by --size or --digits.
   claim before search(_, scope) {
-    any cli.read<Options> returned options { scope.size == options.size }
+    any cli.read<Options> returned options {
+      if options.digits is some(count) {
+        scope.size == count / 2
+      } else {
+        scope.size == options.size
+      }
+    }
   }
 
   // A script can trust the exit code: 0 and 1 both mean that the whole report was written.
@@ -68,7 +77,12 @@ fn main() -> u8 {
     return io.report(2, "findsum: {e}")
   }
 
-  scope = Scope { size: options.size, max_head: options.max_head, max_tail: options.max_tail }
+  scope = Scope {
+    size: options.size,
+    max_head: options.max_head,
+    max_tail: options.max_tail,
+  }.under(samples.framing)
+
   findings = search(samples, scope)
   io.write_stdout(report(samples, scope, findings, options.top)) catch e {
     return io.report(3, "findsum: output was lost: {e}")

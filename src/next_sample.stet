@@ -121,7 +121,7 @@ fn request_text(request: Request, field: [Contender], framing: Framing) -> Text 
 }
 
 fn pattern_text(request: Request, framing: Framing) -> Text {
-  open: List<Text> = List.filled(request.open_size, "??")
+  open: List<Text> = List.filled(request.open_size + framing.spelled_size(), "??")
   (hex_pairs(request.given()) + open + hex_pairs(framing.end)).join(" ")
 }
 
@@ -142,7 +142,7 @@ fn predictions(message: [u8], field: [Contender], framing: Framing) -> Text {
 // A recipe with a shorter check than the others' reads the first of these bytes as data.
 fn ending_text(ending: [u8], check_size: Size, framing: Framing) -> Text {
   data_size = ending.size - check_size
-  check = "[{hex_pairs(ending[data_size..]).join(" ")}]"
+  check = "[{hex_pairs(framing.sent_check(ending[data_size..])).join(" ")}]"
   (hex_pairs(ending[..data_size]) + [check] + hex_pairs(framing.end)).join(" ")
 }
 

@@ -192,5 +192,8 @@ fn explain(doubt: Doubt) -> Text {
       size = sum_size else return warning
       "{warning}\nIf it's the top byte of this sum, give --size {size}."
     }
+    :open_letter_case => """
+      No check has a letter in it, so the device may write them in upper or lower case.
+      """
   }
 }

@@ -2,7 +2,7 @@
 must only panic explicitly
 
 import codec
-import ./framing { Flaw, Framing }
+import ./framing { Flaw, Framing, LetterCase }
 
 const separators = ascii_set(" \t\r,:-")
 
@@ -44,7 +44,7 @@ pub fn Samples.of(messages: [List<u8>], framing: Framing = Framing {}) -> Sample
   Samples { messages: different, framing }
 }
 
-pub fn Samples.parse(text: [u8], framing: Framing = Framing {}) -> Samples {
+pub fn Samples.parse(text: [u8], given: Framing = Framing {}) -> Samples {
   // No line is skipped, and no sample is made up.
   claim if succeeds {
     every line in lines_of(text) { is_read_into(result.messages, result.framing, line) }
@@ -52,7 +52,9 @@ pub fn Samples.parse(text: [u8], framing: Framing = Framing {}) -> Samples {
 
   claim if succeeds {
     every message in result.messages {
-      any line in lines_of(text) { parse_line(line) == result.framing.frame_of(message) }
+      any line in lines_of(text) {
+        parse_line(line) is some(frame) and result.framing.sends(message, frame)
+      }
     }
   }
 
@@ -78,6 +80,7 @@ pub fn Samples.parse(text: [u8], framing: Framing = Framing {}) -> Samples {
     every line in lines_of(text) { parse_line(line) is some(message) and message.is_empty() }
   }
 
+  framing = Framing { ..given, letter_case: first_case(text, given) }
   var messages = List<List<u8>>()
   for index, line in lines_of(text) {
     invariant every earlier in lines_of(text)[..index] { is_read_into(messages, framing, earlier) }
@@ -92,10 +95,20 @@ pub fn Samples.parse(text: [u8], framing: Framing = Framing {}) -> Samples {
   Samples.of(messages, framing)
 }
 
+// The first check that has a letter sets the case for them all.
+fn first_case(text: [u8], framing: Framing) -> LetterCase? {
+  if framing.digits is none { return none }
+  for line in lines_of(text) {
+    if framing.case_in(try parse_line(line)) is some(found) { return found }
+  }
+
+  none
+}
+
 spec fn is_read_into(messages: [List<u8>], framing: Framing, line: [u8]) -> Bool {
   not has_lone_return(line)
     and parse_line(line) is some(frame)
-    and (frame.is_empty() or any message in messages { framing.frame_of(message) == frame })
+    and (frame.is_empty() or any message in messages { framing.sends(message, frame) })
 }
 
 // A sniffer writes two hyphens for a byte that it missed. Without any bytes, they only rule a line.

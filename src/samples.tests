@@ -81,3 +81,27 @@ test "only hex digits, separators and comments are accepted" {
     }
   }
 }
+
+test "the first check that has a letter decides the case, and data doesn't" {
+  framing = Framing { digits: 2 }
+  expect Samples.parse("61 3132\n# 4141\n41 3161\n42 6232", framing).framing.letter_case == :lower
+  expect Samples.parse("61 3132\n61 4131", framing).framing.letter_case == :upper
+  expect Samples.parse("61 3132\n41 3939", framing).framing.letter_case is none
+}
+
+test "the first check that mixes cases or contradicts an earlier one is refused" {
+  framing = Framing { digits: 2 }
+  expect Samples.parse("3132\n{each("6141", "4161")}\n4141", framing) fails :bad_frame(
+    2,
+    :mixed_case,
+  )
+  expect Samples.parse("6131\n3132\n3141\n4141", framing) fails :bad_frame(3, :mixed_case)
+  expect Samples.parse("4131\n3132\n3161\n6161", framing) fails :bad_frame(3, :mixed_case)
+}
+
+test "of lines with different faults, the first is named" {
+  framing = Framing { digits: 2, end: [3] }
+  expect Samples.parse("413103\n613103\nxx", framing) fails :bad_frame(2, :mixed_case)
+  expect Samples.parse("413103\nxx\n613103", framing) fails :not_hex(2)
+  expect Samples.parse("313103\n2a3103\n613103\n31", framing) fails :bad_frame(2, :no_digits)
+}

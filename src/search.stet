@@ -2,6 +2,7 @@
 import parallel
 import ./crc_search { solve_crcs }
 import ./evidence { convincing_bits, description_bits, predicted_bits }
+import ./framing { Framing }
 import ./implication { implies, implies_apart_from_start }
 import ./layout { ByteOrder, CheckSize, Layout, Observation, Solved, max_check_size }
 import ./recipe { Algorithm, Recipe, skipped_bytes_are_ignored }
@@ -13,6 +14,12 @@ const screening_count = 32
 
 // Which layouts to try.
 pub data Scope { size: CheckSize? = none, max_head: Size = 8, max_tail: Size = 2 }
+
+// A number of digits counts as giving the check's size.
+pub fn Scope.under(self, framing: Framing) -> Scope {
+  count = framing.digits else return self
+  Scope { ..self, size: count / 2 }
+}
 
 // The rival has other starting values, which fit the samples just as well.
 pub data Fit { recipe: Recipe, rival: Recipe?, spare_bits: Int }

@@ -62,6 +62,9 @@ pub fn start_text(algorithm: Algorithm) -> Text {
 pub fn storage_text(layout: Layout, framing: Framing) -> Text {
   var text = if framing.is_bare() {
     "Stored in the last {counted_bytes(layout.size)}"
+  } else if framing.digits is some(count) {
+    letter_case = if framing.letter_case is some(known) { "{known.name}-case " } else { "" }
+    "Stored as {count} {letter_case}hex digits"
   } else {
     "Stored as {bytes_text(layout.size)}"
   }
