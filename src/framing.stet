@@ -20,6 +20,7 @@ pub data Framing {
   end: List<u8> = [],
   digits: DigitCount? = none,
   letter_case: LetterCase? = none,  // It's only known once a check's digits have a letter.
+  is_text: Bool = false,            // Frames are read and shown as text, and not in hex.
 }
 
 // Why some bytes aren't a frame.

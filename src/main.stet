@@ -10,12 +10,13 @@ import ./samples { Samples, parse_line }
 import ./search { Scope, search }
 
 // Works out which checksum a device uses. FILE, or standard input, has one whole message on each
-// line, in hex, with its check bytes at the end.
+// line, in hex unless --text is given, with its check at the end.
 data Options {
   file: cli.FileOrDash?,
   size: CheckSize?,     // the number of check bytes, if it's known
   end: Terminator?,     // the bytes that follow every check, as in 0D0A
   digits: DigitCount?,  // the check is written as N hex digits
+  text: Bool,           // read each line as text, in which \xNN is any byte
   max_head: Size = 8,   // try skipping up to N bytes at the start
   max_tail: Size = 2,   // try skipping up to N bytes just before the check
   top: ListSize = 10,   // list up to N recipes
@@ -40,7 +41,9 @@ Terminator is FromText {
   }
 }
 
-fn Options.framing(self) -> Framing { Framing { end: @end?.bytes else [], digits: @digits } }
+fn Options.framing(self) -> Framing {
+  Framing { end: @end?.bytes else [], digits: @digits, is_text: @text }
+}
 
 fn read_samples(file: cli.FileOrDash?, framing: Framing) -> Samples {
   input = io.reader_or_stdin(file?.path())

@@ -804,3 +804,51 @@ test "a fixed last byte is looked for in the decoded check, and an open case com
       .contains("same byte")
   })
 }
+
+test "frames are read as text" with scenarios {
+  input = """
+    #012B6\r
+    $05MD6\r
+    %010240060012\r
+    ~01O -- pump 2DC\r
+    \r
+    \\x02RD 1720\r
+    @07DO1FB1\r
+    >+025.12-003.40E3\r
+    !01tank A91\r
+    ?1AB1\r
+
+    """
+
+  with_tool(() => {
+    expect run_command("--text --digits 2", input: input) == CommandResult {
+      stdout: """
+        Read 9 samples of 5 to 17 bytes.
+        Tried checks of 1 byte, skipping up to 8 bytes at the start and 2 before the check.
+
+        Settled: of all that were tried, one recipe fits every sample.
+
+        Sum of bytes modulo 256
+        Stored as 2 upper-case hex digits.
+          1. covers every byte: start=0x00
+
+        """,
+    }
+  })
+}
+
+test "a check that contradicts an earlier one's case is refused" with scenarios {
+  input = """
+    $GPHDT,27.4,T*04
+    $SDDPT,10.8,0.5*6B
+    $SDDPT,3.6,0.0*52
+    $SDDPT,15.9,0.5*6f
+    """
+
+  with_tool(() => {
+    expect run_command("--text --digits 2", input: input) == CommandResult {
+      exit_code: 2,
+      stderr: "findsum: line 4: the checks so far mix upper and lower case\n",
+    }
+  })
+}

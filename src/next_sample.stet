@@ -1,5 +1,6 @@
 // The end of a report that isn't settled: what to capture next, and what each recipe predicts.
 import ./doubts { untested_length }
+import ./escapes { escaped }
 import ./framing { Framing }
 import ./recipe { Recipe }
 import ./samples { Samples }
@@ -121,8 +122,9 @@ fn request_text(request: Request, field: [Contender], framing: Framing) -> Text 
 }
 
 fn pattern_text(request: Request, framing: Framing) -> Text {
-  open: List<Text> = List.filled(request.open_size + framing.spelled_size(), "??")
-  (hex_pairs(request.given()) + open + hex_pairs(framing.end)).join(" ")
+  count = request.open_size + framing.spelled_size()
+  open = if framing.is_text { "?".repeat(count) } else { List.filled(count, "??").join(" ") }
+  in_frame(request.given(), open, framing)
 }
 
 fn predictions(message: [u8], field: [Contender], framing: Framing) -> Text {
@@ -142,8 +144,18 @@ fn predictions(message: [u8], field: [Contender], framing: Framing) -> Text {
 // A recipe with a shorter check than the others' reads the first of these bytes as data.
 fn ending_text(ending: [u8], check_size: Size, framing: Framing) -> Text {
   data_size = ending.size - check_size
-  check = "[{hex_pairs(framing.sent_check(ending[data_size..])).join(" ")}]"
-  (hex_pairs(ending[..data_size]) + [check] + hex_pairs(framing.end)).join(" ")
+  check = shown(framing.sent_check(ending[data_size..]), framing)
+  in_frame(ending[..data_size], "[{check}]", framing)
+}
+
+// Shows the data before what stands for a check, and the terminator after it.
+fn in_frame(data: [u8], check: Str, framing: Framing) -> Text {
+  parts: List<Text> = [shown(data, framing), check, shown(framing.end, framing)]
+  parts.filter(part => not part.is_empty()).join(if framing.is_text { "" } else { " " })
+}
+
+fn shown(bytes: [u8], framing: Framing) -> Text {
+  if framing.is_text { escaped(bytes) } else { hex_pairs(bytes).join(" ") }
 }
 
 test "an ending marks the check" {

@@ -53,3 +53,14 @@ test "what may do without a message that has no data goes by the lengths of the 
   expect caution_without_data([3, 2, 3]) == "{condition}, any with a check of 3 bytes may do."
   expect caution_without_data([3, 2, 4]) == "\nThat has no covered bytes."
 }
+
+test "as text, a request has one ? for each open byte or digit" {
+  request = Request { message: concat(["$GPHDT,27.4,T*", [4]]), open_size: 1 }
+  nmea = Framing { digits: 2, is_text: true }
+  expect pattern_text(request, nmea) == "$GPHDT,27.4,T*??"
+  expect ending_text([4], 1, nmea) == "[04]"
+
+  raw = Framing { end: "]\r", is_text: true }
+  expect pattern_text(Request { message: "a? b", open_size: 1 }, raw) == `a\x3F ?\x5D\x0D`
+  expect ending_text("a[b", 2, raw) == `a[\x5Bb]\x5D\x0D`
+}

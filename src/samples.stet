@@ -1,7 +1,8 @@
-// Reads sample messages, which are written in hex, one on each line.
+// Reads sample messages, which are written in hex or as text, one on each line.
 must only panic explicitly
 
 import codec
+import ./escapes { unescaped }
 import ./framing { Flaw, Framing, LetterCase }
 
 const separators = ascii_set(" \t\r,:-")
@@ -16,8 +17,10 @@ pub type Samples {
 pub type BadInput =
   | not_hex(line_number: Int)
   | lone_return(line_number: Int)
+  | bad_text(line_number: Int)
   | bad_frame(line_number: Int, flaw: Flaw)
   | no_samples
+  | no_text
 
 BadInput is Shown {
   fn text(self) -> LogLine {
@@ -25,8 +28,11 @@ BadInput is Shown {
       :not_hex(number) => "line {number}: expected pairs of hex digits, as in 01 03 A4 or 0103a4"
       :lone_return(number) =>
         "line {number}: a carriage return splits it: end lines with LF or CR LF"
+      :bad_text(number) =>
+        "line {number}: write a backslash as \\x5C, and a carriage return as \\x0D"
       :bad_frame(number, flaw) => "line {number}: {flaw.message}"
       :no_samples => "there are no samples: write one message on each line, in hex"
+      :no_text => "there are no samples: write one message on each line"
     }
   }
 }
@@ -40,7 +46,10 @@ pub fn Samples.of(messages: [List<u8>], framing: Framing = Framing {}) -> Sample
 
   var different = Set.of(messages).keys()
   different.sort_by_int(message => message.size)
-  if different.is_empty() { fail BadInput.no_samples }
+  if different.is_empty() {
+    fail if framing.is_text { BadInput.no_text } else { BadInput.no_samples }
+  }
+
   Samples { messages: different, framing }
 }
 
@@ -53,14 +62,14 @@ pub fn Samples.parse(text: [u8], given: Framing = Framing {}) -> Samples {
   claim if succeeds {
     every message in result.messages {
       any line in lines_of(text) {
-        parse_line(line) is some(frame) and result.framing.sends(message, frame)
+        frame_on(line, given) is some(frame) and result.framing.sends(message, frame)
       }
     }
   }
 
   // No line with a lost byte is accepted, or passed over on the way to a later fault.
   claim every index, line in lines_of(text) {
-    if has_lost_byte(line) {
+    if has_lost_byte(line) and not given.is_text {
       (fails :not_hex(number) and number <= index + 1)
         or (fails :lone_return(last) and last <= index + 1)
         or (fails :bad_frame(earlier, _) and earlier <= index)
@@ -76,8 +85,12 @@ pub fn Samples.parse(text: [u8], given: Framing = Framing {}) -> Samples {
     1 <= number <= lines_of(text).size and has_lone_return(lines_of(text)[number - 1])
   }
 
-  claim if fails :no_samples {
-    every line in lines_of(text) { parse_line(line) is some(message) and message.is_empty() }
+  claim if fails :bad_text(number) {
+    1 <= number <= lines_of(text).size and unescaped(lines_of(text)[number - 1]) is none
+  }
+
+  claim if fails :no_samples | :no_text {
+    every line in lines_of(text) { frame_on(line, given) is some(frame) and frame.is_empty() }
   }
 
   framing = Framing { ..given, letter_case: first_case(text, given) }
@@ -85,8 +98,11 @@ pub fn Samples.parse(text: [u8], given: Framing = Framing {}) -> Samples {
   for index, line in lines_of(text) {
     invariant every earlier in lines_of(text)[..index] { is_read_into(messages, framing, earlier) }
 
-    if has_lone_return(line) { fail BadInput.lone_return(index + 1) }
-    frame = parse_line(line) else fail BadInput.not_hex(index + 1)
+    if not given.is_text and has_lone_return(line) { fail BadInput.lone_return(index + 1) }
+    frame = frame_on(line, given) else {
+      fail if given.is_text { BadInput.bad_text(index + 1) } else { BadInput.not_hex(index + 1) }
+    }
+
     if frame.is_empty() { continue }
     message = framing.message_in(frame) catch flaw { fail BadInput.bad_frame(index + 1, flaw) }
     messages.push(message)
@@ -99,15 +115,15 @@ pub fn Samples.parse(text: [u8], given: Framing = Framing {}) -> Samples {
 fn first_case(text: [u8], framing: Framing) -> LetterCase? {
   if framing.digits is none { return none }
   for line in lines_of(text) {
-    if framing.case_in(try parse_line(line)) is some(found) { return found }
+    if framing.case_in(try frame_on(line, framing)) is some(found) { return found }
   }
 
   none
 }
 
 spec fn is_read_into(messages: [List<u8>], framing: Framing, line: [u8]) -> Bool {
-  not has_lone_return(line)
-    and parse_line(line) is some(frame)
+  (framing.is_text or not has_lone_return(line))
+    and frame_on(line, framing) is some(frame)
     and (frame.is_empty() or any message in messages { framing.sends(message, frame) })
 }
 
@@ -119,6 +135,11 @@ spec fn has_lost_byte(line: [u8]) -> Bool {
 }
 
 fn lines_of(text: [u8]) -> List<[u8]> { (text.strip_prefix("\u{feff}") else text).lines() }
+
+// Returns no bytes for a line that's to be skipped.
+fn frame_on(line: [u8], framing: Framing) -> List<u8>? {
+  if framing.is_text { unescaped(line) } else { parse_line(line) }
+}
 
 // It may have been meant to end the line. Reading on would join two samples, or lose one in a
 // comment. At either end of a line it can do no harm.

@@ -105,3 +105,18 @@ test "of lines with different faults, the first is named" {
   expect Samples.parse("413103\nxx\n613103", framing) fails :not_hex(2)
   expect Samples.parse("313103\n2a3103\n613103\n31", framing) fails :bad_frame(2, :no_digits)
 }
+
+test "as text, every line that isn't empty is a frame, byte for byte" {
+  text = concat(["\u{feff}#\r\n\n\r\n  \n---\n", [0xff, 0, '\t', 0x85], "\n01 02"])
+  expect Samples.parse(text, Framing { is_text: true }).messages
+    == ["#", "  ", "---", [0xff, 0, '\t', 0x85], "01 02"]
+}
+
+test "as text, a carriage return is refused unless it's part of CR LF" {
+  text = each("a\nb\rc\n", "a\n\rb\n", "a\nb\r\r\n", "a\nb\r", "a\n\r", "a\nb\\r\n")
+  expect Samples.parse(text, Framing { is_text: true }) fails :bad_text(2)
+}
+
+test "as text, there has to be a sample too" {
+  expect Samples.parse(each("", "\n\r\n"), Framing { is_text: true }) fails :no_text
+}
