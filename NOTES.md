@@ -3,7 +3,8 @@
 ## Open questions
 - With `--text`, should a request change fixed bytes, or have no covered bytes, rather than invent a
   byte that isn't printable? It does, since the ticket allows such a byte only if nothing else
-  separates the recipes. Rule 6 then keeps the report from saying that any recipe may do.
+  separates the recipes. If the samples' own data has such bytes, and they would separate the
+  recipes more gently, rule 6 then keeps the report from saying that any may do.
 - With `--text`, is a byte-order mark at the start of the input part of the first frame? It's taken
   to be the editor's, and is dropped, as it is for hex. `\xEF\xBB\xBF` keeps one.
 

@@ -3,8 +3,6 @@ must only panic explicitly
 
 import codec
 
-pub fn is_printable(byte: u8) -> Bool { byte is ' '..='~' }
-
 // Returns none for a line that has a carriage return, or a backslash that starts no escape.
 pub fn unescaped(line: [u8]) -> List<u8>? {
   claim if result is some(bytes) { bytes.is_empty() == line.is_empty() }
@@ -29,7 +27,7 @@ pub fn unescaped(line: [u8]) -> List<u8>? {
 pub fn escaped(bytes: [u8]) -> Text {
   var text = ""
   for byte in bytes {
-    if is_printable(byte) and byte is not '?' | '\\' | '[' | ']' {
+    if byte is ' '..='~' and byte is not '?' | '\\' | '[' | ']' {
       text.push(byte)
     } else {
       text.add("\\x{u64(byte).hex(2).upper_ascii()}")

@@ -5,7 +5,10 @@ import ./framing { Framing }
 import ./recipe { Recipe }
 import ./samples { Samples }
 import ./search { Fit }
-import ./suggest { Departure, Request, confirming_message, separating_message, tried, widest_check }
+import ./suggest {
+  Departure, Request, Suggestion, confirming_message, data_alphabet, separating_message, tried,
+  widest_check,
+}
 import ./wording { bytes_text, hex_pairs }
 
 // A listed recipe or its rival, with the number that the report gives it.
@@ -39,22 +42,23 @@ pub fn next_sample_text(samples: Samples, listed: [Fit]) -> Text {
   }
 
   asked = request_text(suggestion.request, field, samples.framing)
-  "To separate them, {asked}{caution(suggestion.departure, recipes)}"
+  "To separate them, {asked}{caution(suggestion, recipes)}"
 }
 
 // Says how a request is unlike the samples, and what's left if the device can't send it.
-fn caution(departure: Departure, recipes: [Recipe]) -> Text {
-  match departure {
+fn caution(suggestion: Suggestion, recipes: [Recipe]) -> Text {
+  stand_ins = if suggestion.is_gentlest { interchangeable(recipes) } else { none }
+  match suggestion.departure {
     :similar | :swept => ""
     :longer => "\nMessages as short as the samples didn't separate them."
     :emptied => {
       warning = "\nThat has no covered bytes."
-      choice = interchangeable(recipes) else return warning
+      choice = stand_ins else return warning
       "{warning} If the device never sends such a message, {choice} may do."
     }
     :constants_changed => {
       warning = "\nThat changes bytes that are fixed in the samples. Nothing gentler that was tried\nseparates the recipes"
-      choice = interchangeable(recipes) else return "{warning}."
+      choice = stand_ins else return "{warning}."
       "{warning}, so if the device never changes them, {choice} may do."
     }
   }
@@ -87,12 +91,12 @@ pub proof fn what_may_do_agrees(
 ) {
   require recipes.has(picked), not way.frees_constants
   require separating_message(samples, recipes) is some(suggestion)
-    and says_may_do(caution(suggestion.departure, recipes), picked)
-  require tried(samples, recipes, way).has(message)
+    and says_may_do(caution(suggestion, recipes), picked)
+  require tried(samples, recipes, way, data_alphabet(samples, recipes)).has(message)
   claim picked.check_bytes(message) == recipes[0].check_bytes(message)
 
   suggestion = separating_message(samples, recipes) else return
-  promise_is_spelled(caution(suggestion.departure, recipes), picked)
+  promise_is_spelled(caution(suggestion, recipes), picked)
   prove suggestion.departure.frees_constants and picked.layout.size == recipes[0].layout.size
   prove Departure.all[..Int(suggestion.departure)].has(way)
 }

@@ -3,7 +3,7 @@ import ./devices { capture }
 import ./layout { CheckSize, Layout }
 import ./running { Running }
 import ./search { Scope, search }
-import ./sums { Adder }
+import ./sums { Adder, Sum }
 
 // This generator has two 8-bit factors.
 const crc_16 = Recipe {
@@ -44,7 +44,8 @@ test "a start that rests on one sample calls for another of that length" {
 }
 
 fn caution_without_data(sizes: [CheckSize]) -> Text {
-  caution(:emptied, sizes.map(size => Recipe { ..crc_16, layout: Layout { size } }))
+  suggestion = Suggestion { request: Request { message: [0], open_size: 1 }, departure: :emptied }
+  caution(suggestion, sizes.map(size => Recipe { ..crc_16, layout: Layout { size } }))
 }
 
 test "what may do without a message that has no data goes by the lengths of the checks" {
@@ -63,4 +64,20 @@ test "as text, a request has one ? for each open byte or digit" {
   raw = Framing { end: "]\r", is_text: true }
   expect pattern_text(Request { message: "a? b", open_size: 1 }, raw) == `a\x3F ?\x5D\x0D`
   expect ending_text("a[b", 2, raw) == `a[\x5Bb]\x5D\x0D`
+}
+
+// Only a message of zeros, or one with no data, tells this sum's start from all ones.
+fn advice_for_carried_sum(lines: [Str]) -> Text {
+  adder = Adder { word: :byte, bits: 8, carry: :added_back }
+  recipe = Recipe { layout: Layout { size: 1 }, algorithm: :sum(Sum { adder }) }
+  rival = Recipe { ..recipe, algorithm: :sum(Sum { adder, start: 255 }) }
+  messages = lines.map(line => recipe.signed(concat([line, [0]])))
+  samples = Samples.of(messages, Framing { is_text: true })
+  next_sample_text(samples, [Fit { recipe, rival, spare_bits: 16 }])
+}
+
+test "no recipe is said to do if bytes like the samples' were only passed over as unprintable" {
+  expect advice_for_carried_sum(["on", "off", "reset"])
+    .ends_with("If the device never sends such a message, any of these may do.")
+  expect advice_for_carried_sum(["on", "off", "set\u{1}"]).ends_with("\nThat has no covered bytes.")
 }

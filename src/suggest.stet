@@ -8,6 +8,19 @@ import ./sums { Adder }
 
 const random_tries = 24
 
+// A 32-bit word that's solved for comes out printable about once in 50 tries.
+const printable_word_tries = 1000
+
+// These are easy to read in a request, and are seldom a frame's delimiters.
+const plain_bytes = "0123456789ABCDEFGHIJKLMNOPQRSTUVWXYZabcdefghijklmnopqrstuvwxyz"
+
+// The bytes that a request may invent. A printable one adds half as much to a sum at most, so it
+// takes a longer message to overflow.
+pub table Alphabet | lowest: u8 | highest: u8 | stretches: List<Size> {
+  printable        | ' '        | '~'         | [1, 2]
+  every_byte       | 0          | 0xff        | [1]
+}
+
 // The ways to depart from the samples, gentlest first. Some sums only overflow in a long message.
 pub table Departure | growths: List<Size> | frees_constants: Bool {
   similar           | [0, 1]              | false
@@ -21,7 +34,12 @@ pub table Departure | growths: List<Size> | frees_constants: Bool {
 // left to the device. The predictions take any of them that are data from `message`.
 pub data Request { message: List<u8>, open_size: CheckSize } where open_size <= message.size
 
-pub data Suggestion { request: Request, departure: Departure }
+pub data Suggestion {
+  request: Request,
+  departure: Departure,
+  // If it isn't, a gentler message was passed over for not being printable.
+  is_gentlest: Bool = true,
+}
 
 pub fn Request.given(self) -> [u8] { @message[..@message.size - @open_size] }
 
@@ -45,25 +63,65 @@ fn separates(message: [u8], a: Recipe, b: Recipe) -> Bool {
   not b.reproduces(a.signed(message)) and not a.reproduces(b.signed(message))
 }
 
-// Returns the gentlest kind of message that separates the first recipe from another. Each recipe
-// has to fit the samples.
+// Returns the gentlest kind of message that separates the first recipe from another. For text, any
+// that's printable comes before any that isn't. Each recipe has to fit the samples.
 pub fn separating_message(samples: Samples, recipes: [Recipe]) -> Suggestion? {
   claim if result is some(suggestion) {
     any other in recipes { suggestion.request.decides_between(recipes[0], other) }
   }
 
-  claim if result is some(suggestion) {
+  claim if result is some(suggestion) and suggestion.is_gentlest {
     every gentler in Departure.all[..Int(suggestion.departure)] {
-      agree_with_first(tried(samples, recipes, gentler), recipes)
+      agree_with_first(tried(samples, recipes, gentler, data_alphabet(samples, recipes)), recipes)
+    }
+  }
+
+  printable = if samples.framing.is_text { gentlest(samples, recipes, :printable) } else { none }
+  suggestion = printable else return gentlest(samples, recipes, :every_byte)
+  if data_alphabet(samples, recipes) is :printable { return suggestion }
+
+  other = gentlest(samples, recipes, :every_byte) else return suggestion
+  Suggestion { ..suggestion, is_gentlest: Int(suggestion.departure) <= Int(other.departure) }
+}
+
+fn gentlest(samples: Samples, recipes: [Recipe], alphabet: Alphabet) -> Suggestion? {
+  claim if result is some(suggestion) {
+    any other in recipes { suggestion.request.decides_between(recipes[0], other) }
+  }
+
+  claim every way in Departure.all {
+    if result is none or (result is some(suggestion) and Int(way) < Int(suggestion.departure)) {
+      agree_with_first(tried(samples, recipes, way, alphabet), recipes)
     }
   }
 
   for departure in Departure.all {
-    request = best_request(tried(samples, recipes, departure), recipes) else continue
+    request = best_request(tried(samples, recipes, departure, alphabet), recipes) else continue
     return Suggestion { request, departure }
   }
 
   none
+}
+
+// What a message that's like the samples may have in it. Text may have control bytes that are
+// fixed.
+pub fn data_alphabet(samples: Samples, recipes: [Recipe]) -> Alphabet {
+  if not samples.framing.is_text { return :every_byte }
+
+  check_size = widest_check(recipes)
+  base = template(samples, check_size, 0, false)
+  var fixed = Set<u8>()
+  for at in 0..base.bytes.size - check_size {
+    if not base.is_free[at] { fixed.add(base.bytes[at]) }
+  }
+
+  has_only_text = samples.messages.all(message => {
+    message[..message.size - check_size].all(
+      byte => Alphabet.printable.has(byte) or fixed.has(byte)
+    )
+  })
+
+  if has_only_text { :printable } else { :every_byte }
 }
 
 // Both have room in the message, and their checks are the same unless they differ in length.
@@ -79,13 +137,21 @@ spec fn agree_with_first(messages: [List<u8>], recipes: [Recipe]) -> Bool {
 }
 
 // The messages that are tried for one way of departing from the samples.
-pub fn tried(samples: Samples, recipes: [Recipe], departure: Departure) -> List<List<u8>> {
-  departure.growths.flat_map(wanted => {
-    growth = countable_growth(samples, wanted)
-    base = template(samples, widest_check(recipes), growth, departure.frees_constants)
+pub fn tried(
+  samples: Samples,
+  recipes: [Recipe],
+  departure: Departure,
+  alphabet: Alphabet,
+) -> List<List<u8>> {
+  stretches: List<Size> = if departure is :longer { alphabet.stretches } else { [1] }
+  growths = departure.growths.flat_map(growth => stretches.map(stretch => growth * stretch))
+  growths.flat_map(wanted => {
+    growth = countable_growth(samples, wanted, alphabet)
+    base =
+      template(samples, widest_check(recipes), growth, departure.frees_constants).within(alphabet)
     match departure {
-      :similar | :longer | :constants_changed => trials(base, recipes)
-      :swept => sweeps(base, recipes)
+      :similar | :longer | :constants_changed => trials(base, recipes, alphabet)
+      :swept => sweeps(base, recipes, alphabet)
       :emptied => without_covered_bytes(samples, recipes)
     }
   })
@@ -135,11 +201,12 @@ proof fn separation_decides(request: Request, a: Recipe, b: Recipe) {
 // wanted, it's as long as the shortest, or longer if they all have one length.
 pub fn confirming_message(samples: Samples, recipes: [Recipe], length: Size? = none) -> Request {
   var rng = random.new(u64(samples.messages.size)), growth = Int(samples.have_one_length())
+  alphabet = if samples.framing.is_text { Alphabet.printable } else { Alphabet.every_byte }
   if length is some(wanted) { growth = wanted - samples.shortest().size }
   loop {
     message = template(samples, widest_check(recipes), growth, false)
-      .filled(rng.bytes(samples.shortest().size + growth))
-    is_longest = countable_growth(samples, growth + 1) == growth
+      .filled(alphabet.random_bytes(edit rng, samples.shortest().size + growth))
+    is_longest = countable_growth(samples, growth + 1, alphabet) == growth
     if is_longest or not samples.messages.has(recipes[0].signed(message)) {
       return Request { message, open_size: widest_check(recipes) }
     }
@@ -169,13 +236,18 @@ fn template(samples: Samples, check_size: Size, growth: Size, frees_constants: B
   last_varying = from_start[..data_size].find_last_where(is_fixed => not is_fixed)
   gap = last_varying.map(at => at + 1) else data_size
 
+  // Checks may agree by chance, as a sum's top bytes do, and those bytes mustn't end up in text.
+  reach = samples.longest().size - if samples.framing.is_text { check_size } else { 0 }
+
   var fixed = Map<Size, u8>()
   for at, byte in shortest {
     if from_end[at] and not (is_gap_guessed and at < gap) { fixed[at + growth] = byte }
-    if from_start[at] and not (is_gap_guessed and at >= gap) { fixed[at] = byte }
+    if from_start[at] and at < reach and not (is_gap_guessed and at >= gap) { fixed[at] = byte }
   }
 
-  for at in length_fields(samples) { fixed[at] = u8(shortest[at] + growth) }
+  for at in length_fields(samples).filter(at => at < reach) {
+    fixed[at] = u8(shortest[at] + growth)
+  }
 
   grown = concat([shortest[..gap], List.filled(growth, u8(0)), shortest[gap..]])
   Template {
@@ -198,28 +270,54 @@ fn length_fields(samples: Samples) -> List<Size> {
   found
 }
 
-// Returns as much of the growth as every length field can count.
-fn countable_growth(samples: Samples, wanted: Size) -> Size {
+// Returns as much of the growth as every length field can count. One that's within the alphabet in
+// every sample stays there.
+fn countable_growth(samples: Samples, wanted: Size, alphabet: Alphabet) -> Size {
   var growth = wanted
-  for at in length_fields(samples) { growth = min(growth, 255 - samples.shortest()[at]) }
+  for at in length_fields(samples) {
+    (least, most) = (samples.shortest()[at], samples.longest()[at])
+    limit = if alphabet.has(least) and alphabet.has(most) { alphabet.highest } else { 255 }
+    growth = min(growth, limit - least)
+  }
+
   growth
+}
+
+fn Alphabet.has(self, byte: u8) -> Bool { @lowest <= byte <= @highest }
+
+fn Alphabet.random_bytes(self, edit rng: random.Rng, count: Size) -> List<u8> {
+  match self {
+    :printable => rng.bytes(count).map(byte => plain_bytes[byte % plain_bytes.size])
+    :every_byte => rng.bytes(count)
+  }
+}
+
+fn Template.within(self, alphabet: Alphabet) -> Template {
+  filler = @bytes.map(byte => if alphabet.has(byte) { byte } else { u8('0') })
+  Template { ..self, bytes: @filled(filler) }
 }
 
 fn Template.filled(self, filler: [u8]) -> List<u8> {
   List.filled_by(@bytes.size, at => if @is_free[at] { filler[at] } else { @bytes[at] })
 }
 
-fn trials(template: Template, recipes: [Recipe]) -> List<List<u8>> {
+fn trials(template: Template, recipes: [Recipe], alphabet: Alphabet) -> List<List<u8>> {
   size = template.bytes.size
   var rng = random.new(1), messages: List<List<u8>> = [template.bytes]
-  for _ in 0..random_tries { messages.push(template.filled(rng.bytes(size))) }
-  for byte in [u8(0xff), 0] { messages.push(template.filled(List.filled(size, byte))) }
-  messages + recipes.filter_map(recipe => with_total_of_zero(template, recipe))
+  for _ in 0..random_tries {
+    messages.push(template.filled(alphabet.random_bytes(edit rng, size)))
+  }
+
+  for byte in [alphabet.highest, alphabet.lowest] {
+    messages.push(template.filled(List.filled(size, byte)))
+  }
+
+  messages + recipes.filter_map(recipe => with_total_of_zero(template, recipe, alphabet))
 }
 
 // A longer check may imply an 8-bit sum with a carry for all but one value of its own last byte.
 // This tries every value of each of the last two bytes that are free, to reach that one.
-fn sweeps(template: Template, recipes: [Recipe]) -> List<List<u8>> {
+fn sweeps(template: Template, recipes: [Recipe], alphabet: Alphabet) -> List<List<u8>> {
   var messages = List<List<u8>>(), free = List<Size>()
   if not recipes.any(recipe => is_byte_sum_with_carry(recipe)) { return messages }
   for at, is_free in template.is_free {
@@ -228,8 +326,8 @@ fn sweeps(template: Template, recipes: [Recipe]) -> List<List<u8>> {
 
   for at in free.last_items(2) {
     var message = copy template.bytes
-    for byte in 0..256 {
-      message[at] = u8(byte)
+    for byte in alphabet.lowest..=alphabet.highest {
+      message[at] = byte
       messages.push(message)
     }
   }
@@ -257,8 +355,9 @@ fn without_covered_bytes(samples: Samples, recipes: [Recipe]) -> List<List<u8>> 
 }
 
 // A remainder and an end-around carry differ only where the remainder is 0, which a random message
-// would seldom hit. This sets one word so that it does.
-fn with_total_of_zero(template: Template, recipe: Recipe) -> List<u8>? {
+// would seldom hit. This sets one word so that it does, and changes the other bytes until that
+// word is within the alphabet.
+fn with_total_of_zero(template: Template, recipe: Recipe, alphabet: Alphabet) -> List<u8>? {
   (adder, start) = match recipe.algorithm {
     :sum(sum) => (sum.adder, sum.start)
     :running(running) => (running.adder, running.first_start)
@@ -273,9 +372,15 @@ fn with_total_of_zero(template: Template, recipe: Recipe) -> List<u8>? {
     .filled_by(word_count, index => layout.head + index * size)
     .last_where(at => template.is_free[at..at + size].all(is_free => is_free))
 
-  var message = copy template.bytes
-  message[at..at + size].fill(0)
-  missing = adder.modulus() - adder.total(start, layout.covered(message))
-  message[at..at + size].copy_from(bytes_of(u64(missing), size, adder.word.order))
-  message
+  var rng = random.new(1), message = copy template.bytes
+  for _ in 0..printable_word_tries {
+    message[at..at + size].fill(0)
+    missing = adder.modulus() - adder.total(start, layout.covered(message))
+    word = bytes_of(u64(missing), size, adder.word.order)
+    message[at..at + size].copy_from(word)
+    if word.all(byte => alphabet.has(byte)) { return message }
+    message = template.filled(alphabet.random_bytes(edit rng, message.size))
+  }
+
+  none
 }

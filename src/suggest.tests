@@ -1,5 +1,6 @@
 import ./cyclic { Crc, Generator }
 import ./devices { capture }
+import ./framing { Framing }
 import ./layout { Layout }
 import ./recipe { Algorithm }
 import ./running { Running }
@@ -180,4 +181,60 @@ test "a request keeps to the device's frame format" (
 
     expect suggestion.departure != :constants_changed and format.allows(suggestion.request, size)
   }
+}
+
+fn text_capture(device: Recipe, lines: [Str]) -> Samples {
+  blank = List.filled(device.layout.size, u8(0))
+  Samples.of(lines.map(line => device.signed(concat([line, blank]))), Framing { is_text: true })
+}
+
+fn is_printable(bytes: [u8]) -> Bool { bytes.all(byte => byte is ' '..='~') }
+
+fn sum_of(adder: Adder, start: Int = 0) -> Recipe {
+  Recipe { layout: Layout { size: adder.bits / 8 }, algorithm: :sum(Sum { adder, start }) }
+}
+
+test "as text, a request keeps a fixed control byte, and invents only printable ones" {
+  samples =
+    text_capture(crc_16, ["\u{2}A\u{1}on", "\u{2}Aoff", "\u{2}Aset", "\u{2}Aget", "\u{2}A123"])
+  for request in [suggestion_for(samples).request, confirming_message(samples, [crc_16])] {
+    expect request.given().starts_with("\u{2}A") and is_printable(request.given()[1..])
+  }
+}
+
+test "as text, a printable message is found for the rare total that two carries differ on" {
+  remainder = each(
+    Adder { word: :byte, bits: 8, carry: :remainder },
+    Adder { word: :high_16, bits: 16, carry: :remainder },
+    Adder { word: :low_32, bits: 32, carry: :remainder },
+  )
+
+  recipes = [running_sum(remainder), running_sum(Adder { ..remainder, carry: :added_back })]
+  samples = text_capture(recipes[0], ["one", "three", "seven"])
+  request = separating_message(samples, recipes)?.request else panic("there's one")
+  expect is_printable(request.given())
+}
+
+test "as text, a message is made long enough to overflow a sum" {
+  wide = Adder { word: :byte, bits: 16, carry: :dropped }
+  long = sum_of(Adder { ..wide, bits: 24 })
+  recipes = [long, Recipe { ..sum_of(wide), layout: long.layout }]
+  request = separating_message(text_capture(long, ["on", "off"]), recipes)?.request
+    else panic("there's one")
+  expect is_printable(request.given())
+
+  // This first byte counts the length, and can't go past ~.
+  counted = text_capture(long, ["2on", "3off"])
+  expect tried(counted, recipes, :longer, :printable).all(message => message[0] <= '~')
+}
+
+test "as text, other bytes are invented when only they separate the recipes" {
+  // Only zeros, or no data at all, show where these sums start.
+  adder = Adder { word: :byte, bits: 8, carry: :added_back }
+  layout = Layout { size: 1, head: 1 }
+  recipes = [0, 255].map(start => Recipe { ..sum_of(adder, start), layout })
+
+  // The first byte counts all but one of the data's bytes, so there has to be one.
+  samples = text_capture(recipes[0], ["\0a", "\u{1}bc", "\u{2}def"])
+  expect separating_message(samples, recipes)?.request.given() == [0, 0]
 }
