@@ -4,8 +4,9 @@ import codec
 import io
 import ./doubts { ListSize }
 import ./framing { DigitCount, Framing }
+import ./hint { framing_to_try }
 import ./layout { CheckSize }
-import ./report { report }
+import ./report { hint_text, report }
 import ./samples { Samples, parse_line }
 import ./search { Scope, search }
 
@@ -21,8 +22,6 @@ data Options {
   max_tail: Size = 2,   // try skipping up to N bytes just before the check
   top: ListSize = 10,   // list up to N recipes
 }
-  where size is none or digits is none or size == digits.map(count => count / 2),
-    "--size has to be half of --digits"
 
 Options is cli.Cli { file as "FILE", end as "--end HEX" }
 
@@ -45,23 +44,26 @@ fn Options.framing(self) -> Framing {
   Framing { end: @end?.bytes else [], digits: @digits, is_text: @text }
 }
 
-fn read_samples(file: cli.FileOrDash?, framing: Framing) -> Samples {
-  input = io.reader_or_stdin(file?.path())
-  Samples.parse(input.read_all(), framing)
+fn Options.scope(self) -> Scope {
+  Scope { size: @size, max_head: @max_head, max_tail: @max_tail }
 }
 
+fn read_input(file: cli.FileOrDash?) -> List<u8> { io.reader_or_stdin(file?.path()).read_all() }
+
 fn main() -> u8 {
-  // What's written is the report on what the search found, in the samples that were read.
+  // What's written is the report on what the search found, in the samples that were read, and then
+  // the options that were found for the same input.
   claim before io.write_stdout(text) {
     any report(samples, scope, findings, _) returned written {
-      text == written.bytes
-        and (any read_samples(_, _) returned given { given == samples })
-        and findings == search(samples, scope)
+      findings == search(samples, scope) and any read_input(_) returned input {
+        (any Samples.parse(parsed, _) returned given { parsed == input and given == samples })
+          and text == (written + hint_text(framing_to_try(input, samples, scope, findings))).bytes
+      }
     }
   }
 
-  // The search is only told the check's length by --size or --digits.
-  claim before search(_, scope) {
+  // The search that's reported is only told the check's length by --size or --digits.
+  claim before report(_, scope, _, _) {
     any cli.read<Options> returned options {
       if options.digits is some(count) {
         scope.size == count / 2
@@ -73,21 +75,22 @@ fn main() -> u8 {
 
   // A script can trust the exit code: 0 and 1 both mean that the whole report was written.
   claim if search called { (result == 3) == (io.write_stdout failed) }
-  claim every search returned findings { result == 3 or result == Int(findings.fits.is_empty()) }
-
-  options = cli.read<Options>("findsum") catch e { return cli.report(e) }
-  samples = read_samples(options.file, options.framing()) catch e {
-    return io.report(2, "findsum: {e}")
+  claim every report(_, _, findings, _) returned _ {
+    result == 3 or result == Int(findings.fits.is_empty())
   }
 
-  scope = Scope {
-    size: options.size,
-    max_head: options.max_head,
-    max_tail: options.max_tail,
-  }.under(samples.framing)
+  options = cli.read<Options>("findsum") catch e { return cli.report(e) }
+  framing = options.framing()
+  if not options.scope().allows(framing) {
+    return cli.report(cli.invalid("findsum", "--size has to be half of --digits"))
+  }
 
+  input = read_input(options.file) catch e { return io.report(2, "findsum: {e}") }
+  samples = Samples.parse(input, framing) catch e { return io.report(2, "findsum: {e}") }
+  scope = options.scope().under(framing)
   findings = search(samples, scope)
-  io.write_stdout(report(samples, scope, findings, options.top)) catch e {
+  to_try = framing_to_try(input, samples, scope, findings)
+  io.write_stdout(report(samples, scope, findings, options.top) + hint_text(to_try)) catch e {
     return io.report(3, "findsum: output was lost: {e}")
   }
 

@@ -7,7 +7,7 @@ import ./next_sample { next_sample_text }
 import ./samples { Samples }
 import ./search { Findings, Fit, Scope, search, solve_layout }
 import ./starts { equivalent_pairs }
-import ./wording { bytes_text, coverage_text, method_text, start_text, storage_text }
+import ./wording { bytes_text, coverage_text, hex_pairs, method_text, start_text, storage_text }
 
 const nothing_fits = """
   No recipe was found that fits every sample.
@@ -20,6 +20,15 @@ pub fn report(samples: Samples, scope: Scope, findings: Findings, top: ListSize)
   claim result.ends_with("\n\n{conclusion(samples, scope, findings, top)}\n")
 
   "{describe_samples(samples)}\n{describe_scope(scope)}\n\n{conclusion(samples, scope, findings, top)}\n"
+}
+
+// What follows the report if other options would help.
+pub fn hint_text(to_try: Framing?) -> Text {
+  framing = to_try else return ""
+  var options = ""
+  if not framing.end.is_empty() { options.add(" --end {hex_pairs(framing.end).join("")}") }
+  if framing.digits is some(count) { options.add(" --digits {count}") }
+  "\nTry{options}: a recipe fits that way.\n"
 }
 
 // The verdict, and all that follows it.

@@ -15,6 +15,11 @@ const screening_count = 32
 // Which layouts to try.
 pub data Scope { size: CheckSize? = none, max_head: Size = 8, max_tail: Size = 2 }
 
+// Whether --size, if it's given, agrees with --digits.
+pub fn Scope.allows(self, framing: Framing) -> Bool {
+  @size is none or framing.digits is none or @size == framing.spelled_size()
+}
+
 // A number of digits counts as giving the check's size.
 pub fn Scope.under(self, framing: Framing) -> Scope {
   count = framing.digits else return self

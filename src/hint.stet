@@ -1,0 +1,53 @@
+// Looks for the --end and --digits that the samples call for, when neither was given.
+import ./doubts { doubts }
+import ./framing { DigitCount, Framing }
+import ./layout { max_check_size }
+import ./samples { Samples }
+import ./search { Findings, Scope, search }
+
+const max_end_size = 4
+
+// Returns the framing whose first recipe has the most bits to spare, if it's worth a try. `samples`
+// were read from `input`, which is read again just as it would be with those options.
+pub fn framing_to_try(input: [u8], samples: Samples, scope: Scope, findings: Findings) -> Framing?
+    uses nothing {
+  // The options are accepted, and give a recipe that isn't luck, and is no worse than today's.
+  claim if result is some(framing) {
+    scope.allows(framing) and framing.is_text == samples.framing.is_text
+  }
+
+  claim if result is some(framing) {
+    Samples.parse(input, framing) returns reread
+      and search(reread, scope.under(framing)).fits.first() is some(first)
+      and not first.could_be_luck()
+      and if findings.fits.first() is some(own) { first.spare_bits >= own.spare_bits }
+  }
+
+  if not samples.framing.is_bare() { return none }
+  if not findings.fits.is_empty() and doubts(samples, scope, findings, 1).is_empty() { return none }
+
+  var best: Framing? = none, wanted_bits = findings.fits.first()?.spare_bits else 0
+  for framing in candidates(samples) {
+    if framing.is_bare() or not scope.allows(framing) { continue }
+    reread = Samples.parse(input, framing) catch _ { continue }
+    found = search(reread, scope.under(framing))
+    first = found.fits.first() else continue
+    if first.could_be_luck() or first.spare_bits < wanted_bits { continue }
+    best = framing
+    wanted_bits = first.spare_bits + 1
+  }
+
+  best
+}
+
+// They come in the order that breaks a tie: the shortest terminator, and then the fewest digits.
+fn candidates(samples: Samples) -> List<Framing> {
+  var found = List<Framing>()
+  for end_size in 0..=min(max_end_size, samples.shortest().size) {
+    raw = Framing { end: samples.shortest().last_items(end_size), is_text: samples.framing.is_text }
+    found.push(raw)
+    for size in 1..=max_check_size { found.push(Framing { ..raw, digits: 2 * size }) }
+  }
+
+  found
+}
