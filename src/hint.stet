@@ -1,7 +1,8 @@
 // Looks for the --end and --digits that the samples call for, when neither was given.
 import ./doubts { doubts }
+import ./evidence { convincing_bits, predicted_bits }
 import ./framing { DigitCount, Framing }
-import ./layout { max_check_size }
+import ./layout { Observation, max_check_size, number_from }
 import ./samples { Samples }
 import ./search { Findings, Scope, search }
 
@@ -30,6 +31,8 @@ pub fn framing_to_try(input: [u8], samples: Samples, scope: Scope, findings: Fin
   for framing in candidates(samples) {
     if framing.is_bare() or not scope.allows(framing) { continue }
     reread = Samples.parse(input, framing) catch _ { continue }
+    if most_bits(reread, scope.under(framing)) < max(wanted_bits, convincing_bits) { continue }
+
     found = search(reread, scope.under(framing))
     first = found.fits.first() else continue
     if first.could_be_luck() or first.spare_bits < wanted_bits { continue }
@@ -50,4 +53,13 @@ fn candidates(samples: Samples) -> List<Framing> {
   }
 
   found
+}
+
+// No fit has more bits to spare than the longest check would predict if it saw every difference.
+// A long log of padded frames is slow to search, and this shows that there's no need.
+fn most_bits(samples: Samples, scope: Scope) -> Int {
+  size = min(scope.size else max_check_size, samples.shortest().size)
+  predicted_bits(samples.messages.map(message => {
+    Observation { covered: message, check: number_from(message.last_items(size), :high_first) }
+  }))
 }
