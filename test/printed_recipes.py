@@ -244,8 +244,9 @@ def follow_advice(rng):
     raise AssertionError(f"{as_text(samples)}\n\n{report}")
 
 
-settled_count = sum(try_device(random.Random(seed), random_device) for seed in range(300))
-assert settled_count >= 20, settled_count
-for seed in range(150):
-    try_device(random.Random(seed), wide_sum)
-    follow_advice(random.Random(seed))
+if __name__ == "__main__":
+    settled_count = sum(try_device(random.Random(seed), random_device) for seed in range(300))
+    assert settled_count >= 20, settled_count
+    for seed in range(150):
+        try_device(random.Random(seed), wide_sum)
+        follow_advice(random.Random(seed))
