@@ -12,11 +12,12 @@ const max_end_size = 4
 // were read from `input`, which is read again just as it would be with those options.
 pub fn framing_to_try(input: [u8], samples: Samples, scope: Scope, findings: Findings) -> Framing?
     uses nothing {
-  // The options are accepted, and give a recipe that isn't luck, and is no worse than today's.
+  // The options agree with those that were given.
   claim if result is some(framing) {
     scope.allows(framing) and framing.is_text == samples.framing.is_text
   }
 
+  // The input is accepted with them, and its first recipe isn't luck, or worse than the report's.
   claim if result is some(framing) {
     Samples.parse(input, framing) returns reread
       and search(reread, scope.under(framing)).fits.first() is some(first)
@@ -29,6 +30,8 @@ pub fn framing_to_try(input: [u8], samples: Samples, scope: Scope, findings: Fin
 
   var best: Framing? = none, wanted_bits = findings.fits.first()?.spare_bits else 0
   for framing in candidates(samples) {
+    invariant if findings.fits.first() is some(own) { wanted_bits >= own.spare_bits }
+
     if framing.is_bare() or not scope.allows(framing) { continue }
     reread = Samples.parse(input, framing) catch _ { continue }
     if most_bits(reread, scope.under(framing)) < max(wanted_bits, convincing_bits) { continue }
@@ -45,6 +48,8 @@ pub fn framing_to_try(input: [u8], samples: Samples, scope: Scope, findings: Fin
 
 // They come in the order that breaks a tie: the shortest terminator, and then the fewest digits.
 fn candidates(samples: Samples) -> List<Framing> {
+  claim every framing in result { framing.is_text == samples.framing.is_text }
+
   var found = List<Framing>()
   for end_size in 0..=min(max_end_size, samples.shortest().size) {
     raw = Framing { end: samples.shortest().last_items(end_size), is_text: samples.framing.is_text }

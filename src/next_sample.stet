@@ -97,6 +97,7 @@ pub proof fn what_may_do_agrees(
 
   suggestion = separating_message(samples, recipes) else return
   promise_is_spelled(caution(suggestion, recipes), picked)
+  prove suggestion.is_gentlest
   prove suggestion.departure.frees_constants and picked.layout.size == recipes[0].layout.size
   prove Departure.all[..Int(suggestion.departure)].has(way)
 }

@@ -40,6 +40,7 @@ BadInput is Shown {
 // A repeated message is kept once, because it's no further evidence for a recipe.
 pub fn Samples.of(messages: [List<u8>], framing: Framing = Framing {}) -> Samples {
   claim fails == messages.is_empty()
+  claim if succeeds { result.framing == framing }
   claim if succeeds {
     every message: List<u8> { result.messages.has(message) == messages.has(message) }
   }
@@ -89,14 +90,25 @@ pub fn Samples.parse(text: [u8], given: Framing = Framing {}) -> Samples {
     1 <= number <= lines_of(text).size and unescaped(lines_of(text)[number - 1]) is none
   }
 
+  claim if fails :bad_frame(number, _) {
+    1 <= number <= lines_of(text).size
+      and frame_on(lines_of(text)[number - 1], given) is some(frame)
+      and with_letter_case(given, text).message_in(frame) fails
+  }
+
   claim if fails :no_samples | :no_text {
     every line in lines_of(text) { frame_on(line, given) is some(frame) and frame.is_empty() }
   }
 
-  framing = Framing { ..given, letter_case: first_case(text, given) }
+  framing = with_letter_case(given, text)
   var messages = List<List<u8>>()
   for index, line in lines_of(text) {
     invariant every earlier in lines_of(text)[..index] { is_read_into(messages, framing, earlier) }
+    invariant every message in messages {
+      any earlier in lines_of(text)[..index] {
+        frame_on(earlier, given) is some(frame) and framing.sends(message, frame)
+      }
+    }
 
     if not given.is_text and has_lone_return(line) { fail BadInput.lone_return(index + 1) }
     frame = frame_on(line, given) else {
@@ -112,13 +124,14 @@ pub fn Samples.parse(text: [u8], given: Framing = Framing {}) -> Samples {
 }
 
 // The first check that has a letter sets the case for them all.
-fn first_case(text: [u8], framing: Framing) -> LetterCase? {
-  if framing.digits is none { return none }
+fn with_letter_case(given: Framing, text: [u8]) -> Framing {
+  if given.digits is none { return given }
   for line in lines_of(text) {
-    if framing.case_in(try frame_on(line, framing)) is some(found) { return found }
+    frame = frame_on(line, given) else break
+    if given.case_in(frame) is some(letter_case) { return Framing { ..given, letter_case } }
   }
 
-  none
+  given
 }
 
 spec fn is_read_into(messages: [List<u8>], framing: Framing, line: [u8]) -> Bool {
