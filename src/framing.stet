@@ -11,10 +11,7 @@ import ./layout { max_check_size }
 pub type DigitCount = Int
   where 2 <= it <= 2 * max_check_size and it % 2 == 0, "must be an even number from 2 to 16"
 
-pub table LetterCase | digits: Str {
-  upper              | "0123456789ABCDEF"
-  lower              | "0123456789abcdef"
-}
+pub type LetterCase = upper | lower
 
 pub data Framing {
   end: List<u8> = [],
@@ -44,12 +41,18 @@ pub fn Framing.added_size(self) -> Int { @spelled_size() + @end.size }
 
 // Returns a check as the device sends it.
 pub fn Framing.sent_check(self, check: [u8]) -> List<u8> {
+  claim result.size == if @digits is none { check.size } else { 2 * check.size }
+  claim if @digits is none {
+    result == check
+  } else {
+    result.lower_ascii() == codec.hex(check).bytes
+  }
+
   if @digits is none { return check }
 
-  digits = (@letter_case else :upper).digits
-  List.filled_by(2 * check.size, at => {
-    digits[if at % 2 == 0 { check[at / 2] / 16 } else { check[at / 2] % 16 }]
-  })
+  proof codec.hex_digits_match_bytes(check)
+  lower = codec.hex(check).into_bytes()
+  if @letter_case == :lower { lower } else { lower.upper_ascii() }
 }
 
 // Whether the device sends this frame for this message.
@@ -67,9 +70,24 @@ pub fn Framing.message_in(self, frame: [u8]) -> List<u8> {
   if body.size < count { fail Flaw.no_digits }
 
   at = body.size - count
-  check = codec.from_hex(body[at..]) else fail Flaw.no_digits
+  check = codec.from_hex(body[at..].lower_ascii()) else fail Flaw.no_digits
   if @sent_check(check) != body[at..] { fail Flaw.mixed_case }
   concat([body[..at], check])
+}
+
+// Whatever the device can send is accepted, and is read as what it meant.
+pub proof fn frames_read_back(framing: Framing, message: [u8], frame: [u8]) {
+  require not message.is_empty() and framing.sends(message, frame)
+  claim framing.message_in(frame) succeeds
+  claim framing.message_in(frame) == message
+
+  at = message.size - framing.spelled_size()
+  sent = framing.sent_check(message[at..])
+  prove frame.strip_suffix(framing.end) is some(body)
+    and body.size == at + sent.size
+    and body[..at] == message[..at]
+    and body[at..] == sent
+  prove if framing.digits is not none { codec.from_hex(sent.lower_ascii()) == message[at..] }
 }
 
 // Returns the case of the first letter in a frame's check. It means nothing if the frame has a

@@ -1,7 +1,7 @@
 // The end of a report that isn't settled: what to capture next, and what each recipe predicts.
 import ./doubts { untested_length }
 import ./escapes { escaped }
-import ./framing { Framing }
+import ./framing { Framing, frames_read_back }
 import ./recipe { Recipe }
 import ./samples { Samples }
 import ./search { Fit }
@@ -124,6 +124,24 @@ fn request_text(request: Request, field: [Contender], framing: Framing) -> Text 
   }
 
   text
+}
+
+// The harm to rule out is an engineer who captures just what was predicted, and has it refused.
+pub proof fn prediction_is_accepted(recipe: Recipe, message: [u8], framing: Framing, frame: [u8]) {
+  require message.size >= recipe.layout.overhead()
+  require framing.digits is none or framing.spelled_size() == recipe.layout.size
+  require frame
+    == message[..message.size - recipe.layout.size]
+      + framing.sent_check(recipe.check_bytes(message))
+      + framing.end
+  claim framing.message_in(frame) succeeds
+  claim framing.message_in(frame) returns read and recipe.reproduces(read)
+
+  frames_read_back(
+    framing,
+    message[..message.size - recipe.layout.size] + recipe.check_bytes(message),
+    frame,
+  )
 }
 
 fn pattern_text(request: Request, framing: Framing) -> Text {

@@ -4,6 +4,7 @@ import ./framing { Framing }
 import ./implication { implies }
 import ./layout { Layout, max_check_size }
 import ./next_sample { next_sample_text }
+import ./recipe { Recipe }
 import ./samples { Samples }
 import ./search { Findings, Fit, Scope, search, solve_layout }
 import ./starts { equivalent_pairs }
@@ -66,6 +67,44 @@ pub proof fn settled_has_no_fixed_ending(samples: Samples, scope: Scope, top: Li
       any message in samples.messages { message.last() != samples.messages[0].last() }
     }
   }
+}
+
+// A third is one who builds frames by a recipe, and can't even get those that the device sent.
+// `Samples.parse` claims that every frame that was read is sent for one of the messages.
+pub proof fn recipes_rebuild_frames(
+  samples: Samples,
+  scope: Scope,
+  fit: Fit,
+  message: List<u8>,
+  frame: [u8],
+) {
+  require samples.messages.has(message) and samples.framing.sends(message, frame)
+  require search(samples, scope.under(samples.framing)).fits.has(fit)
+  require fit.holds_for(samples) returns _
+  claim rebuilds(fit.recipe, samples.framing, message, frame)
+  claim if fit.rival is some(rival) { rebuilds(rival, samples.framing, message, frame) }
+
+  prove fit.holds_for(samples)
+
+  fitting_recipe_rebuilds(fit.recipe, samples.framing, message, frame)
+  if fit.rival is some(rival) {
+    fitting_recipe_rebuilds(rival, samples.framing, message, frame)
+  }
+}
+
+proof fn fitting_recipe_rebuilds(recipe: Recipe, framing: Framing, message: [u8], frame: [u8]) {
+  require recipe.reproduces(message) and framing.sends(message, frame)
+  require framing.digits is none or framing.spelled_size() == recipe.layout.size
+  claim rebuilds(recipe, framing, message, frame)
+}
+
+// The frame is the message's data, the recipe's whole check as it's sent, and the terminator.
+spec fn rebuilds(recipe: Recipe, framing: Framing, message: [u8], frame: [u8]) -> Bool {
+  message.size >= recipe.layout.overhead()
+    and frame
+      == message[..message.size - recipe.layout.size]
+        + framing.sent_check(recipe.check_bytes(message))
+        + framing.end
 }
 
 fn details(samples: Samples, findings: Findings, top: ListSize, open: [Doubt]) -> Text {

@@ -55,6 +55,10 @@ pub fn Samples.of(messages: [List<u8>], framing: Framing = Framing {}) -> Sample
 }
 
 pub fn Samples.parse(text: [u8], given: Framing = Framing {}) -> Samples {
+  claim if succeeds {
+    result.framing == Framing { ..given, letter_case: result.framing.letter_case }
+  }
+
   // No line is skipped, and no sample is made up.
   claim if succeeds {
     every line in lines_of(text) { is_read_into(result.messages, result.framing, line) }

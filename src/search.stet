@@ -37,6 +37,11 @@ pub data Findings {
 
 pub fn Fit.could_be_luck(self) -> Bool { @spare_bits < convincing_bits }
 
+pub spec fn Fit.has_size(self, size: CheckSize?) -> Bool {
+  (size is none or size == @recipe.layout.size)
+    and if @rival is some(rival) { rival.layout == @recipe.layout }
+}
+
 fn reproduces_all(recipe: Recipe, samples: Samples) -> Bool {
   samples.messages.all(message => recipe.reproduces(message))
 }
@@ -76,6 +81,8 @@ pub fn search(samples: Samples, scope: Scope) -> Findings uses nothing {
   claim every fit in result.fits {
     if fit.holds_for(samples) returns holds { holds }
   }
+
+  claim every fit in result.fits { fit.has_size(scope.size) }
 
   claim every layout: Layout {
     if scope.includes(layout, samples) { result.accounts_for(solve_layout(samples, layout)) }
@@ -137,6 +144,8 @@ fn layouts(samples: Samples, scope: Scope) -> List<Layout> {
     if scope.includes(layout, samples) { result.has(layout) }
   }
 
+  claim every layout in result { scope.size is none or scope.size == layout.size }
+
   room = min(samples.shortest().size, samples.longest().size - 1)
   var layouts = List<Layout>()
   for size in 1..min(max_check_size, room) + 1 {
@@ -169,6 +178,8 @@ pub fn solve_layout(samples: Samples, layout: Layout) -> Findings {
   claim every fit in result.fits {
     if fit.holds_for(samples) returns holds { holds }
   }
+
+  claim every fit in result.fits { fit.has_size(layout.size) }
 
   // A few samples rule out most layouts, which saves going through a long capture for each.
   if samples.messages.size > screening_count {
