@@ -18,3 +18,13 @@ for sizes, verdict in [
     ).stdout
     assert f"\n{verdict}: " in report, report
     assert "1. skips the first byte: init=0xFFFFFFFF xorout=0xFFFFFFFF (CRC-32/ISO-HDLC)" in report, report
+
+# As they come off the wire, many samples get the options to try, and a recipe with those.
+bodies = [rng.randbytes(rng.randrange(8, 32)).hex().encode() for _ in range(100_000)]
+text = b"\n".join(b"\\x02%s%08x\\x03" % (body, zlib.crc32(body)) for body in bodies)
+for options, code, expected in [
+    ([], 1, b"\n\nTry --end 03 --digits 8: a recipe fits that way.\n"),
+    (["--end", "03", "--digits", "8"], 0, b"8 lower-case hex digits, high byte first, and then 03.\n"),
+]:
+    run = subprocess.run([os.environ["PROGRAM"], "--text", *options], input=text, capture_output=True, timeout=120)
+    assert run.returncode == code and expected in run.stdout, run
