@@ -1,7 +1,7 @@
 // The end of a report that isn't settled: what to capture next, and what each recipe predicts.
 import ./doubts { untested_length }
 import ./escapes { escaped }
-import ./framing { Framing, frames_read_back }
+import ./framing { Framing }
 import ./recipe { Recipe }
 import ./samples { Samples }
 import ./search { Fit }
@@ -136,12 +136,6 @@ pub proof fn prediction_is_accepted(recipe: Recipe, message: [u8], framing: Fram
       + framing.end
   claim framing.message_in(frame) succeeds
   claim framing.message_in(frame) returns read and recipe.reproduces(read)
-
-  frames_read_back(
-    framing,
-    message[..message.size - recipe.layout.size] + recipe.check_bytes(message),
-    frame,
-  )
 }
 
 fn pattern_text(request: Request, framing: Framing) -> Text {

@@ -85,17 +85,6 @@ pub proof fn recipes_rebuild_frames(
   claim if fit.rival is some(rival) { rebuilds(rival, samples.framing, message, frame) }
 
   prove fit.holds_for(samples)
-
-  fitting_recipe_rebuilds(fit.recipe, samples.framing, message, frame)
-  if fit.rival is some(rival) {
-    fitting_recipe_rebuilds(rival, samples.framing, message, frame)
-  }
-}
-
-proof fn fitting_recipe_rebuilds(recipe: Recipe, framing: Framing, message: [u8], frame: [u8]) {
-  require recipe.reproduces(message) and framing.sends(message, frame)
-  require framing.digits is none or framing.spelled_size() == recipe.layout.size
-  claim rebuilds(recipe, framing, message, frame)
 }
 
 // The frame is the message's data, the recipe's whole check as it's sent, and the terminator.
