@@ -40,12 +40,43 @@ settle it, if two of their lengths differ by one byte. Here are four of one leng
 | Option | Meaning |
 |-|-|
 | `--size N` | The check is N bytes long. Without it, 1 to 8 are tried. |
+| `--end HEX` | These bytes follow every frame's check, as in `--end 0D0A`. They're never covered. |
+| `--digits N` | The check is N ASCII hex digits, all in one case. N is even, from 2 to 16, and counts as `--size` with half of it. |
+| `--text` | Each line's own bytes are the frame, without its LF or CR LF. |
 | `--max-head N` | Try skipping up to N bytes at the start (8). |
 | `--max-tail N` | Try skipping up to N bytes just before the check (2). |
 | `--top N` | List up to N recipes (10). |
 
 It exits with 0 if a recipe fits, 1 if none was found, 2 for bad input or options, and 3 if the
 report couldn't be written.
+
+### Frames as they come off the wire
+
+`--end`, `--digits` and `--text` can be combined. With `--text`, only empty lines are skipped, and
+`#`, spaces and hyphens are data. `\xNN` stands for any byte, and is the only way to write a
+backslash or a carriage return. A line's own LF or CR LF isn't part of its frame, so leave it out of
+`--end`.
+
+    $ tmp/findsum --text examples/nmea.txt | tail -1
+    Try --digits 2: a recipe fits that way.
+    $ tmp/findsum --text --digits 2 examples/nmea.txt
+    ...
+    XOR of bytes
+    Stored as 2 upper-case hex digits.
+      1. skips the first byte and the byte before the check: start=0x00
+    ...
+    To separate them, capture a message of 16 bytes, such as:
+      $GDFlT,tmEs9Q*??
+    Its ending would be as follows, with the check in brackets:
+      [16]  by 1, 2, 3, 4, 7, 8, 10
+    ...
+
+Given neither `--end` nor `--digits`, a report that isn't settled also tries terminators of up to
+four bytes and each number of digits. If a recipe fits convincingly that way, and at least as well
+as the report's own first, the last line names the options to add.
+
+Requests and predictions are shown as the device would send them. As text, each open byte or digit
+is one `?`, and `\xNN` stands for `?`, `\`, `[`, `]` and anything but printable ASCII.
 
 ## What it tries
 
@@ -70,9 +101,11 @@ candidate. `init` then comes from linear equations over the samples' lengths.
 
 - **The covered bytes are one unbroken run.** It may leave out some at the start and some just
   before the check. A byte that's skipped in the middle isn't looked for.
-- **The check is raw bytes at the very end.** Remove any terminator first, and decode a check that's
-  sent as ASCII digits. A last byte that never changes may be a terminator, so nothing is settled
-  then, unless you give `--size` and it's 00 or FF as the top byte of a wide sum.
+- **The check is raw bytes or hex digits, and only a fixed terminator may follow it.** A last byte
+  that never changes may belong in `--end`, so nothing is settled then, unless you give `--size` or
+  `--digits` and it's 00 or FF as the top byte of a wide sum.
+- **Decimal checks and byte stuffing aren't supported.** Convert a check that's sent in decimal
+  digits, and undo any stuffing, first.
 - **A rival that only a huge message could rule out still stands in the way of "Settled".** So a 24-
   or 32-bit sum may stay unsettled beside a shorter check, until a sample of 64 KB or more reaches
   its top bytes. `--size` settles it.
@@ -81,34 +114,43 @@ candidate. `init` then comes from linear equations over the samples' lengths.
   are listed. `--size 1` shows the XOR.
 - **Messages of 32 KB aren't quick.** On four cores, 100,000 short samples take under a second, and
   eight of 4 KB about one second. Time grows with the square of the shortest samples' length, to a
-  minute or more at 16 to 32 KB. `--size` and a lower `--max-head` cut that down.
+  minute or more at 16 to 32 KB. `--size` and a lower `--max-head` cut that down. Looking for
+  options to try can make a report that isn't settled take several times as long, and giving `--end`
+  or `--digits` skips that.
 
 ## What's proved, checked and tested
 
 The rules are numbered as in NOTES.md. The proofs are about runs that finish without a panic.
 
-**Checked on every run.** It's proved that neither check can be skipped.
+**Checked on every run.** It's proved that none of these checks can be skipped.
 
 - Each recipe, and each alternative start, is run on the samples before it's reported. The program
   stops rather than print one that doesn't match (rule 1). Samples that differ only in bytes that it
   skips are run once, which is proved to stand for them all.
 - A message is only suggested to separate recipes after it has been tried on them (rule 4).
+- Options are only advised after the input has been read and searched with them. They agree with
+  `--size` and `--text`, and their first recipe isn't one that could be luck, and has as many bits
+  to spare as the report's own first (rule 11). Which framing is picked, and how it's spelled as
+  options, is only tested.
 
 **Proved**
 
 | Rule | What's proved | Where the proof stops |
 |-|-|-|
 | 2 | Every layout within the options that the samples have room for is given to the solvers. Each fit that they return is kept, or is set aside for a longer one that's kept. If the samples leave a CRC's polynomial open, the solver says so, and what any layout leaves unfinished is among the doubts. | That the solvers miss nothing, that a layout passes on all their answers, and that the doubts are printed. |
-| 3 | The verdict begins with "Settled" exactly when one fit is kept, it has no alternative start and 16 or more bits to spare, the search was complete, the samples have more than one length, and neither a start that rests on one sample nor a terminator is suspected. Then any other fit that the solvers returned has no alternative start either, and passed the test for being implied by that one. | That this test is right, the count of spare bits, how those two suspicions arise, and that the solvers notice every alternative start. |
+| 3 | The verdict begins with "Settled" exactly when one fit is kept, it has no alternative start and 16 or more bits to spare, the search was complete, the samples have more than one length, the case of any digits is known, and neither a start that rests on one sample nor a terminator is suspected. Then any other fit that the solvers returned has no alternative start either, and passed the test for being implied by that one. | That this test is right, the count of spare bits, how those two suspicions arise, how the digits' case is found, and that the solvers notice every alternative start. |
 | 4 | For the first recipe and at least one other, both checks lie within the `??`, and no message that matches the request fits both, whatever is in the `??`. | That a request is found when one exists, that it keeps to the device's frame format, and how it and the predictions are printed. It needn't separate every pair that's listed. |
-| 5 | If the input is accepted, every line was readable and its message is a sample, no sample came from anywhere else, and no line has a carriage return inside it. A refusal's number is that of a line that's at fault. Reading has no index or arithmetic that can panic. | How one line's hex is read. |
+| 5 | If the input is accepted, every line was readable and its frame is what the device sends for one of the samples, no sample came from anywhere else, and no line of hex has a carriage return inside it. A refusal's number is that of a line that's at fault. Reading has no index or arithmetic that can panic. | How one line's hex or text is read, and that the case which checks are held to is the first one's. |
 | 6 | If the caution after a request says that a listed recipe may do, that recipe gives the first one's check bytes on every message like the samples that was tried. | Which messages are tried as being like the samples, that the caution is printed for the recipes that are listed, and that it names all those that could do. |
-| 7 | Without `--size`, the verdict only begins with "Settled" if two samples end in different bytes. | What the report says about a terminator, and which sums `--size` then settles. |
-| 8 | If a line has a hex digit and two hyphens in a row before its comment, the input is refused, by that line's number or an earlier one's that's at fault. | That other lines with hyphens are accepted. |
+| 7 | Without `--size` or `--digits`, the verdict only begins with "Settled" if two samples end in different bytes, once the terminator is removed. | What the report says about a terminator, and which sums `--size` then settles. |
+| 8 | Without `--text`, if a line has a hex digit and two hyphens in a row before its comment, the input is refused, by that line's number or an earlier one's that's at fault. | That other lines with hyphens are accepted. |
+| 9 | For each recipe and alternative start that's found, every frame is exactly its sample's data, then that recipe's check, raw or in hex digits of the one case, and then the terminator. This rests on the check for rule 1. | That the report's words describe that recipe and framing. |
+| 10 | Any data, followed by a recipe's check as it's sent and the terminator, is accepted as a frame with that framing, and fits that recipe. | That the printed request and ending spell that frame, in hex or as text, and that it's accepted as a further line of the input. |
 
 It's also proved that the report that's written is the one on what the search found in the samples
-that were read, and that after a search the exit code is 3 if writing failed, and otherwise 0 or 1
-by whether a recipe was kept. The search and the report can't use a clock, a file or true chance.
+that were read, followed by any options that were found to try, and that after a search the exit
+code is 3 if writing failed, and otherwise 0 or 1 by whether the report has a recipe. The search and
+the report can't use a clock, a file or true chance.
 
 **Only tested:** all of the last column, that sums and CRCs are computed as they're described, and
 the rest of the report's wording. The tests include:
@@ -120,4 +162,7 @@ the rest of the report's wording. The tests include:
 - generated captures with a stray message or a terminator, and requests for generated frame formats;
 - a Python script that follows the printed recipes and requests for 450 made-up devices, checks
   what's said to do, and follows the advice for 150 wide sums until each is settled;
+- another that does so for 125 devices with terminators, digits or text: it rebuilds their frames,
+  feeds predicted frames back, checks that text requests are printable, and follows "Try";
+- the options that are advised, against a plain search of every framing;
 - the built program's exit codes, and that its report is the same on any number of cores.
