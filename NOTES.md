@@ -1,19 +1,22 @@
 # Notes
 
 ## Open questions
-- With `--text`, should a request change fixed bytes, or have no covered bytes, rather than invent a
-  byte that isn't printable? It does, since the ticket allows such a byte only if nothing else
-  separates the recipes. If the samples' own data has such bytes, and they would separate the
-  recipes more gently, rule 6 then keeps the report from saying that any may do.
-- With `--text`, is a byte-order mark at the start of the input part of the first frame? It's taken
-  to be the editor's, and is dropped, as it is for hex. `\xEF\xBB\xBF` keeps one.
+- With `--sync`, is a sum that's shown as inverted one with the negated sums that skip other sync
+  bytes? It's taken to be, if their checks agree, since "inverted" is only how a negated sum with a
+  certain start is shown.
+- With `--sync`, are two sums modulo 65535 one, if one skips an odd number more and is stored in the
+  other byte order? They can agree on every frame, but they differ in more than the ticket names, so
+  both are listed, and nothing is settled. `--max-head 0` leaves the one that covers every byte.
+- With `--sync`, should an end-around sum's other start (1b) be dropped if it covers a sync byte
+  that isn't 0? No frame can then tell the two apart. It's kept, and nothing is settled, since the
+  ticket leaves the rest of the report as it was.
 
 ## Rules that must always hold
 1. Every recipe that I'm shown reproduces the check bytes of every one of my samples, exactly.
 2. If my device uses a recipe of a kind that's searched for, it's found, or I'm told that the
    search couldn't be finished.
 3. I'm never told that a recipe is settled while another fits, a parameter is open, the fit could
-   be luck, or all my samples have one length.
+   be luck, or all my samples have one length. Recipes that count as one by `--sync` aren't others.
 4. A sample that I'm asked to capture to separate recipes really does: whichever of two recipes
    is right, what the device sends rules out the other.
 5. A line that can't be read is refused by its number, and is never skipped or guessed at.
@@ -27,6 +30,9 @@
     options, and fits the recipe that predicted it.
 11. Options that I'm told to try are accepted for my samples, and give a recipe that isn't marked
     "could be luck".
+12. A frame that lacks my sync bytes is refused, and never skipped.
+13. Apart from starts that the report calls open, recipes that count as one give the same check on
+    every frame that begins with my sync bytes.
 
 ## Other rules that a user would notice
 - Lines end in LF or CR LF. A line of hex with a carriage return inside it, even in a comment, is
@@ -34,10 +40,13 @@
 - In hex, spaces, tabs, commas, colons and hyphens separate bytes, and a line of nothing else, such
   as `-----` or `-- -- --`, is blank. In a line that has any byte, two hyphens in a row anywhere
   before the comment mark a lost byte.
-- `--end` is written like a line of hex, without a comment. The NN of `\xNN` may be in either case.
+- `--end` and `--sync` are written like a line of hex, without a comment. The NN of `\xNN` may be in
+  either case.
 - A frame is refused if it lacks the terminator, has nothing before it or lacks the digits, or if its
   check mixes upper and lower case or contradicts an earlier check's. One that's only a check and
   a terminator is read. If several lines are at fault, in any of these ways, the first is named.
+- With `--sync`, a frame needs its digits, or else one byte, between the sync bytes and any
+  terminator. No check is tried that would reach into the shortest sample's sync bytes.
 - With `--end` or `--digits`, the search and all the rules below are about what's left once the
   terminator is removed and the digits are decoded. Only the lengths in the report's first line and
   in a request count whole frames. "Stored as" gives the terminator in hex, even with `--text`.
@@ -61,6 +70,13 @@
 - Sums that agree on every possible message are listed once. So a negated sum with an end-around
   carry that doesn't start from 0 is shown as an inverted sum modulo 255 or 65535, from one less.
 - Pairs of init and xorout that agree on every possible message count as one recipe.
+- With `--sync`, recipes count as one if they differ only in how many sync bytes they skip, and in
+  starts that make up for it. The first is kept. That's done after shorter checks are set aside, so
+  it doesn't change "Not counted". They're compared on the frames that both have room for.
+- By rule 13, a recipe is still listed if one of its starts gives a check that no start of the
+  earlier one can. So is a sum of words that skips part of a word more or less than the earlier one.
+- By rule 10, a request never changes the sync bytes or leaves them open, even if nothing else would
+  separate the recipes.
 - A suggested sample keeps the bytes that are the same in every sample, and keeps a one-byte length
   field right, unless only changing them separates the recipes. The report then says so. It's never
   longer than that field can count. Samples of one length can't show such a field, so it's left as is.
@@ -78,5 +94,6 @@
   four bytes and each number of digits that the samples and `--size` allow. A framing counts if its
   first recipe isn't marked "could be luck", and has as many bits to spare as the report's own first.
   The last line names the one with the most to spare, then the shortest terminator, then the fewest
-  digits. Those options are to be added to the ones that were given. The exit code doesn't change.
+  digits. Those options are to be added to the ones that were given, including any `--sync`. The exit
+  code doesn't change.
 - The same input always gives the same report.

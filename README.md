@@ -55,7 +55,8 @@ report couldn't be written.
 `--end`, `--digits` and `--text` can be combined. With `--text`, only empty lines are skipped, and
 `#`, spaces and hyphens are data. `\xNN` stands for any byte, and is the only way to write a
 backslash or a carriage return. A line's own LF or CR LF isn't part of its frame, so leave it out of
-`--end`.
+`--end`. A byte-order mark at the start of the input is taken to be the editor's, and is dropped, as
+it is for hex. `\xEF\xBB\xBF` keeps one.
 
     $ tmp/findsum --text examples/nmea.txt | tail -1
     Try --digits 2: a recipe fits that way.
@@ -77,6 +78,10 @@ as the report's own first, the last line names the options to add.
 
 Requests and predictions are shown as the device would send them. As text, each open byte or digit
 is one `?`, and `\xNN` stands for `?`, `\`, `[`, `]` and anything but printable ASCII.
+
+With `--text`, a request changes fixed bytes, or has no covered bytes, rather than invent a byte that
+isn't printable. If the samples' own data has such bytes, and they would separate the recipes more
+gently, the report then doesn't say that any of the recipes may do.
 
 ## What it tries
 
