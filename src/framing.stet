@@ -3,6 +3,8 @@
 //
 //   message:  | data | check |
 //   frame:    | data | check, raw or in hex digits | terminator |
+//
+// Any sync bytes are the first of the data, so they stay in the message.
 must only panic explicitly
 
 import codec
@@ -14,6 +16,7 @@ pub type DigitCount = Int
 pub type LetterCase = upper | lower
 
 pub data Framing {
+  sync: List<u8> = [],
   end: List<u8> = [],
   digits: DigitCount? = none,
   letter_case: LetterCase? = none,  // It's only known once a check's digits have a letter.
@@ -22,8 +25,10 @@ pub data Framing {
 
 // Why some bytes aren't a frame.
 pub table Flaw    | message: LogLine {
+  no_sync         | "it doesn't begin with the bytes that --sync gives"
   no_terminator   | "it doesn't end in the bytes that --end gives"
   only_terminator | "there's nothing before its terminator"
+  only_sync       | "there's no check after its sync bytes"
   no_digits       | "its check isn't as many hex digits as --digits gives"
   mixed_case      | "the checks so far mix upper and lower case"
 }
@@ -55,19 +60,27 @@ pub fn Framing.sent_check(self, check: [u8]) -> List<u8> {
   if @letter_case == :lower { lower } else { lower.upper_ascii() }
 }
 
+// Whether a message begins with the sync bytes, and has room after them for a check of this size.
+pub fn Framing.has_sync_before(self, message: [u8], check_size: Size) -> Bool {
+  message.starts_with(@sync) and message.size - @sync.size >= check_size
+}
+
 // Whether the device sends this frame for this message.
 pub spec fn Framing.sends(self, message: [u8], frame: [u8]) -> Bool {
   at = message.size - @spelled_size()
-  at >= 0 and frame == message[..at] + @sent_check(message[at..]) + @end
+  @has_sync_before(message, max(@spelled_size(), 1))
+    and frame == message[..at] + @sent_check(message[at..]) + @end
 }
 
 pub fn Framing.message_in(self, frame: [u8]) -> List<u8> {
   claim if succeeds { @sends(result, frame) }
 
+  if not frame.starts_with(@sync) { fail Flaw.no_sync }
   body = frame.strip_suffix(@end) else fail Flaw.no_terminator
   if body.is_empty() { fail Flaw.only_terminator }
+  if body.size <= @sync.size { fail Flaw.only_sync }
   count = @digits else return body
-  if body.size < count { fail Flaw.no_digits }
+  if body.size - @sync.size < count { fail Flaw.no_digits }
 
   // from_hex reads either case, but its round trip is only proved for lower case.
   at = body.size - count
@@ -78,7 +91,7 @@ pub fn Framing.message_in(self, frame: [u8]) -> List<u8> {
 
 // Whatever the device can send is accepted, and is read as what it meant.
 pub proof fn frames_read_back(framing: Framing, message: [u8], frame: [u8]) {
-  require not message.is_empty() and framing.sends(message, frame)
+  require framing.sends(message, frame)
   claim framing.message_in(frame) succeeds
   claim framing.message_in(frame) == message
 }

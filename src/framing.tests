@@ -31,3 +31,17 @@ test "every check is spelled as std spells it, and read back" {
     }
   }
 }
+
+test "a frame needs all of its sync bytes, and keeps them" {
+  framing = Framing { sync: "<>" }
+  expect framing.message_in("<><>") == "<><>"
+  expect framing.message_in(each("<", ">ab", "<ab", "a<>b", "><ab")) fails :no_sync
+}
+
+test "sync bytes are no part of the check or the terminator" {
+  expect Framing { sync: "~" }.message_in("~") fails :only_sync
+  expect Framing { sync: "~~", end: "~" }.message_in(each("~~", "~~~")) fails :only_sync
+  expect Framing { sync: "~", end: "~" }.message_in("~~~") == "~~"
+  expect Framing { sync: "A", digits: 2 }.message_in("A4") fails :no_digits
+  expect Framing { sync: "A", digits: 2 }.message_in("A4A") == "AJ"
+}

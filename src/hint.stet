@@ -14,7 +14,9 @@ pub fn framing_to_try(input: [u8], samples: Samples, scope: Scope, findings: Fin
     uses nothing {
   // The options agree with those that were given.
   claim if result is some(framing) {
-    scope.allows(framing) and framing.is_text == samples.framing.is_text
+    scope.allows(framing)
+      and framing.is_text == samples.framing.is_text
+      and framing.sync == samples.framing.sync
   }
 
   // The input is accepted with them, and its first recipe isn't luck, or worse than the report's.
@@ -48,11 +50,14 @@ pub fn framing_to_try(input: [u8], samples: Samples, scope: Scope, findings: Fin
 
 // They come in the order that breaks a tie: the shortest terminator, and then the fewest digits.
 fn candidates(samples: Samples) -> List<Framing> {
-  claim every framing in result { framing.is_text == samples.framing.is_text }
+  claim every framing in result {
+    framing.is_text == samples.framing.is_text and framing.sync == samples.framing.sync
+  }
 
+  given = Framing { sync: samples.framing.sync, is_text: samples.framing.is_text }
   var found = List<Framing>()
   for end_size in 0..=min(max_end_size, samples.shortest().size) {
-    raw = Framing { end: samples.shortest().last_items(end_size), is_text: samples.framing.is_text }
+    raw = Framing { ..copy given, end: samples.shortest().last_items(end_size) }
     found.push(raw)
     for size in 1..=max_check_size { found.push(Framing { ..raw, digits: 2 * size }) }
   }

@@ -104,3 +104,14 @@ test "the framing that's named is the one that a plain search ranks first" {
   scope = Scope { max_head: 1, max_tail: 1 }
   expect hint_for(input, scope) == plain_hint(input, scope)
 }
+
+test "a framing isn't named if it would take the sync bytes for digits" {
+  // The shortest frame is 0000: no data, and its check.
+  input = sent_with(Framing { digits: 4 }, xmodem, [0])
+    + "\n"
+    + ["0a", "0bc", "0de", "0fgh", "0ijk", "0lmno"]
+      .map(data => codec.hex(data + xmodem.algorithm.check(data).hex(4).upper_ascii()))
+      .join("\n")
+  expect hint_for(input) == Framing { digits: 4 }
+  expect hint_for(input, given: Framing { sync: "0" }) is none
+}

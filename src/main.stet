@@ -15,7 +15,8 @@ import ./search { Scope, search }
 data Options {
   file: cli.FileOrDash?,
   size: CheckSize?,     // the number of check bytes, if it's known
-  end: Terminator?,     // the bytes that follow every check, as in 0D0A
+  sync: HexBytes?,      // the bytes that begin every frame, as in B562
+  end: HexBytes?,       // the bytes that follow every check, as in 0D0A
   digits: DigitCount?,  // the check is written as N hex digits
   text: Bool,           // read each line as text, in which \xNN is any byte
   max_head: Size = 8,   // try skipping up to N bytes at the start
@@ -23,25 +24,25 @@ data Options {
   top: ListSize = 10,   // list up to N recipes
 }
 
-Options is cli.Cli { file as "FILE", end as "--end HEX" }
+Options is cli.Cli { file as "FILE", sync as "--sync HEX", end as "--end HEX" }
 
-type Terminator { bytes: List<u8> }
+type HexBytes { bytes: List<u8> }
 
-Terminator is Shown {
+HexBytes is Shown {
   fn text(self) -> Text { codec.hex(@bytes) }
 }
 
-Terminator is FromText {
+HexBytes is FromText {
   misfit = "must be one or more bytes in hex, as in 0D0A"
 
-  fn read(text: Str) -> Terminator? {
+  fn read(text: Str) -> HexBytes? {
     bytes = try parse_line(text)
-    if bytes.is_empty() or text.has('#') { none } else { Terminator { bytes } }
+    if bytes.is_empty() or text.has('#') { none } else { HexBytes { bytes } }
   }
 }
 
 fn Options.framing(self) -> Framing {
-  Framing { end: @end?.bytes else [], digits: @digits, is_text: @text }
+  Framing { sync: @sync?.bytes else [], end: @end?.bytes else [], digits: @digits, is_text: @text }
 }
 
 fn Options.scope(self) -> Scope {

@@ -893,3 +893,86 @@ test "options that were given aren't named again" with scenarios {
       .ends_with("\n\nTry --digits 2: a recipe fits that way.\n")
   })
 }
+
+const tracker_frames = """
+  78 78 06 92 50 B7 97 52 8B 07 C6 0D 0A
+  78 78 05 A4 61 B5 5E EA 13 CF 0D 0A
+  78 78 0C 9E 92 5B 79 A6 34 2F A0 FD B8 B2 94 A8 07 0D 0A
+  78 78 04 3D 92 08 9B FD 41 0D 0A
+  78 78 03 52 A8 E8 E5 31 0D 0A
+  78 78 0A 44 06 65 42 EC 38 00 8D FD 3B 64 DC 0D 0A
+  78 78 06 76 94 E2 FE 97 B7 9E F1 0D 0A
+  78 78 0A B5 43 7D 8A 75 56 22 D6 B4 8C 56 99 0D 0A
+  """
+
+test "sync bytes are named in the first line, and not among the options to try" with scenarios {
+  with_tool(() => {
+    expect run_command("--sync 7878", input: tracker_frames) == CommandResult {
+      exit_code: 1,
+      stdout: """
+        Read 8 samples of 10 to 19 bytes, beginning with 78 78.
+        Tried checks of 1 to 8 bytes, skipping up to 8 bytes at the start and 2 before the check.
+
+        No recipe was found that fits every sample.
+        One damaged or unrelated sample is enough for that, and so is a terminator after the check.
+        If more bytes may be left out of the check, raise --max-head or --max-tail.
+
+        Try --end 0D0A: a recipe fits that way.
+
+        """,
+    }
+  })
+}
+
+test "a frame without its sync bytes is refused" with scenarios {
+  input = """
+    # u-blox
+    B5 62 05 01 02 00 06 01 0F 38
+    B5 62 05 00 02 00 06 8A 97 BC
+    62 06 01 03 00 F0 05 00 FF 19
+    B5 62 06 08 06 00 C8 00 01 00 01 00 DE 6A
+    """
+
+  with_tool(() => {
+    expect run_command("--sync B562", input: input) == CommandResult {
+      exit_code: 2,
+      stderr: "findsum: line 4: it doesn't begin with the bytes that --sync gives\n",
+    }
+  })
+}
+
+test "a frame with nothing between its sync bytes and its terminator is refused" with scenarios {
+  input = """
+    78 78 06 92 50 B7 97 52 8B 07 C6 0D 0A
+    78 78 05 A4 61 B5 5E EA 13 CF 0D 0A
+    78 78 0D 0A
+    78 78 0C 9E 92 5B 79 A6 34 2F A0 FD B8 B2 94 A8 07 0D 0A
+    """
+
+  with_tool(() => {
+    expect run_command("--sync 7878 --end 0D0A", input: input) == CommandResult {
+      exit_code: 2,
+      stderr: "findsum: line 3: there's no check after its sync bytes\n",
+    }
+  })
+}
+
+test "sync bytes are written as a terminator is" with scenarios {
+  input = """
+    B5 62 05 01 02 00 06 01 0F 38
+    B5 62 05 00 02 00 06 8A 97 BC
+    """
+
+  with_tool(() => {
+    for sync in ["b562", "B5:62", "0xB5,0x62"] {
+      expect run_command("--sync {sync} --size 2", input: input).stdout
+        .starts_with("Read 2 samples of 10 bytes, beginning with B5 62.\n")
+    }
+
+    for sync in ["B56", "", ",", "0G", "B5--62", "B5#"] {
+      run = run_command("--sync={sync}", input: input)
+      expect run.exit_code == 2 and run.stdout == ""
+      expect run.stderr.contains("--sync must be one or more bytes in hex")
+    }
+  })
+}

@@ -115,9 +115,14 @@ fn details(samples: Samples, findings: Findings, top: ListSize, open: [Doubt]) -
 fn describe_samples(samples: Samples) -> Text {
   count = samples.messages.size.with_noun("sample", "samples")
   added = samples.framing.added_size()
-  longest = bytes_text(samples.longest().size + added)
-  if samples.have_one_length() { return "Read {count} of {longest}." }
-  "Read {count} of {(samples.shortest().size + added).with_commas()} to {longest}."
+  var sizes = bytes_text(samples.longest().size + added)
+  if not samples.have_one_length() {
+    sizes = "{(samples.shortest().size + added).with_commas()} to {sizes}"
+  }
+
+  sync = samples.framing.sync
+  beginning = if sync.is_empty() { "" } else { ", beginning with {hex_pairs(sync).join(" ")}" }
+  "Read {count} of {sizes}{beginning}."
 }
 
 fn describe_scope(scope: Scope) -> Text {

@@ -63,6 +63,9 @@ pub spec fn Scope.includes(self, layout: Layout, samples: Samples) -> Bool {
     and layout.tail <= @max_tail
     and (layout.size > 1 or layout.order is :high_first)
     and (every message in samples.messages { message.size >= layout.overhead() })
+    and (every message in samples.messages {
+      message.size >= samples.framing.sync.size + layout.size
+    })
     and any message in samples.messages { message.size > layout.overhead() }
 }
 
@@ -138,7 +141,8 @@ fn is_fragment(part: Fit, whole: Fit) -> Bool {
   whole.rival is not none and implies_apart_from_start(whole.recipe, part.recipe)
 }
 
-// Every sample must have room for the layout, and at least one must have a byte that it covers.
+// Every sample must have room for the layout, with its check after the sync bytes, and at least one
+// must have a byte that it covers.
 fn layouts(samples: Samples, scope: Scope) -> List<Layout> {
   claim every layout: Layout {
     if scope.includes(layout, samples) { result.has(layout) }
@@ -147,8 +151,9 @@ fn layouts(samples: Samples, scope: Scope) -> List<Layout> {
   claim every layout in result { scope.size is none or scope.size == layout.size }
 
   room = min(samples.shortest().size, samples.longest().size - 1)
+  check_room = min(room, samples.shortest().size - samples.framing.sync.size)
   var layouts = List<Layout>()
-  for size in 1..min(max_check_size, room) + 1 {
+  for size in 1..min(max_check_size, check_room) + 1 {
     if scope.size is some(wanted) and size != wanted { continue }
     for tail in 0..min(scope.max_tail, room - size) + 1 {
       for head in 0..min(scope.max_head, room - size - tail) + 1 {

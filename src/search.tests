@@ -156,3 +156,13 @@ test "every line of a long capture counts, however many before it are alike" {
   expect fits.any(fit => fit.recipe == recipe) == is_right
   expect fits.all(fit => fit.holds_for(samples))
 }
+
+test "a check never reaches into the sync bytes" {
+  // The first sample's sum is 0, so its sync byte can pass for the top of a 16-bit sum.
+  text = "00 00\n00 8090 01 10\n00 F1F2F3 02 D6\n00 0507 00 0C"
+  expect recipes(Samples.parse(text)).has(wide_sum)
+
+  found = recipes(Samples.parse(text, Framing { sync: [0] }))
+  expect found.all(recipe => recipe.layout.size == 1)
+  expect found.has(Recipe { layout: Layout { size: 1, tail: 1 }, algorithm: byte_sum })
+}
