@@ -145,7 +145,7 @@ pub fn tried(
 ) -> List<List<u8>> {
   stretches: List<Size> = if departure is :longer { alphabet.stretches } else { [1] }
   growths = departure.growths.flat_map(growth => stretches.map(stretch => growth * stretch))
-  growths.flat_map(wanted => {
+  messages = growths.flat_map(wanted => {
     growth = countable_growth(samples, wanted, alphabet)
     base =
       template(samples, widest_check(recipes), growth, departure.frees_constants).within(alphabet)
@@ -155,6 +155,9 @@ pub fn tried(
       :emptied => without_covered_bytes(samples, recipes)
     }
   })
+
+  // Leaving out the covered bytes may leave out sync bytes, or put a longer check over them.
+  messages.filter(message => samples.framing.has_sync_before(message, widest_check(recipes)))
 }
 
 // Asks for the message that separates the first recipe from the most others.
@@ -224,7 +227,8 @@ fn ending_count(recipes: [Recipe], message: [u8]) -> Size {
 }
 
 // Lengthens the shortest sample. A byte that's fixed keeps its distance from the start, from the
-// end or from both, whichever the samples show, and a length field is kept right.
+// end or from both, whichever the samples show, and a length field is kept right. The sync
+// bytes are never free, since a frame without them would be refused.
 fn template(samples: Samples, check_size: Size, growth: Size, frees_constants: Bool) -> Template {
   shortest = samples.shortest()
   data_size = shortest.size - check_size
@@ -253,7 +257,8 @@ fn template(samples: Samples, check_size: Size, growth: Size, frees_constants: B
   Template {
     bytes: List.filled_by(grown.size, at => fixed.get(at) else grown[at]),
     is_free: List.filled_by(grown.size, at => {
-      at < data_size + growth and (frees_constants or not fixed.has(at))
+      samples.framing.sync.size <= at < data_size + growth
+        and (frees_constants or not fixed.has(at))
     }),
   }
 }

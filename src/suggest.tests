@@ -238,3 +238,36 @@ test "as text, other bytes are invented when only they separate the recipes" {
   samples = text_capture(recipes[0], ["\0a", "\u{1}bc", "\u{2}def"])
   expect separating_message(samples, recipes)?.request.given() == [0, 0]
 }
+
+fn with_sync(samples: Samples, sync: [u8]) -> Samples {
+  Samples.of(samples.messages, Framing { sync })
+}
+
+test "a request may change a fixed byte after the sync bytes, but never one of them" {
+  samples = capture(crc_16, [4, 4, 5, 6, 6, 9, 9, 9], header: [0xaa, 0x55])
+  recipes = contenders(samples)
+  suggestion = separating_message(with_sync(samples, [0xaa]), recipes) else panic("there's one")
+  expect suggestion.departure == :constants_changed
+  expect suggestion.request.given()[0] == 0xaa and suggestion.request.given()[1] != 0x55
+  expect separating_message(with_sync(samples, [0xaa, 0x55]), recipes) is none
+}
+
+test "a message with no covered bytes is only asked for if it has all the sync bytes" {
+  // Only such a message shows where the second total starts.
+  adder = Adder { word: :byte, bits: 8, carry: :added_back }
+  recipes = [0, 255].map(second_start => Recipe {
+    layout: Layout { size: 2, head: 1 },
+    algorithm: :running(Running { adder, first_start: 255, second_start }),
+  })
+
+  samples = capture(recipes[0], [4, 5, 6], header: [0xaa, 0x55])
+  expect separating_message(with_sync(samples, [0xaa]), recipes)?.request.given() == [0xaa]
+  expect separating_message(with_sync(samples, [0xaa, 0x55]), recipes) is none
+}
+
+test "no message is tried in which a longer check would replace a sync byte" {
+  short = Recipe { layout: Layout { size: 1, head: 1 }, algorithm: :xor(0) }
+  samples = with_sync(capture(short, [4, 5, 6], header: [0xaa]), [0xaa])
+  expect tried(samples, [short], :emptied, :every_byte).size == 1
+  expect tried(samples, [short, internet], :emptied, :every_byte).is_empty()
+}
