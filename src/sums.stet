@@ -125,6 +125,19 @@ fn Sum.simplified(self) -> Sum {
   if is_inversion { Sum { adder: @adder, finish: :inverted } } else { self }
 }
 
+// Returns the sum from 0 that differs from this one only in its start. As above, two kinds of
+// inverted sum are negated sums that start from one more.
+pub fn Sum.kind(self) -> Sum {
+  match (@finish, @adder.carry) {
+    (:inverted, :dropped) => Sum { adder: @adder, finish: :negated }
+    (:inverted, :remainder) => Sum {
+      adder: Adder { ..@adder, carry: :added_back },
+      finish: :negated,
+    }
+    else => Sum { ..self, start: 0 }
+  }
+}
+
 // Returns every sum that fits. The first observation gives the start, and the others test it.
 pub fn solve_sums(seen: [Observation], size: CheckSize) -> List<Solved<Sum>> {
   sum_kinds(size).filter_map(kind => {

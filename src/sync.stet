@@ -1,0 +1,56 @@
+// Decides whether two recipes agree on every frame that begins with the sync bytes. Covering those
+// bytes only changes the state in which the rest is begun, and so does another start.
+//
+// A wrong yes would hide a recipe that some frame could tell apart. A wrong no only lists one more.
+import ./cyclic { Crc }
+import ./layout { Layout }
+import ./recipe { Algorithm, Recipe }
+import ./running { Running }
+
+// Returns what's left of a recipe without its starts, and the whole words of sync bytes that it
+// skips. It's none if the recipe skips more than the sync bytes.
+pub fn family(recipe: Recipe, sync: [u8]) -> Recipe? {
+  if recipe.layout.head > sync.size { return none }
+  Recipe {
+    layout: Layout { ..recipe.layout, head: recipe.layout.head % word_size(recipe.algorithm) },
+    algorithm: without_starts(recipe.algorithm),
+  }
+}
+
+fn word_size(algorithm: Algorithm) -> Size {
+  match algorithm {
+    :sum(sum) => sum.adder.word.size
+    :running(running) => running.adder.word.size
+    :xor(_) | :crc(_) => 1
+  }
+}
+
+fn without_starts(algorithm: Algorithm) -> Algorithm {
+  match algorithm {
+    :xor(_) => :xor(0)
+    :sum(sum) => :sum(sum.kind())
+    :running(running) => :running(Running { adder: running.adder })
+    :crc(crc) => :crc(Crc { ..crc, init: 0, xorout: 0 })
+  }
+}
+
+pub fn are_related(a: Recipe, b: Recipe, sync: [u8]) -> Bool {
+  family(a, sync) is some(shared) and family(b, sync) == shared
+}
+
+// Whether they're of one family, and give the same check on every frame that both have room for.
+//
+// A sum's check shows all of its state, so the shortest frame decides. Two CRCs may differ in a way
+// that xorout makes up for, and if it still does after one more byte, it always will.
+pub fn agree_after_sync(a: Recipe, b: Recipe, sync: [u8]) -> Bool {
+  if not are_related(a, b, sync) { return false }
+
+  // In a short frame, the bytes that are skipped before the check may be sync bytes.
+  shortest = sync[..max(max(a.layout.head, b.layout.head), sync.size - a.layout.tail)]
+  agree_on(a, b, shortest) and agree_on(a, b, concat([shortest, [0]]))
+}
+
+// The bytes are a frame's, up to the last that's covered.
+fn agree_on(a: Recipe, b: Recipe, bytes: [u8]) -> Bool {
+  a.algorithm.check(bytes[a.layout.head..]) == b.algorithm.check(bytes[b.layout.head..])
+}
