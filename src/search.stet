@@ -9,6 +9,7 @@ import ./recipe { Algorithm, Recipe, skipped_bytes_are_ignored }
 import ./running { solve_running }
 import ./samples { Samples }
 import ./sums
+import ./sync { agree_after_sync, are_related, family }
 
 const screening_count = 32
 
@@ -36,6 +37,10 @@ pub data Findings {
 }
 
 pub fn Fit.could_be_luck(self) -> Bool { @spare_bits < convincing_bits }
+
+fn Fit.recipes(self) -> List<Recipe> {
+  if @rival is some(rival) { [@recipe, rival] } else { [@recipe] }
+}
 
 pub spec fn Fit.has_size(self, size: CheckSize?) -> Bool {
   (size is none or size == @recipe.layout.size)
@@ -69,10 +74,16 @@ pub spec fn Scope.includes(self, layout: Layout, samples: Samples) -> Bool {
     and any message in samples.messages { message.size > layout.overhead() }
 }
 
-// Each fit that was solved for is kept or is part of one that is, and no gap goes unmentioned.
-pub spec fn Findings.accounts_for(self, solved: Findings) -> Bool {
-  (solved.is_complete or not @is_complete)
-    and every fit in solved.fits { is_kept_or_implied(fit, @fits) }
+// Each fit that was solved for is counted or is part of one that is, and no gap goes unmentioned.
+pub spec fn Findings.accounts_for(self, solved: Findings, sync: [u8]) -> Bool {
+  (solved.is_complete or not @is_complete) and every fit in solved.fits {
+    is_counted(fit, @fits, sync)
+      or any whole: Fit { is_counted(whole, @fits, sync) and is_fragment(fit, whole) }
+  }
+}
+
+spec fn is_counted(fit: Fit, kept: [Fit], sync: [u8]) -> Bool {
+  kept.has(fit) or any first in kept { counts_as(fit, first, sync) }
 }
 
 spec fn is_kept_or_implied(fit: Fit, kept: [Fit]) -> Bool {
@@ -88,28 +99,68 @@ pub fn search(samples: Samples, scope: Scope) -> Findings uses nothing {
   claim every fit in result.fits { fit.has_size(scope.size) }
 
   claim every layout: Layout {
-    if scope.includes(layout, samples) { result.accounts_for(solve_layout(samples, layout)) }
+    if scope.includes(layout, samples) {
+      result.accounts_for(solve_layout(samples, layout), samples.framing.sync)
+    }
   }
 
   parts = parallel.map(layouts(samples, scope), layout => solve_layout(samples, layout))
-  merged(parts)
+  merged(parts, samples.framing.sync)
 }
 
-// Ranks the fits of all the layouts, and sets the fragments aside.
-fn merged(parts: [Findings]) -> Findings {
-  claim every part in parts { result.accounts_for(part) }
+// Ranks the fits of all the layouts, and sets aside the fragments and those that count as others.
+fn merged(parts: [Findings], sync: [u8]) -> Findings {
+  claim every part in parts { result.accounts_for(part, sync) }
   claim every fit in result.fits {
     any part in parts { part.fits.has(fit) }
   }
 
   var found = parts.flat_map(part => part.fits)
   found.sort_by_int(fit => -fit.spare_bits)
-  fits = without_fragments(found)
+  wholes = without_fragments(found)
+  fragment_count = found.size - wholes.size
   Findings {
-    fits,
+    fits: counted_once(wholes, sync),
     is_complete: parts.all(part => part.is_complete),
-    fragment_count: found.size - fits.size,
+    fragment_count,
   }
+}
+
+// Keeps the first of the fits that count as one.
+fn counted_once(take found: List<Fit>, sync: [u8]) -> List<Fit> {
+  claim every fit in old found { is_counted(fit, result, sync) }
+  claim every fit in result { (old found).has(fit) }
+  claim result.first() == (old found).first()
+
+  if sync.is_empty() { return found }
+
+  // Thousands may fit a few samples, so each is only compared with its own family.
+  var kept = List<Fit>(), families = Map<Recipe, List<Fit>>()
+  for fit in found {
+    if family(fit.recipe, sync) is some(key) {
+      edit relatives = families.get_or_insert(key, [])
+      if relatives.any(first => counts_as(fit, first, sync)) { continue }
+      relatives.push(fit)
+    }
+
+    kept.push(fit)
+  }
+
+  kept
+}
+
+// Whether `first` can stand for a fit that only skips another number of sync bytes.
+pub fn counts_as(fit: Fit, first: Fit, sync: [u8]) -> Bool {
+  if sync.is_empty() or not are_related(fit.recipe, first.recipe, sync) { return false }
+
+  // An open start stands for all that fit the samples, and not just the two that are shown. Any
+  // start can be carried forward over sync bytes, and a CRC's can be carried back. One of 0 with an
+  // end-around carry may not be, since that total never returns to 0.
+  can_be_carried =
+    fit.recipe.layout.head < first.recipe.layout.head or fit.recipe.algorithm is :crc(_)
+  if first.rival is not none and can_be_carried { return true }
+
+  fit.recipes().all(recipe => first.recipes().any(other => agree_after_sync(recipe, other, sync)))
 }
 
 // The fits come most plausible first, so a fragment comes after the check that it's part of.

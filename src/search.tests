@@ -166,3 +166,52 @@ test "a check never reaches into the sync bytes" {
   expect found.all(recipe => recipe.layout.size == 1)
   expect found.has(Recipe { layout: Layout { size: 1, tail: 1 }, algorithm: byte_sum })
 }
+
+const lengths: List<Size> = [4, 4, 5, 6, 6, 9, 9, 9]
+
+fn with_sync(samples: Samples, sync: [u8]) -> Samples {
+  Samples.of(samples.messages, Framing { sync })
+}
+
+test "a fixed byte after the sync bytes may still be covered or not" {
+  samples =
+    capture(Recipe { layout: Layout { size: 1 }, algorithm: :xor(0) }, lengths, header: "abc")
+  expect recipes(samples).map(recipe => recipe.layout.head) == [0, 1, 2, 3]
+  expect recipes(with_sync(samples, "a")).map(recipe => recipe.layout.head) == [0, 2, 3]
+  expect recipes(with_sync(samples, "abc")).map(recipe => recipe.layout.head) == [0]
+}
+
+test "an inverted sum counts as one with the negated sums that make up for its start" {
+  sum = Sum { adder: Adder { word: :byte, bits: 8, carry: :dropped }, finish: :inverted }
+  device = Recipe { layout: Layout { size: 1, head: each(0..=2) }, algorithm: :sum(sum) }
+  expect recipes(with_sync(capture(device, lengths, header: "ab"), "ab")) == [device]
+}
+
+test "the count of shorter checks is from before any are counted as one" {
+  samples = capture(wide_sum, lengths, header: "ab")
+  findings = search(with_sync(samples, "ab"), Scope {})
+  expect findings.fits.map(fit => fit.recipe) == [wide_sum]
+  expect findings.fragment_count == 3 and search(samples, Scope {}).fragment_count == 3
+}
+
+// The heads of the sums with an end-around carry that fit, and whether each one's start is open.
+fn carried_sums(start: Int, head: Size, sync: [u8]) -> List<(Size, Bool)> {
+  sum = Sum { adder: Adder { word: :byte, bits: 8, carry: :added_back }, start }
+  device = Recipe { layout: Layout { size: 1, head }, algorithm: :sum(sum) }
+  search(with_sync(capture(device, lengths, header: sync), sync), Scope {}).fits
+    .filter(fit => fit.recipe.algorithm is :sum(found) and found.adder == sum.adder)
+    .map(fit => (fit.recipe.layout.head, fit.rival is not none))
+}
+
+test "an open start of 0 stands for the sums that reach all ones in the sync bytes" {
+  expect carried_sums(0, 2, "ab") == [(2, true)]
+}
+
+test "a sum that reaches all ones in the sync bytes doesn't stand for a start of 0 after them" {
+  // Zeros after the sync bytes tell them apart.
+  expect carried_sums(1, 0, [0x7f, 0x7f]) == [(0, false), (2, true)]
+  expect carried_sums(0, 0, [0xaa, 0x55]) == [(0, true), (2, true)]
+
+  // Here every frame has a byte that isn't 0, whichever of them is right.
+  expect carried_sums(0, 0, [0xaa, 0x55, 1]) == [(0, true)]
+}
