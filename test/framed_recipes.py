@@ -147,24 +147,25 @@ def check_hint(wire, messages):
         tally["hints"] += 1
 
 
-for seed in range(125):
-    rng = random.Random(seed)
-    device = random_device(rng)
-    end = rng.choice([b"", b"\r\n", b"\x03", b"?]", b"\\ ", b"\x00"])
-    wire = Wire(device.size, end, rng.choice([None, bytes.upper, bytes.lower]), rng.random() < 0.5)
-    header = rng.choice([b"", b"\x02", b" [#"])
-    lengths = rng.choice([[14], range(14, 24), range(14, 24)])
-    alphabet = PRINTABLE if wire.is_text else range(256)
-    messages = [
-        device.signed(header + bytes(rng.choices(alphabet, k=rng.choice(lengths))))
-        for _ in range(rng.choice([1, 2, 3, 5, 12, 12]))
-    ]
-    try:
-        check_report(wire, messages)
-        check_hint(wire, messages)
-    except AssertionError:
-        print(seed, wire.options(), *(wire.line(wire.frame(message)) for message in messages), sep="\n")
-        raise
+if __name__ == "__main__":
+    for seed in range(125):
+        rng = random.Random(seed)
+        device = random_device(rng)
+        end = rng.choice([b"", b"\r\n", b"\x03", b"?]", b"\\ ", b"\x00"])
+        wire = Wire(device.size, end, rng.choice([None, bytes.upper, bytes.lower]), rng.random() < 0.5)
+        header = rng.choice([b"", b"\x02", b" [#"])
+        lengths = rng.choice([[14], range(14, 24), range(14, 24)])
+        alphabet = PRINTABLE if wire.is_text else range(256)
+        messages = [
+            device.signed(header + bytes(rng.choices(alphabet, k=rng.choice(lengths))))
+            for _ in range(rng.choice([1, 2, 3, 5, 12, 12]))
+        ]
+        try:
+            check_report(wire, messages)
+            check_hint(wire, messages)
+        except AssertionError:
+            print(seed, wire.options(), *(wire.line(wire.frame(message)) for message in messages), sep="\n")
+            raise
 
-assert min(tally[kind] for kind in ["requests", "text requests", "hints"]) >= 20, tally
-assert tally["unprintable requests"] > 0, tally
+    assert min(tally[kind] for kind in ["requests", "text requests", "hints"]) >= 20, tally
+    assert tally["unprintable requests"] > 0, tally
