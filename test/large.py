@@ -28,3 +28,13 @@ for options, code, expected in [
 ]:
     run = subprocess.run([os.environ["PROGRAM"], "--text", *options], input=text, capture_output=True, timeout=120)
     assert run.returncode == code and expected in run.stdout, run
+
+# With their sync bytes named, many samples settle, and so do a few with a long preamble.
+for sync, count in [(b"\xb5\x62", 100_000), (b"\x55" * 200, 12)]:
+    bodies = [sync + rng.randbytes(rng.randrange(16, 64)) for _ in range(count)]
+    text = "\n".join((body + zlib.crc32(body[1:]).to_bytes(4, "little")).hex() for body in bodies)
+    options = ["--sync", sync.hex(), "--max-head", "200"]
+    report = subprocess.run(
+        [os.environ["PROGRAM"], *options], input=text, capture_output=True, text=True, check=True, timeout=120
+    ).stdout
+    assert "\nSettled: " in report and "1. skips the first byte: init=0xFFFFFFFF" in report, report
