@@ -129,6 +129,7 @@ fn request_text(request: Request, field: [Contender], framing: Framing) -> Text 
 // The harm to rule out is an engineer who captures just what was predicted, and has it refused.
 pub proof fn prediction_is_accepted(recipe: Recipe, message: [u8], framing: Framing, frame: [u8]) {
   require message.size >= recipe.layout.overhead()
+  require framing.has_sync_before(message, recipe.layout.size)
   require framing.digits is none or framing.spelled_size() == recipe.layout.size
   require frame
     == message[..message.size - recipe.layout.size]

@@ -6,7 +6,7 @@ import ./layout { Layout, max_check_size }
 import ./next_sample { next_sample_text }
 import ./recipe { Recipe }
 import ./samples { Samples }
-import ./search { Findings, Fit, Scope, search, solve_layout }
+import ./search { Findings, Fit, Scope, counts_as, is_fragment, search, solve_layout }
 import ./starts { equivalent_pairs }
 import ./wording { bytes_text, coverage_text, hex_pairs, method_text, start_text, storage_text }
 
@@ -52,8 +52,12 @@ pub proof fn settled_leaves_no_other(
     if conclusion(samples, scope, findings, top).starts_with("Settled") {
       solve_layout(samples, layout).is_complete
         and every fit in solve_layout(samples, layout).fits {
-          fit.rival is none
-            and (fit == findings.fits[0] or implies(findings.fits[0].recipe, fit.recipe))
+          (fit.rival is none
+              and (fit == findings.fits[0] or implies(findings.fits[0].recipe, fit.recipe)))
+            or any whole: Fit {
+              counts_as(whole, findings.fits[0], samples.framing.sync)
+                and (fit == whole or is_fragment(fit, whole))
+            }
         }
     }
   }

@@ -81,6 +81,18 @@ pub fn Samples.parse(text: [u8], given: Framing = Framing {}) -> Samples {
     }
   }
 
+  // Nor is a frame that lacks the sync bytes.
+  claim every index, line in lines_of(text) {
+    if frame_on(line, given) is some(frame)
+        and not frame.is_empty()
+        and not frame.starts_with(given.sync) {
+      (fails :bad_frame(number, _) and number <= index + 1)
+        or (fails :lone_return(last) and last <= index + 1)
+        or (fails :not_hex(earlier) and earlier <= index)
+        or (fails :bad_text(before) and before <= index)
+    }
+  }
+
   // A refusal names a line that's at fault, counting from 1.
   claim if fails :not_hex(number) {
     1 <= number <= lines_of(text).size and parse_line(lines_of(text)[number - 1]) is none

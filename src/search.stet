@@ -136,7 +136,14 @@ fn counted_once(take found: List<Fit>, sync: [u8]) -> List<Fit> {
 
   // Thousands may fit a few samples, so each is only compared with its own family.
   var kept = List<Fit>(), families = Map<Recipe, List<Fit>>()
-  for fit in found {
+  for at, fit in found {
+    invariant every _, relatives in families {
+      every first in relatives { kept.has(first) }
+    }
+
+    invariant every earlier in found[..at] { is_counted(earlier, kept, sync) }
+    invariant kept.first() == found[..at].first()
+
     if family(fit.recipe, sync) is some(key) {
       edit relatives = families.get_or_insert(key, [])
       if relatives.any(first => counts_as(fit, first, sync)) { continue }
@@ -151,6 +158,17 @@ fn counted_once(take found: List<Fit>, sync: [u8]) -> List<Fit> {
 
 // Whether `first` can stand for a fit that only skips another number of sync bytes.
 pub fn counts_as(fit: Fit, first: Fit, sync: [u8]) -> Bool {
+  claim if result {
+    not sync.is_empty()
+      and max(fit.recipe.layout.head, first.recipe.layout.head) <= sync.size
+      and fit.recipe.layout == Layout { ..first.recipe.layout, head: fit.recipe.layout.head }
+  }
+
+  claim if result and first.rival is none {
+    agree_after_sync(fit.recipe, first.recipe, sync)
+      and if fit.rival is some(rival) { agree_after_sync(rival, first.recipe, sync) }
+  }
+
   if sync.is_empty() or not are_related(fit.recipe, first.recipe, sync) { return false }
 
   // An open start stands for all that fit the samples, and not just the two that are shown. Any
@@ -183,7 +201,7 @@ fn without_fragments(found: [Fit]) -> List<Fit> {
 
 // No sample could ever rule out a shorter check that a longer one implies. So it's set aside once
 // the longer one has convincingly predicted the extra bytes.
-fn is_fragment(part: Fit, whole: Fit) -> Bool {
+pub fn is_fragment(part: Fit, whole: Fit) -> Bool {
   if part.recipe.layout.size >= whole.recipe.layout.size { return false }
   if whole.spare_bits - part.spare_bits < convincing_bits { return false }
   if part.rival is none { return implies(whole.recipe, part.recipe) }

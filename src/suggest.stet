@@ -70,6 +70,13 @@ pub fn separating_message(samples: Samples, recipes: [Recipe]) -> Suggestion? {
     any other in recipes { suggestion.request.decides_between(recipes[0], other) }
   }
 
+  // Whichever recipe's check is put in, the frame still begins with the sync bytes.
+  claim if result is some(suggestion) {
+    every recipe in recipes {
+      samples.framing.has_sync_before(suggestion.request.message, recipe.layout.size)
+    }
+  }
+
   claim if result is some(suggestion) and suggestion.is_gentlest {
     every gentler in Departure.all[..Int(suggestion.departure)] {
       agree_with_first(tried(samples, recipes, gentler, data_alphabet(samples, recipes)), recipes)
@@ -87,6 +94,10 @@ pub fn separating_message(samples: Samples, recipes: [Recipe]) -> Suggestion? {
 fn gentlest(samples: Samples, recipes: [Recipe], alphabet: Alphabet) -> Suggestion? {
   claim if result is some(suggestion) {
     any other in recipes { suggestion.request.decides_between(recipes[0], other) }
+  }
+
+  claim if result is some(suggestion) {
+    samples.framing.has_sync_before(suggestion.request.message, widest_check(recipes))
   }
 
   claim every way in Departure.all {
@@ -143,6 +154,10 @@ pub fn tried(
   departure: Departure,
   alphabet: Alphabet,
 ) -> List<List<u8>> {
+  claim every message in result {
+    samples.framing.has_sync_before(message, widest_check(recipes))
+  }
+
   stretches: List<Size> = if departure is :longer { alphabet.stretches } else { [1] }
   growths = departure.growths.flat_map(growth => stretches.map(stretch => growth * stretch))
   messages = growths.flat_map(wanted => {
@@ -166,6 +181,7 @@ fn best_request(messages: [List<u8>], recipes: [Recipe]) -> Request? {
     any other in recipes { request.decides_between(recipes[0], other) }
   }
 
+  claim if result is some(request) { messages.has(request.message) }
   claim if result is none { agree_with_first(messages, recipes) }
 
   best = try messages.min_by(message => {
