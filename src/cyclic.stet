@@ -1,4 +1,5 @@
 // Cyclic redundancy checks, with the parameters that CRC catalogs use (the Rocksoft model).
+part proofs/cyclic
 
 pub type Width = Int where 3 <= it <= 64
 
@@ -44,16 +45,48 @@ pub fn reflected_if(is_reflected: Bool, value: u64, width: Width) -> u64 {
 }
 
 pub fn Crc.check(self, bytes: [u8]) -> u64 {
+  claim result == @check_of(bytes)
+
   // The register is kept at the top of the word, so a whole byte can go in at any width.
   spare = 64 - @generator.width
   poly = @generator.poly << spare
   var register = @init << spare
-  for byte in bytes {
-    register ^= u64(if @reflects_in { byte.reverse_bits() } else { byte }) << 56
-    for _ in 0..8 {
-      register = (register <<% 1) ^ (poly & (u64(0) -% (register >> 63)))
+  for at, byte in bytes {
+    invariant register == @register_after(bytes[..at])
+
+    register ^= @placed(byte)
+    spec loaded = register
+    for count in 0..8 {
+      invariant register == shifted(loaded, poly, count)
+
+      register = shift(register, poly)
     }
   }
 
-  reflected_if(@reflects_out, register >> spare, @generator.width) ^ @xorout
+  @output(register)
+}
+
+inline fn Crc.placed(self, byte: u8) -> u64 {
+  u64(if @reflects_in { byte.reverse_bits() } else { byte }) << 56
+}
+
+inline fn shift(register: u64, poly: u64) -> u64 {
+  (register <<% 1) ^ (poly & (u64(0) -% (register >> 63)))
+}
+
+fn Crc.output(self, register: u64) -> u64 {
+  reflected_if(@reflects_out, register >> (64 - @generator.width), @generator.width) ^ @xorout
+}
+
+pub spec fn Crc.check_of(self, bytes: [u8]) -> u64 { @output(@register_after(bytes)) }
+
+spec fn Crc.register_after(self, bytes: [u8]) -> u64 {
+  last = bytes.last() else return @at_top(@init)
+  shifted(@register_after(bytes[..bytes.size - 1]) ^ @placed(last), @at_top(@generator.poly), 8)
+}
+
+spec fn Crc.at_top(self, value: u64) -> u64 { value <<% (64 - @generator.width) }
+
+spec fn shifted(register: u64, poly: u64, count: Int) -> u64 {
+  if count <= 0 { register } else { shift(shifted(register, poly, count - 1), poly) }
 }

@@ -6,8 +6,20 @@ import ./sums { Adder, Carry, TotalBits, Word }
 pub data Running { adder: Adder, first_start: Int = 0, second_start: Int = 0 }
 
 fn Running.totals(self, bytes: [u8]) -> (Int, Int) {
+  claim if @adder.word is :byte {
+    result.0 == @adder.total_of(@first_start, bytes) and result.1 == @second_of(bytes)
+  }
+
   var first = @first_start, second = @second_start
+  spec var count = 0
   @adder.word.each_value(bytes, value => {
+    invariant if @adder.word is :byte {
+      0 <= count <= bytes.size
+        and first == @adder.total_of(@first_start, bytes[..count])
+        and second == @second_of(bytes[..count])
+    }
+
+    spec count += 1
     first = @adder.add(first, value)
     second = @adder.add(second, first)
   })
@@ -15,7 +27,24 @@ fn Running.totals(self, bytes: [u8]) -> (Int, Int) {
   (first, second)
 }
 
+pub spec fn Running.is_in_range(self) -> Bool {
+  @adder.holds(@first_start) and @adder.holds(@second_start)
+}
+
+spec fn Running.second_of(self, bytes: [u8]) -> Int {
+  claim if @is_in_range() { @adder.holds(result) }
+
+  if bytes.is_empty() { return @second_start }
+  @adder.added(@second_of(bytes[..bytes.size - 1]), @adder.total_of(@first_start, bytes))
+}
+
+pub spec fn Running.check_of(self, bytes: [u8]) -> Int {
+  @second_of(bytes) * (1 << @adder.bits) + @adder.total_of(@first_start, bytes)
+}
+
 pub fn Running.check(self, bytes: [u8]) -> u64 {
+  claim if @adder.word is :byte and @is_in_range() { result == @check_of(bytes) }
+
   (first, second) = @totals(bytes)
   (u64(second) << @adder.bits) | u64(first)
 }
@@ -57,4 +86,12 @@ pub fn solve_running(seen: [Observation], size: CheckSize) -> List<Solved<Runnin
     // These starts are all congruent, so only zeros or no bytes at all show a difference.
     Solved { chosen: try fitting.first(), rival: fitting.get(1) }
   })
+}
+
+// One has read `p`, and the other `q`.
+pub proof fn running_sums_keep_agreeing(a: Running, b: Running, p: [u8], q: [u8], rest: [u8]) {
+  require a.adder == b.adder, a.is_in_range(), b.is_in_range()
+  require a.check_of(p) == b.check_of(q)
+  claim a.adder.total_of(a.first_start, p + rest) == b.adder.total_of(b.first_start, q + rest)
+    and a.second_of(p + rest) == b.second_of(q + rest)
 }

@@ -50,9 +50,40 @@ pub inline fn Word.each_value(self, bytes: [u8], visit: fn(Int)) {
 }
 
 pub fn Adder.total(self, start: Int, bytes: [u8]) -> Int {
+  claim if @word is :byte { result == @total_of(start, bytes) }
+
   var total = start
-  @word.each_value(bytes, value => { total = @add(total, value) })
+  spec var count = 0
+  @word.each_value(bytes, value => {
+    invariant if @word is :byte {
+      0 <= count <= bytes.size and total == @total_of(start, bytes[..count])
+    }
+
+    total = @add(total, value)
+    spec count += 1
+  })
+
   total
+}
+
+// Whether a total is one that this adder can have, and fits in its bits.
+pub spec fn Adder.holds(self, total: Int) -> Bool {
+  0 <= total < @modulus() + Int(@carry is :added_back) <= 1 << @bits
+}
+
+pub spec fn Adder.added(self, total: Int, value: Int) -> Int {
+  if total + value < @modulus() + Int(@carry is :added_back) {
+    total + value
+  } else {
+    total + value - @modulus()
+  }
+}
+
+pub spec fn Adder.total_of(self, start: Int, bytes: [u8]) -> Int {
+  claim if @holds(start) { @holds(result) }
+
+  last = bytes.last() else return start
+  @added(@total_of(start, bytes[..bytes.size - 1]), last)
 }
 
 // Returns the starting values that are congruent to a number, lowest first.
@@ -70,12 +101,33 @@ fn Sum.finished(self, total: Int) -> Int {
   }
 }
 
-pub fn Sum.check(self, bytes: [u8]) -> u64 { u64(@finished(@adder.total(@start, bytes))) }
+pub fn Sum.check(self, bytes: [u8]) -> u64 {
+  claim if @adder.word is :byte and @adder.holds(@start) { result == @check_of(bytes) }
+
+  u64(@finished(@adder.total(@start, bytes)))
+}
+
+pub spec fn Sum.check_of(self, bytes: [u8]) -> Int { @finish_of(@adder.total_of(@start, bytes)) }
+
+spec fn Sum.finish_of(self, total: Int) -> Int {
+  match @finish {
+    :plain => total
+    :negated => if total == 0 { 0 } else { (1 << @adder.bits) - total }
+    :inverted => (1 << @adder.bits) - 1 - total
+  }
+}
 
 pub fn xor_check(start: u8, bytes: [u8]) -> u64 {
+  claim result == xor_of(start, bytes)
+
   var total = start
   for byte in bytes { total ^= byte }
   total
+}
+
+pub spec fn xor_of(start: u8, bytes: [u8]) -> u8 {
+  last = bytes.last() else return start
+  xor_of(start, bytes[..bytes.size - 1]) ^ last
 }
 
 // Returns the start for which the XOR of the bytes fits every observation.
@@ -149,4 +201,23 @@ pub fn solve_sums(seen: [Observation], size: CheckSize) -> List<Solved<Sum>> {
       )
     Solved { chosen: try fitting.first(), rival: fitting.get(1) }
   })
+}
+
+// One has read `p`, and the other `q`.
+pub proof fn xors_keep_agreeing(a: u8, b: u8, p: [u8], q: [u8], rest: [u8]) {
+  require xor_of(a, p) == xor_of(b, q)
+  claim xor_of(a, p + rest) == xor_of(b, q + rest)
+}
+
+pub proof fn sums_keep_agreeing(a: Sum, b: Sum, p: [u8], q: [u8], rest: [u8]) {
+  require a.kind() == b.kind(), a.adder.holds(a.start), b.adder.holds(b.start)
+  require a.check_of(p) == b.check_of(q)
+  claim a.check_of(p + rest) == b.check_of(q + rest)
+
+  last = rest.last() else return
+  before = rest[..rest.size - 1]
+  sums_keep_agreeing(a, b, p, q, before)
+  (x, y) = (a.adder.total_of(a.start, p + before), b.adder.total_of(b.start, q + before))
+  prove a.adder.total_of(a.start, p + rest) == a.adder.added(x, last)
+  prove b.adder.total_of(b.start, q + rest) == b.adder.added(y, last)
 }

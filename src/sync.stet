@@ -2,10 +2,11 @@
 // bytes only changes the state in which the rest is begun, and so does another start.
 //
 // A wrong yes would hide a recipe that some frame could tell apart. A wrong no only lists one more.
-import ./cyclic { Crc }
+import ./cyclic { Crc, crcs_keep_agreeing }
 import ./layout { Layout }
 import ./recipe { Algorithm, Recipe }
-import ./running { Running }
+import ./running { Running, running_sums_keep_agreeing }
+import ./sums { sums_keep_agreeing, xors_keep_agreeing }
 
 // Returns what's left of a recipe without its starts, and the whole words of sync bytes that it
 // skips. It's none if the recipe skips more than the sync bytes.
@@ -53,4 +54,38 @@ pub fn agree_after_sync(a: Recipe, b: Recipe, sync: [u8]) -> Bool {
 // The bytes are a frame's, up to the last that's covered.
 fn agree_on(a: Recipe, b: Recipe, bytes: [u8]) -> Bool {
   a.algorithm.check(bytes[a.layout.head..]) == b.algorithm.check(bytes[b.layout.head..])
+}
+
+// It reads a byte at a time, and its starts are ones that its totals can hold.
+pub spec fn is_bytewise(algorithm: Algorithm) -> Bool {
+  match algorithm {
+    :sum(sum) => sum.adder.word is :byte and sum.adder.holds(sum.start)
+    :running(running) => running.adder.word is :byte and running.is_in_range()
+    :xor(_) | :crc(_) => true
+  }
+}
+
+// The harm to rule out is an engineer who builds frames by the recipe that's kept, and has one
+// refused by a device that follows the other.
+pub proof fn agreement_holds(a: Recipe, b: Recipe, sync: [u8], message: [u8]) {
+  require is_bytewise(a.algorithm), is_bytewise(b.algorithm), agree_after_sync(a, b, sync)
+  require message.starts_with(sync), message.size >= sync.size + a.layout.size
+  require message.size >= max(a.layout.overhead(), b.layout.overhead())
+  claim if a.check_bytes(message) returns first and b.check_bytes(message) returns second {
+    first == second
+  }
+
+  end = max(max(a.layout.head, b.layout.head), sync.size - a.layout.tail)
+  (p, q) = (sync[a.layout.head..end], sync[b.layout.head..end])
+  rest = message[end..message.size - a.layout.size - a.layout.tail]
+  prove a.layout.covered(message) == p + rest and b.layout.covered(message) == q + rest
+  prove concat([sync[..end], [0]])[a.layout.head..] == p + [0]
+  prove concat([sync[..end], [0]])[b.layout.head..] == q + [0]
+  match (a.algorithm, b.algorithm) {
+    (:xor(x), :xor(y)) => xors_keep_agreeing(x, y, p, q, rest)
+    (:sum(x), :sum(y)) => sums_keep_agreeing(x, y, p, q, rest)
+    (:running(x), :running(y)) => running_sums_keep_agreeing(x, y, p, q, rest)
+    (:crc(x), :crc(y)) => crcs_keep_agreeing(x, y, p, q, rest)
+    else => {}
+  }
 }
