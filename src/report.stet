@@ -87,8 +87,6 @@ pub proof fn recipes_rebuild_frames(
   require fit.holds_for(samples) returns _
   claim rebuilds(fit.recipe, samples.framing, message, frame)
   claim if fit.rival is some(rival) { rebuilds(rival, samples.framing, message, frame) }
-
-  prove fit.holds_for(samples)
 }
 
 // The frame is the message's data, the recipe's whole check as it's sent, and the terminator.

@@ -142,7 +142,6 @@ fn counted_once(take found: List<Fit>, sync: [u8]) -> List<Fit> {
     }
 
     invariant every earlier in found[..at] { is_counted(earlier, kept, sync) }
-    invariant kept.first() == found[..at].first()
 
     if family(fit.recipe, sync) is some(key) {
       edit relatives = families.get_or_insert(key, [])

@@ -79,6 +79,8 @@ pub proof fn agreement_holds(a: Recipe, b: Recipe, sync: [u8], message: [u8]) {
   (p, q) = (sync[a.layout.head..end], sync[b.layout.head..end])
   rest = message[end..message.size - a.layout.size - a.layout.tail]
   prove a.layout.covered(message) == p + rest and b.layout.covered(message) == q + rest
+
+  // The second thing that was compared is each of those with one more byte.
   prove concat([sync[..end], [0]])[a.layout.head..] == p + [0]
   prove concat([sync[..end], [0]])[b.layout.head..] == q + [0]
   match (a.algorithm, b.algorithm) {

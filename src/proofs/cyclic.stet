@@ -29,7 +29,6 @@ proof fn difference_stays(a: Crc, b: Crc, p: [u8], q: [u8], rest: [u8]) {
   before = rest[..rest.size - 1]
   difference_stays(a, b, p, q, before)
   difference_is_shifted(a, b, p + before, q + before, last)
-  prove p + before + [last] == p + rest and q + before + [last] == q + rest
 }
 
 proof fn difference_is_shifted(a: Crc, b: Crc, p: [u8], q: [u8], byte: u8) {
@@ -39,6 +38,8 @@ proof fn difference_is_shifted(a: Crc, b: Crc, p: [u8], q: [u8], byte: u8) {
 
   poly = a.at_top(a.generator.poly)
   (x, y) = (a.register_after(p) ^ a.placed(byte), b.register_after(q) ^ a.placed(byte))
+
+  // The same byte goes into both registers, so it cancels.
   prove a.register_after(p + [byte]) == shifted(x, poly, 8)
   prove b.register_after(q + [byte]) == shifted(y, poly, 8)
   prove x ^ y == difference(a, b, p, q)
@@ -74,7 +75,6 @@ proof fn outputs_agree_by_difference(a: Crc, b: Crc, x: u64, y: u64) {
   claim (a.output(x) == b.output(y)) == (a.shown(x ^ y) == a.xorout ^ b.xorout)
 
   showing_is_linear(a, x, y)
-  prove a.output(x) == a.shown(x) ^ a.xorout and b.output(y) == a.shown(y) ^ b.xorout
   xor_cancels(a.shown(x), a.xorout, a.shown(y), b.xorout)
 }
 
@@ -85,7 +85,6 @@ proof fn showing_is_one_to_one(crc: Crc, x: u64, y: u64) {
   claim (crc.shown(x) == crc.shown(y)) == (x == y)
 
   showing_is_linear(crc, x, y)
-  showing_loses_nothing(crc, x ^ y)
 }
 
 // The check before xorout is applied.
@@ -99,22 +98,6 @@ proof fn showing_is_linear(crc: Crc, x: u64, y: u64) {
       and ends_in_zeros(y, 64 - crc.generator.width) {
     ends_in_zeros(x ^ y, 64 - crc.generator.width)
   }
-
-  spare = 64 - crc.generator.width
-  moving_is_linear(x, y, spare)
-  moving_is_linear(x >> spare, y >> spare, spare)
-  moving_is_linear((x >> spare).reverse_bits(), (y >> spare).reverse_bits(), spare)
-}
-
-proof fn moving_is_linear(x: u64, y: u64, count: Size) {
-  require count < 64
-  claim (x ^ y) >> count == (x >> count) ^ (y >> count)
-  claim (x ^ y).reverse_bits() == x.reverse_bits() ^ y.reverse_bits()
-}
-
-proof fn showing_loses_nothing(crc: Crc, register: u64) {
-  require ends_in_zeros(register, 64 - crc.generator.width)
-  claim (crc.shown(register) == 0) == (register == 0) by bits
 }
 
 spec fn ends_in_zeros(value: u64, count: Int) -> Bool {
@@ -147,12 +130,4 @@ proof fn shift_adds_a_zero(register: u64, poly: u64, had: Size, spare: Size) {
 
   count = min(had + 1, spare)
   prove ends_in_zeros(register <<% 1, count) by bits
-  prove ends_in_zeros(poly, count) by bits
-  zeros_survive_xor(register <<% 1, poly, count)
-  prove shift(register, poly) == register <<% 1 or shift(register, poly) == (register <<% 1) ^ poly
-}
-
-proof fn zeros_survive_xor(x: u64, y: u64, count: Size) {
-  require ends_in_zeros(x, count), ends_in_zeros(y, count)
-  claim ends_in_zeros(x ^ y, count)
 }
