@@ -35,3 +35,22 @@ test "messages that have no check at all are never settled" {
     expect messages.size < 3 or findings.fits.all(fit => fit.could_be_luck())
   }
 }
+
+test "however short the frames, each that's predicted has the sync bytes before its check" (
+  sync_bytes: (Byte, List<Byte>),
+  first: List<Byte>,
+  others: List<List<Byte>>,
+) {
+  sync = ([sync_bytes.0] + sync_bytes.1.first_items(2)).map(byte => byte.value)
+  messages = ([first] + others).map(bytes => sync + bytes.first_items(5).map(byte => byte.value))
+  samples = Samples.of(messages.map(message => message + [0]), Framing { sync })
+  scope = Scope { max_head: 3 }
+  text = report(samples, scope, search(samples, scope), 10)
+  (_, some(asked)) = text.cut_text("such as:\n  ") else return
+  expect asked.starts_with(hex_pairs(sync).join(" "))
+
+  size = asked.lines()[0].words().count()
+  for line in asked.lines().filter(line => line.contains("]  by ")) {
+    expect line.cut(']').0.words().count() <= size - sync.size
+  }
+}
