@@ -74,7 +74,8 @@
   starts that make up for it. The first is kept. That's done after shorter checks are set aside, so
   it doesn't change "Not counted". They're compared on the frames that both have room for.
 - By rule 13, a recipe is still listed if one of its starts gives a check that no start of the
-  earlier one can. So is a sum of words that skips part of a word more or less than the earlier one.
+  earlier one can, as an end-around sum's start of 0 may. So is a sum of words that skips part of a
+  word more or less than the earlier one.
 - By rule 10, a request never changes the sync bytes or leaves them open, even if nothing else would
   separate the recipes.
 - A suggested sample keeps the bytes that are the same in every sample, and keeps a one-byte length
