@@ -151,40 +151,51 @@ candidate. `init` then comes from linear equations over the samples' lengths.
 
 The rules are numbered as in NOTES.md. The proofs are about runs that finish without a panic.
 
-**Checked on every run.** It's proved that none of these checks can be skipped.
+Four jobs that many of the rules rely on are only tested:
 
-- Each recipe, and each alternative start, is run on the samples before it's reported. The program
-  stops rather than print one that doesn't match (rule 1). Samples that differ only in bytes that it
-  skips are run once, which is proved to stand for them all.
-- A message is only suggested to separate recipes after it has been tried on them (rule 4).
-- Options are only advised after the input has been read and searched with them. They agree with
-  `--size`, `--sync` and `--text`, and their first recipe isn't one that could be luck, and has as
-  many bits to spare as the report's own first (rule 11). Which framing is picked, and how it's
-  spelled as options, is only tested.
+- **Passing on your options** to the reader and the search, apart from the check's size.
+- **Turning the input into bytes:** splitting it into lines, and reading each line's hex or text.
+- **The arithmetic:** that each sum and CRC is computed as the report describes it.
+- **The printing:** that the report shows the recipes, doubts, requests and predictions that were
+  worked out, and spells options and frames correctly.
 
-**Proved**
+### Checked on every run
 
-| Rule | What's proved | Where the proof stops |
+It's proved that none of these checks can be skipped.
+
+- **Every recipe fits every sample (rule 1).** Each recipe that's found is run on the samples, and so
+  is its alternative start, the one shown as "1b". If one doesn't match, the program stops.
+- **A message is tried on the recipes before it's chosen to separate them (rule 4).**
+- **Options are tried before they're advised (rule 11).** Your input is accepted with them, and they
+  agree with your `--size`, `--sync` and `--text`. Their first recipe isn't one that could be luck,
+  and is at least as convincing as the report's own first. That the best options are picked, or any
+  at all, is only tested.
+
+### Proved
+
+A *layout* is a check's size and byte order, and which bytes it skips.
+
+| Rule | What's proved | What's only tested |
 |-|-|-|
-| 2 | Every layout within the options that the samples have room for, with its check after any sync bytes, is given to the solvers. Each fit that they return is kept or counts as one that is, or is set aside for a longer one of those. If the samples leave a CRC's polynomial open, the solver says so, and what any layout leaves unfinished is among the doubts. | That the solvers miss nothing, that a layout passes on all their answers, and that the doubts are printed. |
-| 3 | The verdict begins with "Settled" exactly when one fit is kept, it has no alternative start and 16 or more bits to spare, the search was complete, the samples have more than one length, the case of any digits is known, and neither a start that rests on one sample nor a terminator is suspected. Then any other fit that the solvers returned has no alternative start either, and passed the test for being implied by that one. With `--sync`, it may instead count as that one, or have been set aside for a longer fit that does. | That the test for being implied is right, the count of spare bits, how those two suspicions arise, how the digits' case is found, and that the solvers notice every alternative start. |
-| 4 | For the first recipe and at least one other, both checks lie within the `??`, and no message that matches the request fits both, whatever is in the `??`. | That a request is found when one exists, that it keeps to the device's frame format, and how it and the predictions are printed. It needn't separate every pair that's listed. |
-| 5 | If the input is accepted, every line was readable and its frame is what the device sends for one of the samples, no sample came from anywhere else, and no line of hex has a carriage return inside it. A refusal's number is that of a line that's at fault. Reading has no index or arithmetic that can panic. | How one line's hex or text is read, and that the case which checks are held to is the first one's. |
-| 6 | If the caution after a request says that a listed recipe may do, that recipe gives the first one's check bytes on every message like the samples that was tried. | Which messages are tried as being like the samples, that the caution is printed for the recipes that are listed, and that it names all those that could do. |
-| 7 | Without `--size` or `--digits`, the verdict only begins with "Settled" if two samples end in different bytes, once the terminator is removed. | What the report says about a terminator, and which sums `--size` then settles. |
-| 8 | Without `--text`, if a line has a hex digit and two hyphens in a row before its comment, the input is refused, by that line's number or an earlier one's that's at fault. | That other lines with hyphens are accepted. |
-| 9 | For each recipe and alternative start that's found, every frame is exactly its sample's data, then that recipe's check, raw or in hex digits of the one case, and then the terminator. This rests on the check for rule 1. | That the report's words describe that recipe and framing. |
-| 10 | Any data that begins with the sync bytes, followed by a recipe's check as it's sent and the terminator, is accepted as a frame with that framing, and fits that recipe. A request that's to separate recipes has the sync bytes, before every listed recipe's check. | That a request for more evidence has them too, that the printed request and ending spell that frame, in hex or as text, and that it's accepted as a further line of the input. |
-| 12 | If a line's frame doesn't begin with the sync bytes, the input is refused, by that line's number or an earlier one's that's at fault. A frame is only accepted with its digits, or else a byte, between them and the terminator. | How `--sync` itself is read, and that the reader is given it. |
-| 13 | A fit only counts as another if their layouts differ just in how many sync bytes they skip. If the one that's kept has no alternative start, both of the other's passed a test against it. CRCs, XORs and sums of bytes that pass give the same check on every frame that has the sync bytes, and that both have room for. | Sums of 16- and 32-bit words, a kept fit whose start is open, that the solvers' starts fit in their totals, and that every recipe which should count as another does. |
+| 2 | Every layout that your options allow and your samples have room for is searched. A recipe that's found there is only dropped as part of a longer check, or because `--sync` counts it as another. If a layout's search reports that it's unfinished, that's among the doubts. | That searching a layout finds every recipe that fits, or else reports that it's unfinished. |
+| 3 | The report says "Settled" exactly when just one recipe is left, the search finished, the samples have more than one length, and the recipe has no alternative start and couldn't be luck. Also, the case of any digits has to be known, and neither a terminator nor a start that rests on one sample may be suspected. Any other recipe that was found was dropped as in rule 2. | That a dropped check really is part of the longer one, that every alternative start is noticed, and how luck, the digits' case and those two suspicions are judged. |
+| 4 | Whatever the device sends for the `??` of a request "to separate them", it can't fit both the first recipe and one of the others, which may be "1b". That's with the starts that are shown: a recipe may fit again with another. | That such a request is found when one exists, and that it keeps to the device's frame format. |
+| 5 | If the input is accepted, each line that isn't skipped as blank is one of the samples, and there are no other samples. A carriage return inside a line of hex is refused. A refusal names a line that's at fault. No index or arithmetic in the reader can panic. | That the first check with a letter sets the case for the rest. |
+| 6 | A recipe that "may do" gives the same check as the first on every message like your samples that was tried. Only some are tried, so it may differ on another. | Which messages are tried, and that every recipe which may do is named. |
+| 7 | Without `--size` or `--digits`, nothing is settled while all your samples end in the same byte, once the terminator is removed. | Which sums `--size` then settles. |
+| 8 | Without `--text`, the input is refused if a line has a hex digit and two hyphens in a row before any comment. The refusal names that line, or an earlier one that's at fault. | That other lines with hyphens are accepted. |
+| 9 | Every recipe that's found, with either of its starts, rebuilds each of your frames exactly, digits and terminator included. This rests on the check for rule 1. | |
+| 10 | A frame that's built from your sync bytes, enough data, a recipe's check and your terminator is a valid frame, and fits that recipe. A request to separate recipes begins with your sync bytes, and puts no check over them. | That a request "for more evidence" keeps the sync bytes, and that a printed frame is accepted as a further line of your input. |
+| 12 | The input is refused if a frame doesn't begin with your sync bytes. The refusal names that line, or an earlier one that's at fault. A frame is only accepted with its digits, or else a byte, between the sync bytes and the terminator. | |
+| 13 | Recipes only count as one if their layouts are the same, apart from how many sync bytes they skip. If the one that's kept has no alternative start, and is a CRC, an XOR or a sum of bytes, they give the same check on every frame that has your sync bytes and is long enough for both. | The same for sums of 16- and 32-bit words, and where the one that's kept has an alternative start. That a sum's start fits in its total, which the proof assumes. That all recipes which should count as one do. |
 
-It's also proved that the report that's written is the one on what the search found in the samples
-that were read, followed by any options that were found to try, and that after a search the exit
-code is 3 if writing failed, and otherwise 0 or 1 by whether the report has a recipe. The search and
-the report can't use a clock, a file or true chance.
+It's also proved that the report is made from the search of the samples that were read. After a
+search, the exit code is 3 if the report couldn't be written, and otherwise 0 if a recipe was found
+and 1 if none was. The search and the report can't use a clock, a file or true chance.
 
-**Only tested:** all of the last column, that sums and CRCs are computed as they're described, and
-the rest of the report's wording. The tests include:
+### Tested
+
+The tests include:
 
 - every kind of sum under "What it tries", from a list and arithmetic of their own, and CRCs with
   generated parameters (src/promised.tests, src/search.tests);
