@@ -1110,3 +1110,140 @@ test "recipes whose starts are open count as one too" with scenarios {
     }
   })
 }
+
+test "a stray line that's logged twice doesn't settle a CRC's start" with scenarios {
+  input = """
+    12:30:10 01 03 00 00 00 02 C4 0B
+    12:30:11 02 03 00 10 00 04 45 FF
+    12:30:12 11 04 00 08 00 01 B2 98
+    12:30:13 05 06 00 01 00 FF 99 CE
+    12:30:14 0A 01 00 13 00 25 0D 6F
+    12:30:15 17 03 00 6B 00 03 76 E1
+    12:30:21 52 45 41 44 59
+    12:30:22 52 45 41 44 59
+    """
+
+  with_tool(() => {
+    expect run_command("", input: input) == CommandResult {
+      stdout: """
+        Read 8 samples of 8 to 11 bytes.
+        Tried checks of 1 to 8 bytes, skipping up to 8 bytes at the start and 2 before the check.
+
+        Not settled: one recipe fits every sample, but see what's open below.
+
+        CRC, low bit first: width=16 poly=0x8005 refin=true refout=true
+        Stored in the last 2 bytes, low byte first.
+        Pairs of init and xorout come in sets of 2 that agree on every message. One is shown.
+          1. skips the first 3 bytes: init=0x3E37 xorout=0x309A
+
+        What's open:
+        - The first recipe's init and xorout were solved from the samples' lengths, and none is left to
+          test them. They can be bent to fit a stray line, or a length byte that isn't covered.
+
+        For more evidence, capture a message of 9 bytes, such as:
+          12 30 0C 87 48 50 2F ?? ??
+        Its ending would be as follows, with the check in brackets:
+          [97 2B]  by 1
+
+        """,
+    }
+  })
+}
+
+test "nor does a length byte that isn't covered" with scenarios {
+  input = """
+    AA AA AA AA D3 91 D3 91 05 8C 2E 07 18 7C 13 48
+    AA AA AA AA D3 91 D3 91 06 A8 C7 41 07 B0 E4 55 30
+    AA AA AA AA D3 91 D3 91 05 B2 B3 F4 D5 63 1F 90
+    AA AA AA AA D3 91 D3 91 06 86 D2 C9 6E 81 9B 83 0C
+    AA AA AA AA D3 91 D3 91 05 85 C9 24 C3 C4 A7 FD
+    AA AA AA AA D3 91 D3 91 06 A6 05 8A 00 22 B2 56 7C
+    AA AA AA AA D3 91 D3 91 05 2D E5 04 72 44 C0 B8
+    AA AA AA AA D3 91 D3 91 06 FE D8 B6 B8 44 CD 5D 96
+    """
+
+  with_tool(() => {
+    expect run_command("--sync AAAAAAAAD391D391", input: input) == CommandResult {
+      stdout: """
+        Read 8 samples of 16 to 17 bytes, beginning with AA AA AA AA D3 91 D3 91.
+        Tried checks of 1 to 8 bytes, skipping up to 8 bytes at the start and 2 before the check.
+
+        Not settled: one recipe fits every sample, but see what's open below.
+
+        CRC, high bit first: width=16 poly=0x8005 refin=false refout=false
+        Stored in the last 2 bytes, high byte first.
+        Pairs of init and xorout come in sets of 2 that agree on every message. One is shown.
+          1. covers every byte: init=0x397D xorout=0xE667
+
+        What's open:
+        - The first recipe's init and xorout were solved from the samples' lengths, and none is left to
+          test them. They can be bent to fit a stray line, or a length byte that isn't covered.
+
+        For more evidence, capture a message of 18 bytes, such as:
+          AA AA AA AA D3 91 D3 91 07 C1 3C BF 9D 99 CE 9A ?? ??
+        Its ending would be as follows, with the check in brackets:
+          [98 AC]  by 1
+
+        """,
+    }
+  })
+}
+
+test "three lengths settle an unusual init and xorout" with scenarios {
+  input = """
+    38 B4 E6 52 F2 B1 2E
+    37 0D 9E 26 13 65 5F 3B
+    50 A4 A3 A6 0C 96 F1
+    33 2F 8B 12 3F D2 3F 9D
+    2B 90 2F 89 18 8B C6
+    F8 C9 9D 5D 31 95 A2 08
+    75 04 D9 0E E8 61 D0
+    F5 4E E7 81 75 F6 36 47 25
+    """
+
+  with_tool(() => {
+    expect run_command("", input: input) == CommandResult {
+      stdout: """
+        Read 8 samples of 7 to 9 bytes.
+        Tried checks of 1 to 8 bytes, skipping up to 8 bytes at the start and 2 before the check.
+
+        Settled: of all that were tried, one recipe fits every sample.
+
+        CRC, high bit first: width=16 poly=0x1021 refin=false refout=false
+        Stored in the last 2 bytes, high byte first.
+        Pairs of init and xorout come in sets of 2 that agree on every message. One is shown.
+          1. covers every byte: init=0x4A17 xorout=0x2C90
+
+        """,
+    }
+  })
+}
+
+test "two lengths settle a well-known init and xorout" with scenarios {
+  input = """
+    D8 50 99 09 00 16 AD 9F
+    5A 67 03 6F 0D 6B 4C 0F
+    8F 0B E2 11 9C 3D 74 49
+    D9 F7 38 17 8D 45 FF
+    26 4A AD 6C 21 0F 26 36
+    AF 94 AC D3 C1 90 A8 CC
+    23 7C B1 1F F2 21 C5
+    """
+
+  with_tool(() => {
+    expect run_command("", input: input) == CommandResult {
+      stdout: """
+        Read 7 samples of 7 to 8 bytes.
+        Tried checks of 1 to 8 bytes, skipping up to 8 bytes at the start and 2 before the check.
+
+        Settled: of all that were tried, one recipe fits every sample.
+
+        CRC, low bit first: width=16 poly=0x8005 refin=true refout=true
+        Stored in the last 2 bytes, low byte first.
+        Pairs of init and xorout come in sets of 2 that agree on every message. One is shown.
+          1. covers every byte: init=0xFFFF xorout=0x0000 (CRC-16/MODBUS)
+
+        """,
+    }
+  })
+}
