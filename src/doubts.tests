@@ -58,15 +58,8 @@ test "a customary start needs one sample of another length, and any other start 
 type WideSize = Int where 3 <= it <= 8
 type BodySize = Int where 1 <= it <= 12
 
-test "one stray message never gets a wrong CRC settled" (
-  size: WideSize,
-  bits: [u64; 4],
-  reflects: Bool,
-  body_size: BodySize,
-  other_size: BodySize?,
-  stray_size: BodySize,
-) {
-  // Shorter checks are left out, since a stray message would now and then fit one by pure chance.
+// Shorter checks are left out, since a stray message would now and then fit one by pure chance.
+fn wide_crc(size: WideSize, bits: [u64; 4], reflects: Bool) -> Recipe {
   spare = 64 - 8 * size
   crc = Crc {
     generator: Generator { width: 8 * size, poly: (bits[0] >> spare) | 1 },
@@ -76,15 +69,57 @@ test "one stray message never gets a wrong CRC settled" (
     xorout: bits[2] >> spare,
   }
 
-  device = Recipe { layout: Layout { size }, algorithm: :crc(crc) }
-  sent = capture(device, List.filled(8, body_size) + [other_size else body_size], bits[3])
-  var rng = random.new(~bits[3])
-  samples = Samples.of(sent.messages + [rng.bytes(stray_size + size)])
-  scope = Scope { size, max_head: 0, max_tail: 0 }
+  Recipe { layout: Layout { size }, algorithm: :crc(crc) }
+}
+
+fn is_right_or_doubted(device: Recipe, samples: Samples) -> Bool {
+  scope = Scope { size: device.layout.size, max_head: 0, max_tail: 0 }
   findings = search(samples, scope)
   fresh = capture(device, [1, 2, 3, 30])
   is_doubted = not doubts(samples, scope, findings, 10).is_empty()
-  expect is_doubted or findings.fits.all(fit => fit.holds_for(fresh))
+  is_doubted or findings.fits.all(fit => fit.holds_for(fresh))
+}
+
+test "one stray message never gets a wrong CRC settled" (
+  size: WideSize,
+  bits: [u64; 4],
+  reflects: Bool,
+  body_size: BodySize,
+  other_size: BodySize?,
+  stray_size: BodySize,
+) {
+  device = wide_crc(size, bits, reflects)
+  sent = capture(device, List.filled(8, body_size) + [other_size else body_size], bits[3])
+  var rng = random.new(~bits[3])
+  expect is_right_or_doubted(device, Samples.of(sent.messages + [rng.bytes(stray_size + size)]))
+}
+
+type Copies = Int where 1 <= it <= 4
+
+// A stray line does this to the checks of its length, and so does a length byte that's taken to be
+// covered. The samples of that length still agree with each other.
+test "whatever throws off the samples of one length, a wrong CRC isn't settled" (
+  size: WideSize,
+  bits: [u64; 4],
+  reflects: Bool,
+  body_size: BodySize,
+  other_size: BodySize?,
+  wrong_size: BodySize,
+  wrong_count: Copies,
+) {
+  device = wide_crc(size, bits, reflects)
+  var sizes: List<Size> = [other_size else body_size]
+  sizes.grow_by(8, body_size)
+  sizes.grow_by(wrong_count, wrong_size)
+  sent = capture(device, sizes, bits[3])
+  var rng = random.new(~bits[3]), messages = copy sent.messages
+  error = rng.bytes(size)
+  for edit message in messages {
+    if message.size != wrong_size + size { continue }
+    for at, byte in error { message[wrong_size + at] ^= byte }
+  }
+
+  expect is_right_or_doubted(device, Samples.of(messages))
 }
 
 test "frames that end in a terminator are never settled" (
