@@ -33,6 +33,8 @@
 12. A frame that lacks my sync bytes is refused, and never skipped.
 13. Apart from starts that the report calls open, recipes that count as one give the same check on
     every frame that begins with my sync bytes.
+14. An unusual init and xorout are never called settled while they rest on the samples of any one
+    length.
 
 ## Other rules that a user would notice
 - Lines end in LF or CR LF. A line of hex with a carriage return inside it, even in a comment, is
@@ -56,8 +58,11 @@
   have a byte that's covered. So one very short sample narrows the search.
 - Recipes are ranked by how many more check bits they predict than it takes to describe them, so
   customary ones come first. One with fewer than 16 bits to spare is marked "could be luck".
-- A CRC isn't settled while just one sample separates its init from its xorout, since they can be
-  bent to fit a damaged line. One is enough if they're a well-known pair, or each is 0 or all ones.
+- By rule 14, the first recipe is doubted if it's a CRC with no "1b", and leaving out all the samples
+  of some one length would leave its init and xorout open. A well-known pair is exempt, and so is one
+  where each is 0 or all ones.
+- With that doubt, a request "for more evidence" has the shortest length above the shortest sample's
+  that no sample has. If a length field can't count that, it's the request that it would otherwise be.
 - A last byte that's the same in every sample may be a terminator, even with `--size`. The exception
   is 00 or FF as the top byte of a sum that's wider than its words, and it only applies with
   `--size`. Without it, the report says which size to give, if the first recipe is such a sum.

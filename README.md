@@ -12,7 +12,9 @@ are covered. It prints the recipes that fit, what the samples leave open, and wh
 Write one whole message on each line, in hex, with its check bytes at the end. `01 A4`, `01a4`,
 `01:A4`, `01-A4` and `0x01, 0xA4` all work, and `#` starts a comment. A line with a lost byte, as in
 `01 -- 03`, is refused. With no file, or `-`, it reads standard input. Six to ten samples usually
-settle it, if two of their lengths differ by one byte. Here are four of one length:
+settle it, if two of their lengths differ by one byte. A CRC with an unusual init and xorout needs a
+third length, since two can be made to fit any mistake in the samples of one. A pair is unusual unless
+it's well known, or each is 0 or all ones. Here are four samples of one length:
 
     $ head -5 examples/modbus.txt | tmp/findsum
     Read 4 samples of 8 bytes.
@@ -178,7 +180,7 @@ A *layout* is a check's size and byte order, and which bytes it skips.
 | Rule | What's proved | What's only tested |
 |-|-|-|
 | 2 | Every layout that your options allow and your samples have room for is searched. A recipe that's found there is only dropped as part of a longer check, or because `--sync` counts it as another. If a layout's search reports that it's unfinished, that's among the doubts. | That searching a layout finds every recipe that fits, or else reports that it's unfinished. |
-| 3 | The report says "Settled" exactly when just one recipe is left, the search finished, the samples have more than one length, and the recipe has no alternative start and couldn't be luck. Also, the case of any digits has to be known, and neither a terminator nor a start that rests on one sample may be suspected. Any other recipe that was found was dropped as in rule 2. | That a dropped check really is part of the longer one, that every alternative start is noticed, and how luck, the digits' case and those two suspicions are judged. |
+| 3 | The report says "Settled" exactly when just one recipe is left, the search finished, the samples have more than one length, and the recipe has no alternative start and couldn't be luck. Also, the case of any digits has to be known, and neither a terminator nor a start that rests on one length may be suspected. Any other recipe that was found was dropped as in rule 2. | That a dropped check really is part of the longer one, that every alternative start is noticed, and how luck, the digits' case and those two suspicions are judged. |
 | 4 | Whatever the device sends for the `??` of a request "to separate them", it can't fit both the first recipe and one of the others, which may be "1b". That's with the starts that are shown: a recipe may fit again with another. | That such a request is found when one exists, and that it keeps to the device's frame format. |
 | 5 | If the input is accepted, each line that isn't skipped as blank is one of the samples, and there are no other samples. A carriage return inside a line of hex is refused. A refusal names a line that's at fault. No index or arithmetic in the reader can panic. | That the first check with a letter sets the case for the rest. |
 | 6 | A recipe that "may do" gives the same check as the first on every message like your samples that was tried. Only some are tried, so it may differ on another. | Which messages are tried, and that every recipe which may do is named. |

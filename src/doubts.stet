@@ -23,7 +23,7 @@ pub spec fn is_settled(samples: Samples, scope: Scope, findings: Findings) -> Bo
   findings.fits.size == 1
     and findings.is_complete
     and findings.fits[0].rival is none
-    and untested_length(samples, findings.fits[0]) is none
+    and not has_untested_start(samples, findings.fits[0])
     and not may_end_in_terminator(samples, scope, findings.fits[0])
     and not samples.framing.has_open_case()
     and findings.fits[0].spare_bits >= 16
@@ -43,7 +43,7 @@ pub fn doubts(samples: Samples, scope: Scope, findings: Findings, top: ListSize)
   if listed.any(fit => fit.could_be_luck()) { found.push(:could_be_luck) }
   if samples.have_one_length() { found.push(:one_length) }
   if listed.any(fit => fit.rival is not none and is_crc(fit)) { found.push(:open_crc_start) }
-  if listed.first() is some(first) and untested_length(samples, first) is not none {
+  if listed.first() is some(first) and has_untested_start(samples, first) {
     found.push(:untested_crc_start)
   }
 
@@ -66,20 +66,16 @@ pub fn doubts(samples: Samples, scope: Scope, findings: Findings, top: ListSize)
   found
 }
 
-// Returns the length of a sample that's all that separates a CRC's init from its xorout. They were
-// solved to fit it, so it's no test of them, unless they came out as customary ones.
-pub fn untested_length(samples: Samples, fit: Fit) -> Size? {
-  :crc(crc) = fit.recipe.algorithm else return none
-  if fit.rival is not none or catalog.has_customary_start(crc) { return none }
+// Whether a CRC's init and xorout would be open without the samples of some one length. They were
+// solved to fit those samples, which are thus no test of them, unless they came out as customary.
+pub fn has_untested_start(samples: Samples, fit: Fit) -> Bool {
+  :crc(crc) = fit.recipe.algorithm else return false
+  if fit.rival is not none or catalog.has_customary_start(crc) { return false }
 
-  var counts = Map<Size, Int>()
-  for message in samples.messages { counts.increment(message.size) }
-  for length, count in counts {
-    others = counts.keys().filter(other => other != length)
-    if count == 1 and not lengths_fix_init(crc.generator, others) { return length }
-  }
-
-  none
+  lengths = samples.lengths().keys()
+  lengths.any(left_out => {
+    not lengths_fix_init(crc.generator, lengths.filter(length => length != left_out))
+  })
 }
 
 // Fixed bytes after a check can pass for its end, with another start or xorout. The samples can't

@@ -47,12 +47,22 @@ test "two samples leave nearly everything open" {
     == [:several_fit, :incomplete_search, :could_be_luck]
 }
 
-test "a customary start needs one sample of another length, and any other start needs two" {
+test "a customary start needs two lengths, and any other start needs three" {
   crc = Crc { generator: Generator { width: 16, poly: 0x1021 }, init: 0x1234 }
   unusual = Recipe { ..xmodem, algorithm: :crc(crc) }
   expect doubts_about(capture(xmodem, [6, 6, 6, 6, 6, 7])) == []
   expect doubts_about(capture(unusual, [6, 6, 6, 6, 6, 7])) == [:untested_crc_start]
-  expect doubts_about(capture(unusual, [6, 6, 6, 6, 6, 7, each(5, 7, 9)])) == []
+  expect doubts_about(capture(unusual, [6, 6, 6, 6, 6, 7, 7, 7])) == [:untested_crc_start]
+  expect doubts_about(capture(unusual, [6, 6, 6, 6, 6, 7, each(5, 9)])) == []
+}
+
+test "three lengths aren't enough if two of them differ by the generator's period" {
+  // x^127 is 1 modulo this generator.
+  crc = Crc { generator: Generator { width: 8, poly: 7 }, init: 0x12, xorout: 0x34 }
+  device = Recipe { layout: Layout { size: 1 }, algorithm: :crc(crc) }
+  sizes: List<Size> = [6, 6, 6, 6, 6, 6, 7, 7]
+  expect doubts_about(capture(device, sizes + [133, 133])) == [:untested_crc_start]
+  expect doubts_about(capture(device, sizes + [132, 132])) == []
 }
 
 type WideSize = Int where 3 <= it <= 8

@@ -1,5 +1,5 @@
 // The end of a report that isn't settled: what to capture next, and what each recipe predicts.
-import ./doubts { untested_length }
+import ./doubts { has_untested_start }
 import ./escapes { escaped }
 import ./framing { Framing }
 import ./recipe { Recipe }
@@ -28,7 +28,8 @@ pub fn next_sample_text(samples: Samples, listed: [Fit]) -> Text {
   field = contenders(listed)
   recipes = field.map(contender => contender.recipe)
   suggestion = separating_message(samples, recipes) else {
-    request = confirming_message(samples, recipes, untested_length(samples, listed[0]))
+    length = if has_untested_start(samples, listed[0]) { unseen_length(samples) } else { none }
+    request = confirming_message(samples, recipes, length)
     var lead = ""
     if recipes.size > 1 {
       lead.add("No message that was tried separates the first recipe from the others.\n")
@@ -43,6 +44,14 @@ pub fn next_sample_text(samples: Samples, listed: [Fit]) -> Text {
 
   asked = request_text(suggestion.request, field, samples.framing)
   "To separate them, {asked}{caution(suggestion, recipes)}"
+}
+
+// Returns the first length above the shortest sample's that no sample has.
+fn unseen_length(samples: Samples) -> Size {
+  seen = samples.lengths()
+  var length = samples.shortest().size
+  while seen.has(length) { length += 1 }
+  length
 }
 
 // Says how a request is unlike the samples, and what's left if the device can't send it.

@@ -35,12 +35,25 @@ test "a request that's unlike the samples says how" {
     .ends_with("\nMessages as short as the samples didn't separate them.")
 }
 
-test "a start that rests on one sample calls for another of that length" {
-  crc = Crc { generator: Generator { width: 16, poly: 0x1021 }, init: 0x1234 }
-  device = Recipe { layout: Layout { size: 2 }, algorithm: :crc(crc) }
-  lone = each(4, 9)
-  expect advice_for(capture(device, [6, 6, 6, 6, 6, lone]))
-    .starts_with("For more evidence, capture a message of {lone + 2} bytes")
+const unusual_crc = Recipe {
+  layout: Layout { size: 2 },
+  algorithm: :crc(Crc { generator: Generator { width: 16, poly: 0x1021 }, init: 0x1234 }),
+}
+
+test "a start that rests on one length calls for the next that no sample has" {
+  (other, wanted) = each((4, 5), (5, 7), (7, 8), (9, 7))
+  expect advice_for(capture(unusual_crc, [6, 6, 6, 6, 6, other]))
+    .starts_with("For more evidence, capture a message of {wanted + 2} bytes")
+}
+
+test "unless a length field can't count that far" {
+  (count, asked) =
+    each((u8(0xfd), "10 bytes, such as:\n  FF"), (u8(0xfe), "8 bytes, such as:\n  FE"))
+  short = capture(unusual_crc, [6, 6, 6, 6], header: [count])
+  long = capture(unusual_crc, [7, 7, 7, 7], 2, [count + 1])
+  samples = Samples.of(short.messages + long.messages)
+  expect next_sample_text(samples, search(samples, Scope { max_head: 0 }).fits)
+    .starts_with("For more evidence, capture a message of {asked}")
 }
 
 fn caution_without_data(sizes: [CheckSize]) -> Text {

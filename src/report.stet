@@ -217,8 +217,8 @@ fn explain(doubt: Doubt) -> Text {
       are only examples. Every pair that fits gives the same checks at these lengths.
       """
     :untested_crc_start => """
-      The first recipe's init and xorout rest on one sample, the only one of its length. They can
-      be bent to fit even a line that's damaged or cut short. Another of that length will test them.
+      The first recipe's init and xorout were solved from the samples' lengths, and none is left to
+      test them. They can be bent to fit a stray line, or a length byte that isn't covered.
       """
     :open_sum_start => """
       With an end-around carry, a sum can start from 0 or from all ones. That only matters when

@@ -199,6 +199,8 @@ pub fn Samples.shortest(self) -> [u8] { @messages[0] }
 
 pub fn Samples.longest(self) -> [u8] { @messages[@messages.size - 1] }
 
+pub fn Samples.lengths(self) -> Set<Size> { Set.of(@messages.map(message => message.size)) }
+
 pub fn Samples.have_one_length(self) -> Bool {
   claim result == every message in @messages { message.size == @messages[0].size }
 

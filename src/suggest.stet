@@ -217,11 +217,15 @@ proof fn separation_decides(request: Request, a: Recipe, b: Recipe) {
 }
 
 // Returns a message that's no sample's, if its length field has room for one. Unless a length is
-// wanted, it's as long as the shortest, or longer if they all have one length.
+// wanted and can be counted, it's as long as the shortest, or longer if they all have one length.
 pub fn confirming_message(samples: Samples, recipes: [Recipe], length: Size? = none) -> Request {
   var rng = random.new(u64(samples.messages.size)), growth = Int(samples.have_one_length())
   alphabet = if samples.framing.is_text { Alphabet.printable } else { Alphabet.every_byte }
-  if length is some(wanted) { growth = wanted - samples.shortest().size }
+  if length is some(wanted) {
+    extra = wanted - samples.shortest().size
+    if countable_growth(samples, extra, alphabet) == extra { growth = extra }
+  }
+
   loop {
     message = template(samples, widest_check(recipes), growth, false)
       .filled(alphabet.random_bytes(edit rng, samples.shortest().size + growth))
