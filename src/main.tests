@@ -1247,3 +1247,97 @@ test "two lengths settle a well-known init and xorout" with scenarios {
     }
   })
 }
+
+test "frames that repeat one byte get their report, though thousands of recipes fit"
+    with scenarios {
+  input = """
+    AA 55 10 10 10 10 10 10 10 10 10 10 10 10 10 10 10 10 FF
+    AA 55 40 40 40 40 40 40 40 40 40 40 40 40 40 40 40 40 FF
+    AA 55 80 80 80 80 80 80 80 80 80 80 80 80 80 80 80 80 FF
+    AA 55 FF FF FF FF FF FF FF FF FF FF FF FF FF FF FF FF FF
+    """
+
+  with_tool(() => {
+    expect run_command("", input: input) == CommandResult {
+      stdout: """
+        Read 4 samples of 19 bytes.
+        Tried checks of 1 to 8 bytes, skipping up to 8 bytes at the start and 2 before the check.
+
+        Not settled: 12160 recipes fit every sample. They're numbered from the most plausible.
+
+        CRC, low bit first: width=56 poly=0xC78B836E7B34B1 refin=true refout=true
+        Stored in the last 7 bytes, high byte first.
+          1. skips the first 5 bytes: init=0xFFFFFFFFFFFFFF xorout=0xFFFFFFFFFFFFFF
+             1b. or init=0x00000000000000 xorout=0x000000000000FF
+          5. skips the first 4 bytes and the byte before the check: init=0xFFFFFFFFFFFFFF xorout=0xFFFFFFFFFFFFFF
+             5b. or init=0x00000000000000 xorout=0x000000000000FF
+          9. skips the first 3 bytes and the 2 bytes before the check: init=0xFFFFFFFFFFFFFF xorout=0xFFFFFFFFFFFFFF
+             9b. or init=0x00000000000000 xorout=0x000000000000FF
+
+        CRC, low bit first: width=56 poly=0x45004445454401 refin=true refout=true
+        Stored in the last 7 bytes, high byte first.
+          2. skips the first 5 bytes: init=0xFFFFFFFFFFFFFF xorout=0xFFFFFFFFFFFFFF
+             2b. or init=0x00000000000000 xorout=0x000000000000FF
+          6. skips the first 4 bytes and the byte before the check: init=0xFFFFFFFFFFFFFF xorout=0xFFFFFFFFFFFFFF
+             6b. or init=0x00000000000000 xorout=0x000000000000FF
+          10. skips the first 3 bytes and the 2 bytes before the check: init=0xFFFFFFFFFFFFFF xorout=0xFFFFFFFFFFFFFF
+             10b. or init=0x00000000000000 xorout=0x000000000000FF
+
+        CRC, high bit first: width=56 poly=0xC78B836E7B34B1 refin=false refout=false
+        Stored in the last 7 bytes, low byte first.
+          3. skips the first 5 bytes: init=0xFFFFFFFFFFFFFF xorout=0xFFFFFFFFFFFFFF
+             3b. or init=0x00000000000000 xorout=0xFF000000000000
+          7. skips the first 4 bytes and the byte before the check: init=0xFFFFFFFFFFFFFF xorout=0xFFFFFFFFFFFFFF
+             7b. or init=0x00000000000000 xorout=0xFF000000000000
+
+        CRC, high bit first: width=56 poly=0x45004445454401 refin=false refout=false
+        Stored in the last 7 bytes, low byte first.
+          4. skips the first 5 bytes: init=0xFFFFFFFFFFFFFF xorout=0xFFFFFFFFFFFFFF
+             4b. or init=0x00000000000000 xorout=0xFF000000000000
+          8. skips the first 4 bytes and the byte before the check: init=0xFFFFFFFFFFFFFF xorout=0xFFFFFFFFFFFFFF
+             8b. or init=0x00000000000000 xorout=0xFF000000000000
+
+        Not listed: 12150 more. Raise --top to see them.
+
+        Not counted: 1,152 shorter checks that a longer one implies. Give --size to see them.
+
+        What's open:
+        - The samples can't tell these recipes apart.
+        - The samples are too few or too alike to solve for every CRC polynomial. Where they fell
+          short, only well-known ones were tried, so others may fit too.
+        - All the samples have one length, so they can't show what happens at any other.
+        - The samples' lengths can't separate a CRC's init from its xorout. The pairs that are shown
+          are only examples. Every pair that fits gives the same checks at these lengths.
+        - Every sample ends in the same byte. If that's a terminator and not part of the check, what's
+          shown is wrong: add it to --end, and try again.
+
+        To separate them, capture a message of 20 bytes, such as:
+          AA 55 C7 0F 6D AF F2 B3 EA 4C 36 47 96 ?? ?? ?? ?? ?? ?? ??
+        Its ending would be as follows, with the check in brackets:
+          [DC DD 7F E3 D4 D4 5B]  by 1
+          [23 DD 7F E3 D4 D4 A4]  by 1b
+          [36 50 A0 B3 BA E7 F0]  by 2
+          [C9 50 A0 B3 BA E7 0F]  by 2b
+          [C6 C1 C3 E1 D5 76 F0]  by 3
+          [39 C1 C3 E1 D5 76 0F]  by 3b
+          [27 AA 5A 49 51 F6 1B]  by 4
+          [D8 AA 5A 49 51 F6 E4]  by 4b
+          [0B DD 3F B5 4C B4 6E]  by 5
+          [F4 DD 3F B5 4C B4 91]  by 5b
+          [FA 3E 40 80 E5 6C 5D]  by 6
+          [05 3E 40 80 E5 6C A2]  by 6b
+          [92 06 82 34 4C 53 6E]  by 7
+          [6D 06 82 34 4C 53 91]  by 7b
+          [28 17 69 A9 1E BE A6]  by 8
+          [D7 17 69 A9 1E BE 59]  by 8b
+          [4D 91 D2 51 CB 7F 19]  by 9
+          [B2 91 D2 51 CB 7F E6]  by 9b
+          [0C 23 EC 8C C7 95 E9]  by 10
+          [F3 23 EC 8C C7 95 16]  by 10b
+
+        Try --end FF: a recipe fits that way.
+
+        """,
+    }
+  })
+}

@@ -1,0 +1,31 @@
+#!/usr/bin/env python3
+"""Frames that repeat one byte take seconds at most, though thousands of CRCs fit them."""
+import os
+import subprocess
+
+from printed_recipes import xor
+
+FOUR_LEVELS = bytes.fromhex("10 40 80 FF")
+EIGHT_LEVELS = bytes.fromhex("00 19 33 4C 80 B2 E5 FF")
+
+
+def report_on(bodies, *options):
+    text = "\n".join((body + bytes([xor(body)])).hex() for body in bodies)
+    command = [os.environ["PROGRAM"], *options]
+    return subprocess.run(command, input=text, capture_output=True, text=True, check=True, timeout=20).stdout
+
+
+for header, channels, levels, options, listed, set_aside in [
+    ("AA55", 16, FOUR_LEVELS, [], 12160, 1152),
+    ("AA55", 16, FOUR_LEVELS, ["--sync", "AA55"], 6586, 1152),
+    ("AA55", 16, range(256), [], 12158, 1154),
+    ("AA55", 24, FOUR_LEVELS, [], 11140, 1317),
+    ("AA55", 64, FOUR_LEVELS, [], 12888, 41),
+    ("AA01", 15, EIGHT_LEVELS, [], 13071, 1154),
+    ("AA01", 15, EIGHT_LEVELS, ["--sync", "AA01"], 7221, 1154),
+    ("AA01", 24, EIGHT_LEVELS, [], 11116, 1341),
+    ("AA01", 64, EIGHT_LEVELS, [], 12700, 229),
+]:
+    report = report_on((bytes.fromhex(header) + bytes([level]) * channels for level in levels), *options)
+    assert f"\nNot settled: {listed} recipes fit" in report, report
+    assert f"\nNot counted: {set_aside:,} shorter checks" in report, report
