@@ -1,6 +1,7 @@
 #!/usr/bin/env python3
 """Frames that repeat one byte take seconds at most, though thousands of CRCs fit them."""
 import os
+import random
 import subprocess
 
 from printed_recipes import xor
@@ -9,8 +10,8 @@ FOUR_LEVELS = bytes.fromhex("10 40 80 FF")
 EIGHT_LEVELS = bytes.fromhex("00 19 33 4C 80 B2 E5 FF")
 
 
-def report_on(bodies, *options):
-    text = "\n".join((body + bytes([xor(body)])).hex() for body in bodies)
+def report_on(bodies, *options, check=xor):
+    text = "\n".join((body + bytes([check(body)])).hex() for body in bodies)
     command = [os.environ["PROGRAM"], *options]
     return subprocess.run(command, input=text, capture_output=True, text=True, check=True, timeout=20).stdout
 
@@ -29,3 +30,13 @@ for header, channels, levels, options, listed, set_aside in [
     report = report_on((bytes.fromhex(header) + bytes([level]) * channels for level in levels), *options)
     assert f"\nNot settled: {listed} recipes fit" in report, report
     assert f"\nNot counted: {set_aside:,} shorter checks" in report, report
+
+# Whatever is repeated, however often, and whichever check follows.
+checks = [xor, xor, xor, lambda body: xor(body[2:], 0xFF), lambda body: sum(body) % 256]
+for seed in range(16):
+    rng = random.Random(seed)
+    header, unit = rng.randbytes(rng.randrange(4)), rng.choice([1, 1, 1, 2])
+    counts = rng.sample(range(8, 66), rng.choice([1, 1, 1, 2]))
+    bodies = [header + rng.randbytes(unit) * rng.choice(counts) for _ in range(rng.choice([3, 8, 100]))]
+    options = ["--sync", header.hex()] if header and rng.random() < 0.5 else []
+    assert "\nNot settled: " in (report := report_on(bodies, *options, check=rng.choice(checks))), report
