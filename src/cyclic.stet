@@ -40,6 +40,12 @@ pub fn Generator.power_of_x(self, n: u64) -> u64 {
   power
 }
 
+pub fn Generator.divides(self, other: Generator) -> Bool {
+  var remainder = u64(1)
+  for bit in reverse 0..other.width { remainder = @times_x(remainder) ^ ((other.poly >> bit) & 1) }
+  remainder == 0
+}
+
 pub fn reflected_if(is_reflected: Bool, value: u64, width: Width) -> u64 {
   if is_reflected { value.reverse_bits() >> (64 - width) } else { value }
 }

@@ -41,3 +41,13 @@ test "arithmetic in one word agrees with long polynomials" (width: Width, bits: 
   expect generator.times(a, b) == remainder(Poly.of(a).times(Poly.of(b)), generator)
   expect generator.power_of_x(n) == remainder(Poly.power(n), generator)
 }
+
+test "a generator divides another just if there's no remainder" (
+  widths: [Width; 2],
+  bits: [u64; 2],
+) {
+  (short, long) = (generator_from(widths[0], bits[0]), generator_from(widths[1], bits[1]))
+  expect short.divides(long)
+    == (remainder(Poly.power(long.width).plus(Poly.of(long.poly)), short) == 0)
+  expect short.divides(short)
+}

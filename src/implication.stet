@@ -3,6 +3,7 @@
 //
 // A wrong yes would hide a recipe that some sample could rule out, so nothing here is judged on
 // random messages: two sums may differ on just one in 65,535. A wrong no only lists one more.
+import ./cyclic { Generator }
 import ./layout { number_from }
 import ./recipe { Recipe }
 import ./sums { Sum }
@@ -29,6 +30,14 @@ pub fn implies_apart_from_start(whole: Recipe, part: Recipe) -> Bool {
   }
 }
 
+// A CRC's register can only be worked out from another's if its generator divides the other's. This
+// rules out most pairs without running either. Other checks have no generator, and aren't ruled
+// out.
+pub fn may_imply(whole: Generator?, part: Generator?) -> Bool {
+  (some(long), some(short)) = (whole, part) else return true
+  short.divides(long)
+}
+
 fn is_linear(recipe: Recipe) -> Bool { recipe.algorithm is :xor(_) | :crc(_) }
 
 // Two CRCs that read the same bytes are one linear machine, with at most this many bits of state.
@@ -47,8 +56,11 @@ fn mismatch(whole: Recipe, part: Recipe, message: [u8]) -> u64 {
 }
 
 // The mismatch between CRCs is linear in the message, so if no one bit changes it, no bits do.
+//
+// As many bytes as its check has can put the whole's register in any state, and for each, just one
+// state of the part's has no mismatch. If one more byte keeps every such pair, so does any number.
 fn follows_every_bit(whole: Recipe, part: Recipe) -> Bool {
-  var message = zeros(whole, state_bits(whole, part))
+  var message = zeros(whole, whole.layout.size + 1)
   expected = mismatch(whole, part, message)
   for at in whole.layout.head..message.size - whole.layout.size {
     for bit in 0..8 {

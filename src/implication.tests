@@ -4,6 +4,8 @@ import ./layout { ByteOrder, Layout }
 import ./poly { Poly }
 import ./recipe { Algorithm }
 import ./running { Running }
+import ./samples { Samples }
+import ./search { solve_layout }
 import ./sums { Adder, Carry, Finish, Word }
 
 // Random and extreme messages of many lengths, and then every byte beside a 0 or a 255.
@@ -124,4 +126,44 @@ test "a CRC doesn't imply one that reads other bytes, or reads them in another o
   ] {
     expect not implies(whole, Recipe { layout, algorithm: :crc(crc) })
   }
+}
+
+// Hundreds of CRCs fit frames that repeat one byte, in every bit order, and many share factors.
+fn linear_recipes_for(channels: Size) -> List<Recipe> {
+  xor = Recipe { layout: Layout { size: 1 }, algorithm: :xor(0) }
+  levels: List<u8> = [0x10, 0x40, 0x80, 0xff]
+  samples = Samples.of(levels.map(level => xor.signed(List.filled(channels + 1, level))))
+  var found = List<Recipe>()
+  for size in 1..=8 {
+    for tail in 0..=1 {
+      for order in ByteOrder.all.first_items(size) {
+        fits = solve_layout(samples, Layout { size, order, tail }).fits
+        found.append(fits.map(fit => fit.recipe).filter(recipe => is_linear(recipe)))
+      }
+    }
+  }
+
+  found
+}
+
+test "one CRC implies another just if no long message refutes it, and then it has that factor" {
+  recipes = linear_recipes_for(each(10, 11))
+  var rng = random.new(1), implied_count = 0
+  for whole in recipes {
+    blank = zeros(whole, 40)
+    messages = List.filled_by(32, _ => rng.bytes(blank.size))
+    for part in recipes {
+      if part.layout.size >= whole.layout.size or part.layout.overhead() > whole.layout.overhead() {
+        continue
+      }
+
+      expected = mismatch(whole, part, blank)
+      is_implied = messages.all(message => mismatch(whole, part, message) == expected)
+      expect implies_apart_from_start(whole, part) == is_implied
+      if is_implied { expect may_imply(whole.generator(), part.generator()) }
+      implied_count += Int(is_implied)
+    }
+  }
+
+  expect implied_count > 100
 }

@@ -1,9 +1,10 @@
 // Runs each solver on each layout, and keeps the recipes that reproduce every sample.
 import parallel
 import ./crc_search { solve_crcs }
+import ./cyclic { Generator }
 import ./evidence { convincing_bits, description_bits, predicted_bits }
 import ./framing { Framing }
-import ./implication { implies, implies_apart_from_start }
+import ./implication { implies, implies_apart_from_start, may_imply }
 import ./layout { ByteOrder, CheckSize, Layout, Observation, Solved, max_check_size }
 import ./recipe { Algorithm, Recipe, skipped_bytes_are_ignored }
 import ./running { solve_running }
@@ -185,17 +186,38 @@ fn without_fragments(found: [Fit]) -> List<Fit> {
   claim every fit in found { is_kept_or_implied(fit, result) }
   claim every fit in result { found.has(fit) }
 
-  var kept = List<Fit>(), convincing = List<Fit>()
+  // Thousands of CRCs fit data that repeats, so each is only compared with its generator's
+  // multiples.
+  var kept = List<Fit>(), convincing = Map<Generator?, List<Fit>>()
+  multiples = multiples_of_generators(found)
   for at, fit in found {
-    invariant every whole in convincing { kept.has(whole) }
+    invariant every _, wholes in convincing {
+      every whole in wholes { kept.has(whole) }
+    }
+
     invariant every earlier in found[..at] { is_kept_or_implied(earlier, kept) }
 
-    if convincing.any(whole => is_fragment(fit, whole)) { continue }
+    generator = fit.recipe.generator()
+    is_implied = multiples[generator].any(multiple => {
+      convincing.get(multiple) is some(wholes) and wholes.any(whole => is_fragment(fit, whole))
+    })
+
+    if is_implied { continue }
     kept.push(fit)
-    if not fit.could_be_luck() { convincing.push(fit) }
+    if not fit.could_be_luck() { convincing.get_or_insert(generator, []).push(fit) }
   }
 
   kept
+}
+
+// For each fit's generator, returns those of the convincing fits that may imply it.
+fn multiples_of_generators(found: [Fit]) -> Map<Generator?, List<Generator?>> {
+  convincing = generators_of(found.filter(fit => not fit.could_be_luck()))
+  Map.of(generators_of(found), part => (part, convincing.filter(whole => may_imply(whole, part))))
+}
+
+fn generators_of(fits: [Fit]) -> List<Generator?> {
+  Set.of(fits.map(fit => fit.recipe.generator())).keys()
 }
 
 // No sample could ever rule out a shorter check that a longer one implies. So it's set aside once

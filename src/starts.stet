@@ -79,9 +79,13 @@ pub fn solve_starts(seen: [Observation], blank: Crc) -> Solved<Crc>? {
   first_factor = length_factor(generator, seen[0])
   first_shortfall = shortfall(blank, seen[0])
   var inits = all_inits(generator)
-  for one in seen[1..] {
-    multiplier = length_factor(generator, one) ^ first_factor
-    inits = try inits.solving(multiplier, shortfall(blank, one) ^ first_shortfall)
+  for alike in seen.chunks_by(one => one.covered.size) {
+    // Samples of one length all give the same equation, or else contradict each other.
+    missing = shortfall(blank, alike[0])
+    if alike[1..].any(one => shortfall(blank, one) != missing) { return none }
+
+    multiplier = length_factor(generator, alike[0]) ^ first_factor
+    inits = try inits.solving(multiplier, missing ^ first_shortfall)
   }
 
   // There may be 2^64 of them, so look at the customary ones and at one in each free direction.
