@@ -1341,3 +1341,90 @@ test "frames that repeat one byte get their report, though thousands of recipes 
     }
   })
 }
+
+test "with --sync, a request still finds the one total on which two sums with a carry differ"
+    with scenarios {
+  input = """
+    B8 39 A8 FD 00 00 68
+    B8 39 A8 FD 01 10 00 57
+    B8 39 A8 FD 01 3A 00 2D
+    B8 39 A8 FD 01 66 00 01
+    B8 39 A8 FD 01 CD 00 99
+    B8 39 A8 FD 01 CE 00 98
+    B8 39 A8 FD 02 E0 7E 00 07
+    """
+
+  with_tool(() => {
+    expect run_command("--sync B839A8FD", input: input) == CommandResult {
+      stdout: """
+        Read 7 samples of 7 to 9 bytes, beginning with B8 39 A8 FD.
+        Tried checks of 1 to 8 bytes, skipping up to 8 bytes at the start and 2 before the check.
+
+        Not settled: 4 recipes fit every sample. They're numbered from the most plausible.
+
+        Sum of bytes in 8 bits with end-around carry, then negated (two's complement)
+        Stored in the last byte.
+          1. covers every byte: start=0x00
+          2. skips the byte before the check: start=0x00
+
+        Sum of bytes in 8 bits with end-around carry, then inverted
+        Stored in the last byte.
+          3. covers every byte: start=0xFE
+          4. skips the byte before the check: start=0xFE
+
+        What's open:
+        - The samples can't tell these recipes apart.
+        - Some bytes are the same in every sample, so they may be covered or not: another starting
+          value makes up the difference. That only matters if those bytes can change.
+
+        To separate them, capture a message of 8 bytes, such as:
+          B8 39 A8 FD 01 67 00 ??
+        Its ending would be as follows, with the check in brackets:
+          [FF]  by 1, 2
+          [00]  by 3, 4
+
+        """,
+    }
+  })
+}
+
+test "so it does for sums of words" with scenarios {
+  input = """
+    aa5539d86441c0e5bd39ab
+    aa5537ce91cbb0dc10
+    aa55553223a6dcd2
+    aa55f610fb1c647d
+    aa55ce5979610df0
+    aa556eaae60100
+    aa556fa9e60001
+    """
+
+  with_tool(() => {
+    expect run_command("--size 2 --max-head 0 --sync AA55", input: input) == CommandResult {
+      stdout: """
+        Read 7 samples of 7 to 11 bytes, beginning with AA 55.
+        Tried checks of 2 bytes, skipping up to 0 bytes at the start and 2 before the check.
+
+        Not settled: 2 recipes fit every sample. They're numbered from the most plausible.
+
+        Sum of 16-bit words (high byte first) in 16 bits with end-around carry, then negated (two's complement)
+        Stored in the last 2 bytes, high byte first.
+          1. covers every byte: start=0x0000
+
+        Sum of 16-bit words (high byte first) in 16 bits with end-around carry, then inverted
+        Stored in the last 2 bytes, high byte first.
+          2. covers every byte: start=0xFFFE
+
+        What's open:
+        - The samples can't tell these recipes apart.
+
+        To separate them, capture a message of 7 bytes, such as:
+          AA 55 6F AA E6 ?? ??
+        Its ending would be as follows, with the check in brackets:
+          [FF FF]  by 1
+          [00 00]  by 2
+
+        """,
+    }
+  })
+}
