@@ -5,7 +5,7 @@ import ./layout { Layout }
 import ./recipe { Algorithm }
 import ./running { Running }
 import ./search { Scope, search }
-import ./sums { Sum }
+import ./sums { Carry, Finish, Sum, Word }
 
 const crc_16 = Recipe {
   layout: Layout { size: 2, head: 2 },
@@ -270,4 +270,37 @@ test "no message is tried in which a longer check would replace a sync byte" {
   samples = with_sync(capture(short, [4, 5, 6], header: [0xaa]), [0xaa])
   expect tried(samples, [short], :emptied, :every_byte).size == 1
   expect tried(samples, [short, internet], :emptied, :every_byte).is_empty()
+}
+
+// The checks of frames with two bytes of data, whose last word takes every value.
+fn checks_by_last_word(recipe: Recipe) -> List<u64> {
+  List.filled_by(1 << (8 * recipe.layout.size), word => {
+    recipe.algorithm.check([0xaa, 2, u8(word >> 8), u8.wrap(word)])
+  })
+}
+
+// Either may be listed without the others, because of --sync or --top.
+test "any two sums with a carry that an ordinary frame separates get a request that keeps its form" {
+  word = each(Word.byte, Word.high_16)
+  adder = Adder { word, bits: 8 * word.size, carry: each(Carry.remainder, Carry.added_back) }
+  sum = Sum { adder, start: each(0, 77), finish: each(Finish.all) }
+  device = Recipe { layout: Layout { size: word.size }, algorithm: :sum(sum) }
+
+  // The second byte counts the data, and the shortest frame may have none.
+  counts: List<u8> = [each(0, 2), 3, 4, 4, 5, 6, 7]
+  var rng = random.new(1)
+  samples = Samples.of(counts.map(count => {
+    device.signed(concat([[0xaa, count], rng.bytes(count + word.size)]))
+  }))
+
+  scope = Scope { size: word.size, max_head: 0, max_tail: 0 }
+  recipes = search(samples, scope).fits.map(fit => fit.recipe)
+  checks = recipes.map(recipe => checks_by_last_word(recipe))
+  expect recipes.size > 1
+  for i, a in recipes {
+    for j, b in recipes {
+      if checks[i] == checks[j] { continue }
+      expect separating_message(samples, [a, b])?.departure.frees_constants == false
+    }
+  }
 }
