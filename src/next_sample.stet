@@ -58,7 +58,7 @@ fn unseen_length(samples: Samples) -> Size {
 fn caution(suggestion: Suggestion, recipes: [Recipe]) -> Text {
   stand_ins = if suggestion.is_gentlest { interchangeable(recipes) } else { none }
   match suggestion.departure {
-    :similar | :swept => ""
+    :similar | :swept | :carried => ""
     :longer => "\nMessages as short as the samples didn't separate them."
     :emptied => {
       warning = "\nThat has no covered bytes."

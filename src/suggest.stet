@@ -4,7 +4,7 @@ import random
 import ./layout { CheckSize, bytes_of }
 import ./recipe { Recipe }
 import ./samples { Samples }
-import ./sums { Adder }
+import ./sums { Adder, Carry }
 
 const random_tries = 24
 
@@ -21,10 +21,12 @@ pub table Alphabet | lowest: u8 | highest: u8 | stretches: List<Size> {
   every_byte       | 0          | 0xff        | [1]
 }
 
-// The ways to depart from the samples, gentlest first. Some sums only overflow in a long message.
+// The ways to depart from the samples, gentlest first. The first three keep to their form, and only
+// differ in how the data is chosen. Some sums only overflow in a long message.
 pub table Departure | growths: List<Size> | frees_constants: Bool {
   similar           | [0, 1]              | false
   swept             | [0]                 | false
+  carried           | [0, 1]              | false
   longer            | [32, 300]           | false
   constants_changed | [0, 1]              | true
   emptied           | [0]                 | true
@@ -165,8 +167,11 @@ pub fn tried(
     base =
       template(samples, widest_check(recipes), growth, departure.frees_constants).within(alphabet)
     match departure {
-      :similar | :longer | :constants_changed => trials(base, recipes, alphabet)
+      :similar => trials(base, recipes, alphabet)
       :swept => sweeps(base, recipes, alphabet)
+      :carried => totals_of_zero(base, recipes, :added_back, alphabet)
+      :longer | :constants_changed =>
+        trials(base, recipes, alphabet) + totals_of_zero(base, recipes, :added_back, alphabet)
       :emptied => without_covered_bytes(samples, recipes)
     }
   })
@@ -337,7 +342,7 @@ fn trials(template: Template, recipes: [Recipe], alphabet: Alphabet) -> List<Lis
     messages.push(template.filled(List.filled(size, byte)))
   }
 
-  messages + recipes.filter_map(recipe => with_total_of_zero(template, recipe, alphabet))
+  messages + totals_of_zero(template, recipes, :remainder, alphabet)
 }
 
 // A longer check may imply an 8-bit sum with a carry for all but one value of its own last byte.
@@ -379,17 +384,31 @@ fn without_covered_bytes(samples: Samples, recipes: [Recipe]) -> List<List<u8>> 
   [message]
 }
 
-// A remainder and an end-around carry differ only where the remainder is 0, which a random message
-// would seldom hit. This sets one word so that it does, and changes the other bytes until that
-// word is within the alphabet.
-fn with_total_of_zero(template: Template, recipe: Recipe, alphabet: Alphabet) -> List<u8>? {
+// Two sums modulo 255 or 65535 may differ only where the total of one is a multiple of that, which
+// a random message would seldom hit. This returns such a message for each recipe with this carry.
+fn totals_of_zero(
+  template: Template,
+  recipes: [Recipe],
+  carry: Carry,
+  alphabet: Alphabet,
+) -> List<List<u8>> {
+  recipes.filter_map(recipe => with_total_of_zero(template, recipe, carry, alphabet))
+}
+
+// Sets one word to make up the total, and changes the other bytes until it's within the alphabet.
+fn with_total_of_zero(
+  template: Template,
+  recipe: Recipe,
+  carry: Carry,
+  alphabet: Alphabet,
+) -> List<u8>? {
   (adder, start) = match recipe.algorithm {
     :sum(sum) => (sum.adder, sum.start)
     :running(running) => (running.adder, running.first_start)
     :xor(_) | :crc(_) => return none
   }
 
-  if adder.carry is not :remainder { return none }
+  if adder.carry != carry { return none }
 
   (layout, size) = (recipe.layout, adder.word.size)
   word_count = layout.covered(template.bytes).size / size
@@ -400,7 +419,7 @@ fn with_total_of_zero(template: Template, recipe: Recipe, alphabet: Alphabet) ->
   var rng = random.new(1), message = copy template.bytes
   for _ in 0..printable_word_tries {
     message[at..at + size].fill(0)
-    missing = adder.modulus() - adder.total(start, layout.covered(message))
+    missing = adder.modulus() - adder.total(start, layout.covered(message)) % adder.modulus()
     word = bytes_of(u64(missing), size, adder.word.order)
     message[at..at + size].copy_from(word)
     if word.all(byte => alphabet.has(byte)) { return message }
