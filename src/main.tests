@@ -1428,3 +1428,46 @@ test "so it does for sums of words" with scenarios {
     }
   })
 }
+
+test "a request keeps a length byte right that follows the data" with scenarios {
+  input = """
+    05 E5 BD 02 E1 8E
+    06 91 CB 02 87 B0
+    09 EF E2 6C 07 D7 05 5F EB
+    08 77 38 A5 C6 F1 05 7E E0
+    """
+
+  with_tool(() => {
+    expect run_command("", input: input) == CommandResult {
+      stdout: """
+        Read 4 samples of 6 to 9 bytes.
+        Tried checks of 1 to 8 bytes, skipping up to 8 bytes at the start and 2 before the check.
+
+        Not settled: 2 recipes fit every sample. They're numbered from the most plausible.
+
+        CRC, low bit first: width=16 poly=0x8005 refin=true refout=true
+        Stored in the last 2 bytes, low byte first.
+        Pairs of init and xorout come in sets of 2 that agree on every message. One is shown.
+          1. covers every byte: init=0xFFFF xorout=0x0000 (CRC-16/MODBUS)
+
+        CRC, high bit first: width=8 poly=0x13 refin=false refout=false
+        Stored in the last byte.
+        Pairs of init and xorout come in sets of 2 that agree on every message. One is shown.
+          2. skips the first 2 bytes and the byte before the check: init=0x79 xorout=0x82 [could be luck]
+
+        What's open:
+        - The samples can't tell these recipes apart.
+        - A recipe that "could be luck" has enough freedom to be bent to this many samples.
+          Almost any further sample will test it.
+
+        To separate them, capture a message of 6 bytes, such as:
+          C5 10 C7 02 ?? ??
+        Its ending would be as follows, with the check in brackets:
+          [EE DC]  by 1
+          E1 [58]  by 2
+        Bytes before the brackets are data, and a prediction only holds if they're as shown.
+
+        """,
+    }
+  })
+}
