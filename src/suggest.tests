@@ -109,22 +109,21 @@ type Field = fixed(u8) | varying | length(offset: LengthOffset)
 type LengthOffset = Int where 0 <= it <= 250
 type Fields = List<Field> where it.size <= 4
 
+fn Field.value(self, data_size: Size) -> Int? {
+  match self {
+    :fixed(byte) => Int(byte)
+    :varying => none
+    :length(offset) => offset + data_size
+  }
+}
+
 // A device's frames have these fields before and after their data, and then the check.
-data Format { header: Fields, trailer: List<u8?> } where trailer.size <= 2
+data Format { header: Fields, trailer: List<Field> } where trailer.size <= 2
 
 // What each byte before the check has to be, or none if it may be anything.
 fn Format.pattern(self, data_size: Size) -> List<Int?> {
-  var pattern = List<Int?>()
-  for field in @header {
-    pattern.push(match field {
-      :fixed(byte) => Int(byte)
-      :varying => none
-      :length(offset) => offset + data_size
-    })
-  }
-
-  pattern.grow_by(data_size, none)
-  pattern + @trailer.map(field => field.map(byte => Int(byte)))
+  data = List.filled(data_size, Field.varying)
+  (@header + data + @trailer).map(field => field.value(data_size))
 }
 
 fn Format.allows(self, request: Request, check_size: Size) -> Bool {
@@ -175,7 +174,8 @@ test "a request keeps to the device's frame format" (
     expect format.allows(confirming_message(samples, [device], samples.longest().size), size)
 
     suggestion = separating_message(samples, [device, Recipe { layout, algorithm: other }]) else {
-      expect format.header.any(field => field is :length(_))  // It may leave too little room.
+      // A length field may leave too little room.
+      expect (format.header + format.trailer).any(field => field is :length(_))
       continue
     }
 
