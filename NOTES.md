@@ -35,6 +35,8 @@
     every frame that begins with my sync bytes.
 14. An unusual init and xorout are never called settled while they rest on the samples of any one
     length.
+15. A request keeps a one-byte length field right, before or after the data, or else the report says
+    that it changes fixed bytes.
 
 ## Other rules that a user would notice
 - Lines end in LF or CR LF. A line of hex with a carriage return inside it, even in a comment, is
@@ -86,6 +88,9 @@
 - A suggested sample keeps the bytes that are the same in every sample, and keeps a one-byte length
   field right, unless only changing them separates the recipes. The report then says so. It's never
   longer than that field can count. Samples of one length can't show such a field, so it's left as is.
+- A length field is a byte that goes up by one as the samples' length does, at a fixed distance from
+  the start or before the first recipe's check. The second kind is never a sync byte. Nor is it read
+  into a header such as `01 02`, or `01` and a length, which can look like one in two lengths.
 - With `--text`, a request invents only printable bytes, unless none that was tried separates the
   recipes and others do. Fixed bytes and a length field aren't invented, so they may be any byte,
   but a length field that's printable in every sample doesn't grow past `~`.

@@ -57,6 +57,10 @@ spec fn Request.decides_between(self, a: Recipe, b: Recipe) -> Bool {
 // A sample to build on, and which of its bytes may be changed.
 data Template { bytes: List<u8>, is_free: List<Bool> }
 
+// A byte that goes up by one as the samples' length does. `at` is its place in the shortest sample,
+// and it keeps its distance from the check if it follows the data, or else from the start.
+data LengthField { at: Size, follows_data: Bool }
+
 // Whichever of the two the device follows, what it sends doesn't fit the other. Different endings
 // aren't enough for that, since a short check may fit the end of a longer one.
 fn separates(message: [u8], a: Recipe, b: Recipe) -> Bool {
@@ -122,7 +126,7 @@ pub fn data_alphabet(samples: Samples, recipes: [Recipe]) -> Alphabet {
   if not samples.framing.is_text { return :every_byte }
 
   check_size = widest_check(recipes)
-  base = template(samples, check_size, 0, false)
+  base = template(samples, recipes, 0, false)
   var fixed = Set<u8>()
   for at in 0..base.bytes.size - check_size {
     if not base.is_free[at] { fixed.add(base.bytes[at]) }
@@ -163,9 +167,8 @@ pub fn tried(
   stretches: List<Size> = if departure is :longer { alphabet.stretches } else { [1] }
   growths = departure.growths.flat_map(growth => stretches.map(stretch => growth * stretch))
   messages = growths.flat_map(wanted => {
-    growth = countable_growth(samples, wanted, alphabet)
-    base =
-      template(samples, widest_check(recipes), growth, departure.frees_constants).within(alphabet)
+    growth = countable_growth(samples, recipes, wanted, alphabet)
+    base = template(samples, recipes, growth, departure.frees_constants).within(alphabet)
     match departure {
       :similar => trials(base, recipes, alphabet)
       :swept => sweeps(base, recipes, alphabet)
@@ -228,13 +231,13 @@ pub fn confirming_message(samples: Samples, recipes: [Recipe], length: Size? = n
   alphabet = if samples.framing.is_text { Alphabet.printable } else { Alphabet.every_byte }
   if length is some(wanted) {
     extra = wanted - samples.shortest().size
-    if countable_growth(samples, extra, alphabet) == extra { growth = extra }
+    if countable_growth(samples, recipes, extra, alphabet) == extra { growth = extra }
   }
 
   loop {
-    message = template(samples, widest_check(recipes), growth, false)
+    message = template(samples, recipes, growth, false)
       .filled(alphabet.random_bytes(edit rng, samples.shortest().size + growth))
-    is_longest = countable_growth(samples, growth + 1, alphabet) == growth
+    is_longest = countable_growth(samples, recipes, growth + 1, alphabet) == growth
     if is_longest or not samples.messages.has(recipes[0].signed(message)) {
       return Request { message, open_size: widest_check(recipes) }
     }
@@ -254,8 +257,8 @@ fn ending_count(recipes: [Recipe], message: [u8]) -> Size {
 // Lengthens the shortest sample. A byte that's fixed keeps its distance from the start, from the
 // end or from both, whichever the samples show, and a length field is kept right. The sync
 // bytes are never free, since a frame without them would be refused.
-fn template(samples: Samples, check_size: Size, growth: Size, frees_constants: Bool) -> Template {
-  shortest = samples.shortest()
+fn template(samples: Samples, recipes: [Recipe], growth: Size, frees_constants: Bool) -> Template {
+  (shortest, check_size) = (samples.shortest(), widest_check(recipes))
   data_size = shortest.size - check_size
   from_start = List.filled_by(shortest.size, at => samples.agree_at(at))
   from_end = List.filled_by(shortest.size, at => samples.agree_before_last(shortest.size - 1 - at))
@@ -274,8 +277,10 @@ fn template(samples: Samples, check_size: Size, growth: Size, frees_constants: B
     if from_start[at] and at < reach and not (is_gap_guessed and at >= gap) { fixed[at] = byte }
   }
 
-  for at in length_fields(samples).filter(at => at < reach) {
-    fixed[at] = u8(shortest[at] + growth)
+  for field in length_fields(samples, recipes) {
+    if field.follows_data or field.at < reach {
+      fixed[field.place(growth)] = u8(shortest[field.at] + growth)
+    }
   }
 
   grown = concat([shortest[..gap], List.filled(growth, u8(0)), shortest[gap..]])
@@ -288,24 +293,49 @@ fn template(samples: Samples, check_size: Size, growth: Size, frees_constants: B
   }
 }
 
-// Returns where each byte is that goes up by one as the samples' length does.
-fn length_fields(samples: Samples) -> List<Size> {
-  var found = List<Size>()
-  if samples.have_one_length() { return found }
-  for at, byte in samples.shortest() {
-    offset = byte - samples.shortest().size
-    if samples.messages.all(message => message[at] - message.size == offset) { found.push(at) }
+// Returns where it is in a message that's this much longer than the shortest sample.
+fn LengthField.place(self, growth: Int) -> Size {
+  if @follows_data { @at + growth } else { @at }
+}
+
+fn LengthField.is_right_in(self, samples: Samples) -> Bool {
+  shortest = samples.shortest()
+  samples.messages.all(message => {
+    growth = message.size - shortest.size
+    Int(message[@place(growth)]) == shortest[@at] + growth
+  })
+}
+
+// A request leaves at least the first recipe's check open, so a field may be any byte before that.
+fn length_fields(samples: Samples, recipes: [Recipe]) -> List<LengthField> {
+  if samples.have_one_length() { return [] }
+
+  size = samples.shortest().size
+  data_size = size - recipes[0].layout.size
+  var fields = List.filled_by(size, at => LengthField { at, follows_data: false })
+  for at in samples.framing.sync.size..data_size {
+    in_longest = at + samples.longest().size - size
+    if in_longest < data_size and are_header_bytes(samples, [at, in_longest]) { continue }
+    fields.push(LengthField { at, follows_data: true })
   }
 
-  found
+  fields.filter(field => field.is_right_in(samples))
+}
+
+// A header such as 01 02, or 01 and a length, can seem to be a length field after the data.
+fn are_header_bytes(samples: Samples, places: [Size]) -> Bool {
+  places.any(at => samples.agree_at(at)) and places.all(at => {
+    samples.agree_at(at) or LengthField { at, follows_data: false }.is_right_in(samples)
+  })
 }
 
 // Returns as much of the growth as every length field can count. One that's within the alphabet in
 // every sample stays there.
-fn countable_growth(samples: Samples, wanted: Size, alphabet: Alphabet) -> Size {
+fn countable_growth(samples: Samples, recipes: [Recipe], wanted: Size, alphabet: Alphabet) -> Size {
+  (shortest, longest) = (samples.shortest(), samples.longest())
   var growth = wanted
-  for at in length_fields(samples) {
-    (least, most) = (samples.shortest()[at], samples.longest()[at])
+  for field in length_fields(samples, recipes) {
+    (least, most) = (shortest[field.at], longest[field.place(longest.size - shortest.size)])
     limit = if alphabet.has(least) and alphabet.has(most) { alphabet.highest } else { 255 }
     growth = min(growth, limit - least)
   }
@@ -377,8 +407,17 @@ fn without_covered_bytes(samples: Samples, recipes: [Recipe]) -> List<List<u8>> 
 
   shortest = samples.shortest()
   var message = concat([shortest[..layout.head], shortest.last_items(layout.tail + layout.size)])
-  for at in length_fields(samples).filter(at => at < layout.head) {
-    message[at] = u8.of(shortest[at] - layout.covered(shortest).size) else return []
+  removed = layout.covered(shortest).size
+  for field in length_fields(samples, recipes) {
+    is_left = if field.follows_data {
+      field.at >= layout.head + removed
+    } else {
+      field.at < layout.head
+    }
+
+    if is_left {
+      message[field.place(-removed)] = u8.of(shortest[field.at] - removed) else return []
+    }
   }
 
   [message]

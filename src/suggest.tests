@@ -24,6 +24,8 @@ const internet = Recipe {
   }),
 }
 
+const byte_xor = Recipe { layout: Layout { size: 1 }, algorithm: :xor(0) }
+
 fn running_sum(adder: Adder) -> Recipe {
   Recipe { layout: Layout { size: adder.bits / 4 }, algorithm: :running(Running { adder }) }
 }
@@ -63,7 +65,35 @@ test "a check isn't separated from a shorter one that it implies" {
 
 test "a length field is kept right" {
   samples = Samples.parse("7e 02 1122 03 00\n7e 03 445566 03 00")
-  expect template(samples, 1, 2, false).filled([9; 8]) == [0x7e, 4, 9, 9, 9, 9, 3, 0]
+  expect template(samples, [byte_xor], 2, false).filled([9; 8]) == [0x7e, 4, 9, 9, 9, 9, 3, 0]
+}
+
+test "so is one after the data, even where a longer check would be" {
+  samples = Samples.parse("7e 1122 02 00\n7e 445566 03 00")
+  expect template(samples, [byte_xor], 2, false).filled([9; 7]) == [0x7e, 9, 9, 9, 9, 4, 0]
+  expect template(samples, [byte_xor, internet], 2, false).filled([9; 7])
+    == [0x7e, 9, 9, 9, 9, 4, 0]
+  expect countable_growth(samples, [byte_xor, internet], 300, :every_byte) == 253
+
+  // The top byte of a sum may well grow with the length.
+  expect countable_growth(samples, [internet, byte_xor], 300, :every_byte) == 300
+}
+
+test "a header isn't taken for a length field after the data" {
+  samples = Samples.parse("01 02 7e 11 00\n01 02 7e 4455 00")
+  expect template(samples, [byte_xor], 2, false).filled([9; 7]) == [1, 2, 0x7e, 9, 9, 9, 0]
+
+  counted = Samples.parse("01 01 7e 11 00\n01 02 7e 4455 00")
+  expect template(counted, [byte_xor], 2, false).filled([9; 7]) == [1, 3, 0x7e, 9, 9, 9, 0]
+
+  // Here the first sync byte and a byte of data happen to differ as the lengths do.
+  synced = Samples.parse("01 7e 11 00\n01 7e 440455 66 00", Framing { sync: [1, 0x7e] })
+  expect template(synced, [byte_xor], 1, false).filled([9; 5]) == [1, 0x7e, 9, 9, 0]
+}
+
+test "a length field that only looks like part of the header in one sample is kept right" {
+  samples = Samples.parse("7e 00 00 11\n7e 0000 02 00 22")
+  expect template(samples, [byte_xor], 1, false).bytes.last_items(3) == [1, 0, 0x11]
 }
 
 test "Adler's modulus takes a long message to show" {
@@ -226,6 +256,10 @@ test "as text, a message is made long enough to overflow a sum" {
   // This first byte counts the length, and can't go past ~.
   counted = text_capture(long, ["2on", "3off"])
   expect tried(counted, recipes, :longer, :printable).all(message => message[0] <= '~')
+
+  // Nor can one that follows the data.
+  trailing = tried(text_capture(long, ["on2", "off3"]), recipes, :longer, :printable)
+  expect trailing.all(message => message[message.size - 4] == '0' + message.size - 4 <= '~')
 }
 
 test "as text, other bytes are invented when only they separate the recipes" {
