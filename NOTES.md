@@ -1,15 +1,11 @@
 # Notes
 
 ## Open questions
-- With `--sync`, is a sum that's shown as inverted one with the negated sums that skip other sync
-  bytes? It's taken to be, if their checks agree, since "inverted" is only how a negated sum with a
-  certain start is shown.
-- With `--sync`, are two sums modulo 65535 one, if one skips an odd number more and is stored in the
-  other byte order? They can agree on every frame, but they differ in more than the ticket names, so
-  both are listed, and nothing is settled. `--max-head 0` leaves the one that covers every byte.
-- With `--sync`, should an end-around sum's other start (1b) be dropped if it covers a sync byte
-  that isn't 0? No frame can then tell the two apart. It's kept, and nothing is settled, since the
-  ticket leaves the rest of the report as it was.
+- Does a request with no covered bytes meet rule 15, if the length field is one of those it leaves
+  out? It's taken to, for a field before or after the data. The report says "That has no covered
+  bytes", and that the device may never send it, but not that it changes fixed bytes.
+- With just two lengths, a byte after the data that counts it can look exactly like a length in the
+  header, as in `00 00` and `00 01 00`. It's taken to be in the header, and is only kept right there.
 
 ## Rules that must always hold
 1. Every recipe that I'm shown reproduces the check bytes of every one of my samples, exactly.
@@ -83,6 +79,8 @@
 - By rule 13, a recipe is still listed if one of its starts gives a check that no start of the
   earlier one can, as an end-around sum's start of 0 may. So is a sum of words that skips part of a
   word more or less than the earlier one.
+- With `--sync`, a sum that's shown as inverted counts as one with the negated sums that skip other
+  sync bytes, if their checks agree. "Inverted" is only how a negated sum with some start is shown.
 - By rule 10, a request never changes the sync bytes or leaves them open, even if nothing else would
   separate the recipes.
 - A suggested sample keeps the bytes that are the same in every sample, and keeps a one-byte length

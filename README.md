@@ -134,15 +134,19 @@ candidate. `init` then comes from linear equations over the samples' lengths.
   `--digits` and it's 00 or FF as the top byte of a wide sum.
 - **Decimal checks and byte stuffing aren't supported.** Convert a check that's sent in decimal
   digits, and undo any stuffing, first.
-- **`--sync` doesn't settle every sum modulo 65535 or with an end-around carry.** One that skips an
-  odd number more, and is stored in the other byte order, is still listed. So is a start of all ones
-  beside one of 0, even if the sync bytes leave no frame that could show the difference.
+- **`--sync` doesn't settle every sum of words, or every sum with an end-around carry.** A plain sum
+  of 16-bit words stays listed beside the sum that skips one byte and reads its words in the other
+  order. A sum modulo 65535 stays listed beside one that skips an odd number more, and is stored in
+  the other byte order. In both cases, `--max-head 0` leaves just the one that covers every byte.
+  With an end-around carry, a start of all ones stays listed beside one of 0, even if the sync bytes
+  leave no frame that could show the difference.
 - **A rival that only a huge message could rule out still stands in the way of "Settled".** So a 24-
   or 32-bit sum may stay unsettled beside a shorter check, until a sample of 64 KB or more reaches
   its top bytes. `--size` settles it.
 - **A shorter check that a longer one implies is counted, but not listed.** Data that repeats can
   pass for a longer check, and so hide a short one: with frames `AA v v v` and an XOR, only CRCs
-  are listed. `--size 1` shows the XOR.
+  are listed. `--size 1` shows the XOR. Over 10,000 recipes can fit longer frames of that kind, and
+  the report then takes a few seconds.
 - **Messages of 32 KB aren't quick.** On four cores, 100,000 short samples take under a second, and
   eight of 4 KB about one second. Time grows with the square of the shortest samples' length, to a
   minute or more at 16 to 32 KB. `--size` and a lower `--max-head` cut that down. Looking for
@@ -190,6 +194,8 @@ A *layout* is a check's size and byte order, and which bytes it skips.
 | 10 | A frame that's built from your sync bytes, enough data, a recipe's check and your terminator is a valid frame, and fits that recipe. A request to separate recipes begins with your sync bytes, and puts no check over them. | That a request "for more evidence" keeps the sync bytes, and that a printed frame is accepted as a further line of your input. |
 | 12 | The input is refused if a frame doesn't begin with your sync bytes. The refusal names that line, or an earlier one that's at fault. A frame is only accepted with its digits, or else a byte, between the sync bytes and the terminator. | |
 | 13 | Recipes only count as one if their layouts are the same, apart from how many sync bytes they skip. If the one that's kept has no alternative start, and is a CRC, an XOR or a sum of bytes, they give the same check on every frame that has your sync bytes and is long enough for both. | The same for sums of 16- and 32-bit words, and where the one that's kept has an alternative start. That a sum's start fits in its total, which the proof assumes. That all recipes which should count as one do. |
+| 14 | Nothing is settled while a start that rests on one length is suspected, as in rule 3. | That it's suspected whenever it does. |
+| 15 | | All of it: finding length fields, and keeping them right. |
 
 It's also proved that the report is made from the search of the samples that were read. After a
 search, the exit code is 3 if the report couldn't be written, and otherwise 0 if a recipe was found
@@ -204,7 +210,10 @@ The tests include:
 - published check values, plain versions of the algebra, and a plain reader of hex lines;
 - the tests for an implied check and for recipes that count as one, against a search for a message
   that refutes them;
-- generated captures with a stray message or a terminator, and requests for generated frame formats;
+- generated captures with a stray message, a terminator or wrong checks at one length, and requests
+  for generated frame formats, with length fields before and after the data;
+- requests for pairs of sums with a carry, against a search of every value of a frame's last word;
+- the time that a report takes on frames that repeat their data;
 - a Python script that follows the printed recipes and requests for 450 made-up devices, checks
   what's said to do, and follows the advice for 150 wide sums until each is settled;
 - another that does so for 125 devices with terminators, digits or text: it rebuilds their frames,

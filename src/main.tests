@@ -1471,3 +1471,26 @@ test "a request keeps a length byte right that follows the data" with scenarios 
     }
   })
 }
+
+test "with --sync, a plain sum of words is only settled by --max-head 0" with scenarios {
+  input = """
+    aa55f5b165220528
+    aa554a58b791d8843e
+    aa55303e61cd86c3c323
+    aa55d1c42710344c411875
+    aa5589eb2f1e7bd5d47eb3b1
+    aa55446fcec2a3d8117378ead1
+    aa551bcccea62e61c328
+    aa5516c6e9c935dfe4
+    """
+
+  with_tool(() => {
+    text = run_command("--sync AA55", input: input).stdout
+    expect text.contains("\nNot settled: 2 recipes fit") and text.contains("""
+      Sum of 16-bit words (low byte first) modulo 65536
+      Stored in the last 2 bytes, high byte first.
+        2. skips the first byte: start=0xAA00
+      """)
+    expect run_command("--sync AA55 --max-head 0", input: input).stdout.contains("\nSettled: ")
+  })
+}
