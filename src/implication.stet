@@ -31,8 +31,7 @@ pub fn implies_apart_from_start(whole: Recipe, part: Recipe) -> Bool {
 }
 
 // A CRC's register can only be worked out from another's if its generator divides the other's. This
-// rules out most pairs without running either. Other checks have no generator, and aren't ruled
-// out.
+// rules out most pairs without running either. It says nothing of checks that have no generator.
 pub fn may_imply(whole: Generator?, part: Generator?) -> Bool {
   (some(long), some(short)) = (whole, part) else return true
   short.divides(long)

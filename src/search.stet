@@ -186,8 +186,7 @@ fn without_fragments(found: [Fit]) -> List<Fit> {
   claim every fit in found { is_kept_or_implied(fit, result) }
   claim every fit in result { found.has(fit) }
 
-  // Thousands of CRCs fit data that repeats, so each is only compared with its generator's
-  // multiples.
+  // Thousands of CRCs fit data that repeats, so each is only tried on its generator's multiples.
   var kept = List<Fit>(), convincing = Map<Generator?, List<Fit>>()
   multiples = multiples_of_generators(found)
   for at, fit in found {

@@ -313,13 +313,17 @@ fn length_fields(samples: Samples, recipes: [Recipe]) -> List<LengthField> {
   size = samples.shortest().size
   data_size = size - recipes[0].layout.size
   var fields = List.filled_by(size, at => LengthField { at, follows_data: false })
+  fields.retain(field => field.is_right_in(samples))
   for at in samples.framing.sync.size..data_size {
-    in_longest = at + samples.longest().size - size
+    field = LengthField { at, follows_data: true }
+    if not field.is_right_in(samples) { continue }
+
+    in_longest = field.place(samples.longest().size - size)
     if in_longest < data_size and are_header_bytes(samples, [at, in_longest]) { continue }
-    fields.push(LengthField { at, follows_data: true })
+    fields.push(field)
   }
 
-  fields.filter(field => field.is_right_in(samples))
+  fields
 }
 
 // A header such as 01 02, or 01 and a length, can seem to be a length field after the data.
