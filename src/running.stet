@@ -13,6 +13,7 @@ fn Running.totals(self, bytes: [u8]) -> (Int, Int) {
   var first = @first_start, second = @second_start
   spec var count = 0
   @adder.word.each_value(bytes, value => {
+    // Both totals are right for the bytes that have been counted.
     invariant if @adder.word is :byte {
       0 <= count <= bytes.size
         and first == @adder.total_of(@first_start, bytes[..count])

@@ -55,6 +55,7 @@ pub fn Adder.total(self, start: Int, bytes: [u8]) -> Int {
   var total = start
   spec var count = 0
   @word.each_value(bytes, value => {
+    // The total is right for the bytes that have been counted.
     invariant if @word is :byte {
       0 <= count <= bytes.size and total == @total_of(start, bytes[..count])
     }
