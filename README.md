@@ -77,7 +77,8 @@ dropped, as it is for hex. `\xEF\xBB\xBF` keeps one.
 
 Given neither `--end` nor `--digits`, a report that isn't settled also tries terminators of up to
 four bytes and each number of digits. If a recipe fits convincingly that way, and at least as well
-as the report's own first, the last line names the options to add.
+as the report's own first, the last line names the options to add to those that you gave. The exit
+code is still that of the search with your own options.
 
 Requests and predictions are shown as the device would send them. As text, each open byte or digit
 is one `?`, and `\xNN` stands for `?`, `\`, `[`, `]` and anything but printable ASCII.
@@ -119,7 +120,8 @@ Each of these is tried with any starting values, and with the check stored in ei
   with its own modulus or 65536. `check = b:a` means that b is the high half.
 - **CRCs** of 3 to 64 bits, with any polynomial that has a constant term, and any `refin` and
   `refout`. One that doesn't fill its bytes has to sit in their low bits. The parameters are those
-  of the usual CRC catalogs, and about 50 well-known CRCs are named.
+  of the usual CRC catalogs, and about 50 well-known CRCs are named. Pairs of init and xorout that
+  agree on every possible message count as one recipe.
 
 For a CRC, samples are combined so that `init` and `xorout` cancel, which leaves multiples of the
 polynomial. Their greatest common divisor is factored, and each divisor of the right degree is a
@@ -147,17 +149,19 @@ candidate. `init` then comes from linear equations over the samples' lengths.
   pass for a longer check, and so hide a short one: with frames `AA v v v` and an XOR, only CRCs
   are listed. `--size 1` shows the XOR. Over 10,000 recipes can fit longer frames of that kind, and
   the report then takes a few seconds.
+- **A length after the data can look exactly like one in the header,** if the samples have just two
+  lengths, as in `00 00` and `00 01 00`. It's taken to be in the header, and a request only keeps it
+  right there, without a warning.
 - **Messages of 32 KB aren't quick.** On four cores, 100,000 short samples take under a second, and
   eight of 4 KB about one second. Time grows with the square of the shortest samples' length, to a
   minute or more at 16 to 32 KB. `--size` and a lower `--max-head` cut that down. Looking for
   options to try can make a report that isn't settled take several times as long, and giving `--end`
   or `--digits` skips that.
 
-## What's proved, checked and tested
+## What's proved, and what's only tested
 
-The rules are numbered as in NOTES.md. The proofs are about runs that finish without a panic.
-
-Four jobs that many of the rules rely on are only tested:
+Stet's compiler proves claims about the code for every possible input. These proofs are about runs
+that finish without a panic. Four jobs that many of them rely on are only tested:
 
 - **Passing on your options** to the reader and the search, apart from the check's size.
 - **Turning the input into bytes:** splitting it into lines, and reading each line's hex or text.
@@ -167,39 +171,72 @@ Four jobs that many of the rules rely on are only tested:
 
 ### Checked on every run
 
-It's proved that none of these checks can be skipped.
+The program tests three of its own answers, and it's proved that it can't skip those checks.
 
-- **Every recipe fits every sample (rule 1).** Each recipe that's found is run on the samples, and so
-  is its alternative start, the one shown as "1b". If one doesn't match, the program stops.
-- **A message is tried on the recipes before it's chosen to separate them (rule 4).**
-- **Options are tried before they're advised (rule 11).** Your input is accepted with them, and they
-  agree with your `--size`, `--sync` and `--text`. Their first recipe isn't one that could be luck,
-  and is at least as convincing as the report's own first. That the best options are picked, or any
-  at all, is only tested.
+- **Every recipe fits every sample.** Each recipe that's found is run on the samples, and so is its
+  alternative start, the one shown as "1b". If one doesn't match, the program stops. It's proved
+  from this that each of them rebuilds your frames exactly, with any digits and terminator.
+- **A message is tried on the recipes before it's chosen to separate them.**
+- **Options are tried before they're advised.** Your input is accepted with them, and they agree with
+  your `--size`, `--sync` and `--text`. Their first recipe isn't one that could be luck, and is at
+  least as convincing as the report's own first. That the best options are picked, or any at all, is
+  only tested.
 
 ### Proved
 
-A *layout* is a check's size and byte order, and which bytes it skips.
+**No line is lost or made up.** If the input is accepted, each line that isn't skipped as blank is one
+of the samples, and there are no other samples. No index or arithmetic in the reader can panic.
 
-| Rule | What's proved | What's only tested |
-|-|-|-|
-| 2 | Every layout that your options allow and your samples have room for is searched. A recipe that's found there is only dropped as part of a longer check, or because `--sync` counts it as another. If a layout's search reports that it's unfinished, that's among the doubts. | That searching a layout finds every recipe that fits, or else reports that it's unfinished. |
-| 3 | The report says "Settled" exactly when just one recipe is left, the search finished, the samples have more than one length, and the recipe has no alternative start and couldn't be luck. Also, the case of any digits has to be known, and neither a terminator nor a start that rests on one length may be suspected. Any other recipe that was found was dropped as in rule 2. | That a dropped check really is part of the longer one, that every alternative start is noticed, and how luck, the digits' case and those two suspicions are judged. |
-| 4 | Whatever the device sends for the `??` of a request "to separate them", it can't fit both the first recipe and one of the others, which may be "1b". That's with the starts that are shown: a recipe may fit again with another. | That such a request is found when one exists, and that it keeps to the device's frame format. |
-| 5 | If the input is accepted, each line that isn't skipped as blank is one of the samples, and there are no other samples. A carriage return inside a line of hex is refused. A refusal names a line that's at fault. No index or arithmetic in the reader can panic. | That the first check with a letter sets the case for the rest. |
-| 6 | A recipe that "may do" gives the same check as the first on every message like your samples that was tried. Only some are tried, so it may differ on another. | Which messages are tried, and that every recipe which may do is named. |
-| 7 | Without `--size` or `--digits`, nothing is settled while all your samples end in the same byte, once the terminator is removed. | Which sums `--size` then settles. |
-| 8 | Without `--text`, the input is refused if a line has a hex digit and two hyphens in a row before any comment. The refusal names that line, or an earlier one that's at fault. | That other lines with hyphens are accepted. |
-| 9 | Every recipe that's found, with either of its starts, rebuilds each of your frames exactly, digits and terminator included. This rests on the check for rule 1. | |
-| 10 | A frame that's built from your sync bytes, enough data, a recipe's check and your terminator is a valid frame, and fits that recipe. A request to separate recipes begins with your sync bytes, and puts no check over them. | That a request "for more evidence" keeps the sync bytes, and that a printed frame is accepted as a further line of your input. |
-| 12 | The input is refused if a frame doesn't begin with your sync bytes. The refusal names that line, or an earlier one that's at fault. A frame is only accepted with its digits, or else a byte, between the sync bytes and the terminator. | |
-| 13 | Recipes only count as one if their layouts are the same, apart from how many sync bytes they skip. If the one that's kept has no alternative start, and is a CRC, an XOR or a sum of bytes, they give the same check on every frame that has your sync bytes and is long enough for both. | The same for sums of 16- and 32-bit words, and where the one that's kept has an alternative start. That a sum's start fits in its total, which the proof assumes. That all recipes which should count as one do. |
-| 14 | Nothing is settled while a start that rests on one length is suspected, as in rule 3. | That it's suspected whenever it does. |
-| 15 | | All of it: finding length fields, and keeping them right. |
+**A faulty line is refused.** That's proved for a frame that doesn't begin with your sync bytes, or
+lacks its digits, or else a byte, between them and the terminator. It's also proved for a line of hex
+with a carriage return inside it, or with a hex digit and two hyphens in a row before any comment. A
+refusal names a line that's at fault. For missing sync bytes or two hyphens, that's the line itself or
+an earlier one. It's only tested that other lines with hyphens are accepted, and that the first check
+with a letter sets the case for the rest.
 
-It's also proved that the report is made from the search of the samples that were read. After a
-search, the exit code is 3 if the report couldn't be written, and otherwise 0 if a recipe was found
-and 1 if none was. The search and the report can't use a clock, a file or true chance.
+**The search leaves no place out.** It goes through every size and byte order of check, and every
+choice of bytes to skip, that your options allow and your samples have room for. A recipe that's found
+is only dropped because a longer check implies it, or because `--sync` counts it as another. If a part
+of the search reports that it's unfinished, that's among what's open. It's only tested that each part
+finds every recipe that fits, or else reports that it's unfinished.
+
+**"Settled" means that no doubt is left.** The report says it exactly when all of these hold:
+
+- The search finished, and just one recipe is left.
+- That recipe has no alternative start, and couldn't be luck.
+- The samples have more than one length, and a CRC's init and xorout aren't suspected of resting on
+  the samples of just one.
+- The last byte isn't suspected of being a terminator. Without `--size` or `--digits`, nothing is
+  settled while all your samples end in the same byte, once any `--end` is removed.
+- If the check is in hex digits, the samples show their case.
+
+It's only tested that a dropped check really is implied by the longer one, that every alternative
+start is noticed, and that luck, the digits' case and those two suspicions are judged rightly. That
+includes which sums `--size` settles in spite of a fixed last byte.
+
+**A request "to separate them" does so.** Whatever the device sends for the `??`, it can't fit both the
+first recipe and one of the others, which may be "1b". That's with the starts that are shown, so a
+recipe may fit again with another. It's only tested that such a request is found when one exists, and
+that it keeps to the device's frame format, which includes finding length fields and keeping them right.
+
+**A predicted frame is a valid one.** A frame that's built from your sync bytes, enough data, a recipe's
+check and your terminator is accepted, and fits that recipe. A request to separate recipes begins with
+your sync bytes, and puts no check over them. It's only tested that a request "for more evidence" keeps
+the sync bytes, and that a printed frame is accepted as a further line of your input.
+
+**A recipe that "may do" agrees with the first** on every message like your samples that was tried.
+Only some are tried, so it may differ on another. It's only tested which messages those are, and that
+every recipe which may do is named.
+
+**Recipes that `--sync` counts as one** store their checks alike and skip the same bytes, apart from
+sync bytes. If the one that's kept has no alternative start, and is a CRC, an XOR or a sum of bytes,
+they give the same check on every frame that has your sync bytes and is long enough for both. The proof
+assumes that a sum's start fits in its total. That is only tested, and so are sums of 16- and 32-bit
+words, recipes with an alternative start, and that all recipes which should count as one do.
+
+**The report and the exit code come from your samples.** The report is made from the search of the
+samples that were read, and neither can use a clock, a file or true chance. After a search, the exit
+code is 3 if the report couldn't be written, and otherwise 0 if a recipe was found and 1 if none was.
 
 ### Tested
 
