@@ -129,34 +129,60 @@ candidate. `init` then comes from linear equations over the samples' lengths.
 
 ## Limits
 
-- **The covered bytes are one unbroken run.** It may leave out some at the start and some just
-  before the check. A byte that's skipped in the middle isn't looked for.
+### In reading the input
+
 - **The check is raw bytes or hex digits, and only a fixed terminator may follow it.** A last byte
   that never changes may belong in `--end`, so nothing is settled then, unless you give `--size` or
-  `--digits` and it's 00 or FF as the top byte of a wide sum.
+  `--digits` and it's 00 or FF as the top byte of a sum that's wider than its words.
 - **Decimal checks and byte stuffing aren't supported.** Convert a check that's sent in decimal
   digits, and undo any stuffing, first.
+- **A single hyphen or an empty field is a separator, and doesn't mark a lost byte.** `01 03 - 00`
+  and `01,03,,00` are both read as three bytes.
+
+### In finding a recipe
+
+- **The covered bytes are one unbroken run.** It may leave out some at the start and some just
+  before the check. A byte that's skipped in the middle isn't looked for.
+- **One very short line, such as an ACK, can leave no layout to try.** A layout is a check's size and
+  byte order, and the bytes that it skips, and every sample has to have room for it. The report then
+  says that no recipe was found, and doesn't name the line. Take such lines out first.
+- **A CRC with a whole byte to spare in its field isn't found when `--size` or `--digits` gives the
+  field's size.** Examples are a CRC-24 in four bytes with `--size 4`, and a CRC-16 in eight digits
+  with `--digits 8`. Give the size of the CRC alone.
+- **A shorter check that a longer one implies is counted, but not listed.** Data that repeats can
+  pass for a longer check, and so hide a short one: with frames `AA v v v` and an XOR, the first ten
+  recipes are all CRCs. Over 10,000 recipes can fit longer frames of that kind, and the report then
+  takes a few seconds.
+- **Repeating data can even get a longer check settled, in place of the device's XOR.** A capture of
+  frames `v v v` and `v 00 w 00`, each with its XOR, can settle on a 16-bit CRC with `poly=0x0001`.
+  The XOR is then only among those that are "Not counted". In both cases, `--size 1` shows it.
+- **Messages of 32 KB aren't quick.** On four cores, 100,000 short samples take under a second, and
+  eight of 4 KB about one second. Time grows with the square of the shortest samples' length, to a
+  minute or more at 16 to 32 KB. `--size` and a lower `--max-head` cut that down. Looking for
+  options to try can make a report that isn't settled take several times as long, and giving `--end`
+  or `--digits` skips that.
+
+### In settling on one
+
 - **`--sync` doesn't settle every sum of words, or every sum with an end-around carry.** A plain sum
   of 16-bit words stays listed beside the sum that skips one byte and reads its words in the other
   order. A sum modulo 65535 stays listed beside one that skips an odd number more, and is stored in
   the other byte order. In both cases, `--max-head 0` leaves just the one that covers every byte.
   With an end-around carry, a start of all ones stays listed beside one of 0, even if the sync bytes
   leave no frame that could show the difference.
-- **A rival that only a huge message could rule out still stands in the way of "Settled".** So a 24-
-  or 32-bit sum may stay unsettled beside a shorter check, until a sample of 64 KB or more reaches
-  its top bytes. `--size` settles it.
-- **A shorter check that a longer one implies is counted, but not listed.** Data that repeats can
-  pass for a longer check, and so hide a short one: with frames `AA v v v` and an XOR, only CRCs
-  are listed. `--size 1` shows the XOR. Over 10,000 recipes can fit longer frames of that kind, and
-  the report then takes a few seconds.
+- **Another recipe that only a huge message could rule out still stands in the way of "Settled".** So
+  a 24- or 32-bit sum may stay unsettled beside a shorter check, until a sample of 64 KB or more
+  reaches its top bytes. `--size` settles it.
+
+### In requests
+
+- **Requests ignore the recipes that `--top` leaves out.** With `--top 1`, you may be asked for a
+  frame on which all the recipes agree, when a higher `--top` would give one that separates them.
+- **A request may break a two-byte length field,** without a warning. Only fields of one byte are
+  looked for, so a frame with 256 bytes of data or more can hide a longer one.
 - **A length after the data can look exactly like one in the header,** if the samples have just two
   lengths, as in `00 00` and `00 01 00`. It's taken to be in the header, and a request only keeps it
   right there, without a warning.
-- **Messages of 32 KB aren't quick.** On four cores, 100,000 short samples take under a second, and
-  eight of 4 KB about one second. Time grows with the square of the shortest samples' length, to a
-  minute or more at 16 to 32 KB. `--size` and a lower `--max-head` cut that down. Looking for
-  options to try can make a report that isn't settled take several times as long, and giving `--end`
-  or `--digits` skips that.
 
 ## What's proved, and what's only tested
 
