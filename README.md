@@ -1,20 +1,57 @@
 # findsum
 
-Works out which checksum an undocumented device uses, from sample messages. It tries additive and
-running sums, solves for a CRC's polynomial, starting value and bit order, and tests which bytes
-are covered. It prints the recipes that fit, what the samples leave open, and what to capture next.
+findsum works out which checksum an undocumented device uses, so that you can check its messages or
+build your own. You give it a few messages that you've captured. It tries sums and CRCs on them, and
+prints each *recipe* that fits: how the check is computed, which bytes it covers and how it's stored.
+If the samples aren't enough to be sure, it says what they leave open, and what to capture next.
 
 ## Running it
 
-    stet build -o tmp/findsum
-    tmp/findsum examples/modbus.txt
+Write one whole message on each line of a file, in hex, with its check bytes at the end. Here are
+seven frames from a Modbus line:
 
-Write one whole message on each line, in hex, with its check bytes at the end. `01 A4`, `01a4`,
-`01:A4`, `01-A4` and `0x01, 0xA4` all work, and `#` starts a comment. A line with a lost byte, as in
-`01 -- 03`, is refused. With no file, or `-`, it reads standard input. Six to ten samples usually
-settle it, if two of their lengths differ by one byte. A CRC with an unusual init and xorout needs a
-third length, since two can be made to fit any mistake in the samples of one. A pair is unusual unless
-it's well known, or each is 0 or all ones. Here are four samples of one length:
+    $ cat examples/modbus.txt
+    # Modbus RTU frames, captured from a serial line.
+    01 03 00 00 00 0A C5 CD
+    11 03 00 6B 00 03 76 87
+    11 05 00 AC FF 00 4E 8B
+    02 06 00 01 00 03 98 38
+    01 03 02 00 17 F8 4A
+    11 03 06 AE 41 56 52 43 40 49 AD
+    0A 81 02 B0 53
+
+Build the program with `stet build -o tmp/findsum`, and give it that file:
+
+    $ tmp/findsum examples/modbus.txt
+    Read 7 samples of 5 to 11 bytes.
+    Tried checks of 1 to 8 bytes, skipping up to 8 bytes at the start and 2 before the check.
+
+    Settled: of all that were tried, one recipe fits every sample.
+
+    CRC, low bit first: width=16 poly=0x8005 refin=true refout=true
+    Stored in the last 2 bytes, low byte first.
+    Pairs of init and xorout come in sets of 2 that agree on every message. One is shown.
+      1. covers every byte: init=0xFFFF xorout=0x0000 (CRC-16/MODBUS)
+
+### Reading the report
+
+The first two lines say what was read and what was tried. "Settled" means that one recipe fits, and
+that the samples leave nothing about it open. The rest is that recipe:
+
+- **How the check is computed.** This one is a CRC of 16 bits, whose polynomial is `poly` without its
+  top term. `refin` says that each byte is read low bit first, and `refout` that the bits of the
+  result are reversed.
+- **How it's stored.** The first frame's CRC is 0xCDC5, and it's sent as `C5 CD`.
+- **Which bytes it covers.** Here that's every byte before the check. Other recipes skip a few.
+- **Its start.** `init` is what a CRC's register holds before the first byte, and `xorout` is XORed
+  into the result at the very end. Several pairs may give the same check for every possible message,
+  and then the one that's shown is as good as any. A sum has a `start` instead, or an `a` and a `b`.
+
+A well-known CRC also gets its name, by which you can find it in a library.
+
+### When it isn't settled
+
+The first four of those frames have one length, and that isn't enough:
 
     $ head -5 examples/modbus.txt | tmp/findsum
     Read 4 samples of 8 bytes.
@@ -39,6 +76,23 @@ it's well known, or each is 0 or all ones. Here are four samples of one length:
       [0D 53]  by 1
       [16 48]  by 1b
 
+Recipes are numbered from the most plausible. "1b" is recipe 1 with an *alternative start*, which fits
+these samples just as well, but gives another check for some other message. A recipe that's marked
+"could be luck" has enough freedom to fit so few samples by chance.
+
+The report ends with a *request*: a message for you to capture, with `??` for the bytes that the
+device fills in, and what each recipe predicts for them. Add what the device sends to your file, and
+run the program again.
+
+Six to ten samples usually settle it, if two of their lengths differ by one byte. A CRC with an unusual
+init and xorout needs a third length, since two can be made to fit any mistake in the samples of one.
+A pair is unusual unless it's well known, or each is 0 or all ones.
+
+### Input and options
+
+`01 A4`, `01a4`, `01:A4`, `01-A4` and `0x01, 0xA4` all work, and `#` starts a comment. A line with a
+lost byte, as in `01 -- 03`, is refused. With no file, or `-`, the program reads standard input.
+
 | Option | Meaning |
 |-|-|
 | `--size N` | The check is N bytes long. Without it, 1 to 8 are tried. |
@@ -60,6 +114,8 @@ skipped, and `#`, spaces and hyphens are data. `\xNN` stands for any byte, and i
 write a backslash or a carriage return. A line's own LF or CR LF isn't part of its frame, so leave
 it out of `--end`. A byte-order mark at the start of the input is taken to be the editor's, and is
 dropped, as it is for hex. `\xEF\xBB\xBF` keeps one.
+
+These NMEA sentences are text, and end in two hex digits:
 
     $ tmp/findsum --text examples/nmea.txt | tail -1
     Try --digits 2: a recipe fits that way.
