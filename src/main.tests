@@ -6,7 +6,7 @@ import ./devices { capture }
 import ./layout { Layout }
 import ./recipe { Recipe }
 
-fn with_tool(scene: fn()) {
+pub fn with_tool(scene: fn()) {
   scenarios.run(main, autostart: false, files: [("capture", "01 02 03\n04 05 06 0f\n")], scene)
 }
 
@@ -598,519 +598,6 @@ test "hyphens may still separate bytes, rule off a line or stand in a comment" w
   })
 }
 
-test "a terminator that's given is left out of the search, but counts in the lengths"
-    with scenarios {
-  input = """
-    01 03 00 00 00 0A C5 CD 0D 0A
-    11 03 00 6B 00 03 76 87 0D 0A
-    11 05 00 AC FF 00 4E 8B 0D 0A
-    02 06 00 01 00 03 98 38 0D 0A
-    01 03 02 00 17 F8 4A 0D 0A
-    11 03 06 AE 41 56 52 43 40 49 AD 0D 0A
-    0A 81 02 B0 53 0D 0A
-    """
-
-  with_tool(() => {
-    expect run_command("--end 0D0A", input: input) == CommandResult {
-      stdout: """
-        Read 7 samples of 7 to 13 bytes.
-        Tried checks of 1 to 8 bytes, skipping up to 8 bytes at the start and 2 before the check.
-
-        Settled: of all that were tried, one recipe fits every sample.
-
-        CRC, low bit first: width=16 poly=0x8005 refin=true refout=true
-        Stored as 2 bytes, low byte first, and then 0D 0A.
-        Pairs of init and xorout come in sets of 2 that agree on every message. One is shown.
-          1. covers every byte: init=0xFFFF xorout=0x0000 (CRC-16/MODBUS)
-
-        """,
-    }
-  })
-}
-
-const dle_etx_frames = """
-  96 94 6B D2 69 35 A0 14 39 5A 10 03
-  73 A4 20 C3 A0 F9 42 E7 E5 10 03
-  88 9A 1D 00 92 2C 10 03
-  34 7A AE A9 96 4D 32 10 03
-  26 2C 2C F7 B4 7D C2 19 F3 10 03
-  50 42 C3 51 27 C5 72 61 10 03
-  A4 8A CF 45 C2 17 10 03
-  57 55 4A CD 22 B7 32 64 8F 10 03
-  """
-
-test "a fixed byte before the terminator may belong to it" with scenarios {
-  with_tool(() => {
-    expect run_command("--end 03", input: dle_etx_frames) == CommandResult {
-      stdout: """
-        Read 8 samples of 8 to 12 bytes.
-        Tried checks of 1 to 8 bytes, skipping up to 8 bytes at the start and 2 before the check.
-
-        Not settled: one recipe fits every sample, but see what's open below.
-
-        CRC, high bit first: width=16 poly=0x1021 refin=false refout=false
-        Stored as 2 bytes, high byte first, and then 03.
-        Pairs of init and xorout come in sets of 2 that agree on every message. One is shown.
-          1. covers every byte: init=0x0000 xorout=0x0010
-
-        What's open:
-        - Every sample ends in the same byte. If that's a terminator and not part of the check, what's
-          shown is wrong: add it to --end, and try again.
-
-        For more evidence, capture a message of 8 bytes, such as:
-          BF 16 0C 87 48 ?? ?? 03
-        Its ending would be as follows, with the check in brackets:
-          [49 4B] 03  by 1
-
-        """,
-    }
-  })
-}
-
-test "a frame without its terminator is refused" with scenarios {
-  input = """
-    # The last frame was cut short.
-    01 03 00 00 00 0A C5 CD 0D 0A
-
-    11 03 00 6B 00 03 76 87 0D
-    """
-
-  with_tool(() => {
-    expect run_command("--end 0D0A", input: input) == CommandResult {
-      exit_code: 2,
-      stderr: "findsum: line 4: it doesn't end in the bytes that --end gives\n",
-    }
-  })
-}
-
-test "a check of one byte has no order before its terminator" with scenarios {
-  with_tool(() => {
-    expect run_command("--end 16", input: "0102 03 16\n102030 60 16").stdout
-      .contains("\nStored as 1 byte, and then 16.\n")
-  })
-}
-
-test "a terminator is written like a line of hex, and has at least one byte" with scenarios {
-  with_tool(() => {
-    for end in ["1003", "10:03", "0x10,0x03"] {
-      expect run_command("--end {end}", input: dle_etx_frames).stdout.contains("\nSettled: ")
-    }
-
-    for end in ["", ",", "3", "0G", "10--03", "03#"] {
-      run = run_command("--end={end}", input: dle_etx_frames)
-      expect run.exit_code == 2 and run.stderr.contains("--end must be one or more bytes in hex")
-    }
-  })
-}
-
-test "a check in hex digits is decoded, and predicted as it would be sent" with scenarios {
-  input = """
-    01 03 00 00 00 0A 63 64 63 35 0D
-    11 03 00 6B 00 03 38 37 37 36 0D
-    11 05 00 AC FF 00 38 62 34 65 0D
-    02 06 00 01 00 03 33 38 39 38 0D
-    """
-
-  with_tool(() => {
-    expect run_command("--end 0D --digits 4", input: input) == CommandResult {
-      stdout: """
-        Read 4 samples of 11 bytes.
-        Tried checks of 2 bytes, skipping up to 8 bytes at the start and 2 before the check.
-
-        Not settled: one recipe fits every sample, but see what's open below.
-
-        CRC, low bit first: width=16 poly=0x8005 refin=true refout=true
-        Stored as 4 lower-case hex digits, high byte first, and then 0D.
-        Pairs of init and xorout come in sets of 2 that agree on every message. One is shown.
-          1. covers every byte: init=0xFFFF xorout=0x0000 (CRC-16/MODBUS)
-             1b. or init=0x0000 xorout=0x1B00
-
-        What's open:
-        - All the samples have one length, so they can't show what happens at any other.
-        - The samples' lengths can't separate a CRC's init from its xorout. The pairs that are shown
-          are only examples. Every pair that fits gives the same checks at these lengths.
-
-        To separate them, capture a message of 12 bytes, such as:
-          01 03 00 00 00 0A 00 ?? ?? ?? ?? 0D
-        Its ending would be as follows, with the check in brackets:
-          [35 33 30 64] 0D  by 1
-          [34 38 31 36] 0D  by 1b
-
-        """,
-    }
-  })
-}
-
-const letterless_frames = """
-  99 C0 E5 BD FB C8 5B 36 39
-  FF 0D 21 D7 77 37 33
-  F6 10 FB 1C 2D 5F 37 33
-  00 71 52 DE A8 65 1F 3F 31 30
-  68 E9 33 8B 87 FE 1A 1A 34 30
-  99 73 5B 03 2E BB 32 37
-  6C 96 7C 68 8C 47 32 35
-  EA 42 86 23 9E 39 33
-  """
-
-test "nothing is settled while no check's digits have a letter" with scenarios {
-  with_tool(() => {
-    expect run_command("--digits 2", input: letterless_frames) == CommandResult {
-      stdout: """
-        Read 8 samples of 7 to 10 bytes.
-        Tried checks of 1 byte, skipping up to 8 bytes at the start and 2 before the check.
-
-        Not settled: one recipe fits every sample, but see what's open below.
-
-        XOR of bytes
-        Stored as 2 hex digits.
-          1. covers every byte: start=0x00
-
-        What's open:
-        - No check has a letter in it, so the device may write them in upper or lower case.
-
-        For more evidence, capture a message of 7 bytes, such as:
-          BF 16 0C 87 48 ?? ??
-        Its ending would be as follows, with the check in brackets:
-          [36 41]  by 1
-
-        """,
-    }
-  })
-}
-
-test "the digits are even in number, and --size has to agree with them" with scenarios {
-  with_tool(() => {
-    for options in ["0", "1", "3", "18", "-2", "2 --size 2", "4 --size 1"] {
-      run = run_command("--digits {options}", input: letterless_frames)
-      expect run.exit_code == 2 and run.stdout == "" and run.stderr.contains("--digits")
-      expect not run.stderr.contains("line 1")
-    }
-
-    expect run_command("--digits 2 --size 1", input: letterless_frames)
-      == run_command("--digits 2", input: letterless_frames)
-  })
-}
-
-test "a fixed last byte is looked for in the decoded check, and an open case comes after it"
-    with scenarios {
-  with_tool(() => {
-    expect run_command("--digits 2", input: "0102 3033\n040403 3033").stdout.contains("""
-        shown is wrong: add it to --end, and try again.
-      - No check has a letter in it, so the device may write them in upper or lower case.
-
-
-      """)
-
-    // These only end in the same digit.
-    expect not run_command("--digits 2", input: "0102 3033\n140403 3133").stdout
-      .contains("same byte")
-  })
-}
-
-test "frames are read as text" with scenarios {
-  input = """
-    #012B6\r
-    $05MD6\r
-    %010240060012\r
-    ~01O -- pump 2DC\r
-    \r
-    \\x02RD 1720\r
-    @07DO1FB1\r
-    >+025.12-003.40E3\r
-    !01tank A91\r
-    ?1AB1\r
-
-    """
-
-  with_tool(() => {
-    expect run_command("--text --digits 2", input: input) == CommandResult {
-      stdout: """
-        Read 9 samples of 5 to 17 bytes.
-        Tried checks of 1 byte, skipping up to 8 bytes at the start and 2 before the check.
-
-        Settled: of all that were tried, one recipe fits every sample.
-
-        Sum of bytes modulo 256
-        Stored as 2 upper-case hex digits.
-          1. covers every byte: start=0x00
-
-        """,
-    }
-  })
-}
-
-test "a check that contradicts an earlier one's case is refused" with scenarios {
-  input = """
-    $GPHDT,27.4,T*04
-    $SDDPT,10.8,0.5*6B
-    $SDDPT,3.6,0.0*52
-    $SDDPT,15.9,0.5*6f
-    """
-
-  with_tool(() => {
-    expect run_command("--text --digits 2", input: input) == CommandResult {
-      exit_code: 2,
-      stderr: "findsum: line 4: the checks so far mix upper and lower case\n",
-    }
-  })
-}
-
-test "a report that isn't settled names the options to try, and keeps its exit code"
-    with scenarios {
-  input = """
-    40 30 30 52 44 30 30 30 30 30 30 30 31 35 37 2A 0D
-    40 30 31 57 44 30 31 30 30 41 42 43 44 35 37 2A 0D
-    40 30 30 4D 53 35 45 2A 0D
-    40 31 32 52 52 30 30 31 30 30 30 30 34 34 36 2A 0D
-    40 30 33 53 43 30 32 35 31 2A 0D
-    40 30 30 57 52 30 30 30 35 37 46 33 31 33 33 2A 0D
-    40 33 31 54 53 35 41 41 35 34 35 2A 0D
-    40 30 37 52 48 30 30 32 30 30 30 30 46 32 39 2A 0D
-    """
-
-  with_tool(() => {
-    expect run_command("", input: input) == CommandResult {
-      exit_code: 1,
-      stdout: """
-        Read 8 samples of 9 to 17 bytes.
-        Tried checks of 1 to 8 bytes, skipping up to 8 bytes at the start and 2 before the check.
-
-        No recipe was found that fits every sample.
-        One damaged or unrelated sample is enough for that, and so is a terminator after the check.
-        If more bytes may be left out of the check, raise --max-head or --max-tail.
-
-        Try --end 2A0D --digits 2: a recipe fits that way.
-
-        """,
-    }
-  })
-}
-
-test "options that were given aren't named again" with scenarios {
-  input = "$05MD6\n%010240060012\n@07DO1FB1\n>+025.12-003.40E3\n!01tank A91\n?1AB1"
-  with_tool(() => {
-    expect run_command("--text --size 1", input: input).stdout
-      .ends_with("\n\nTry --digits 2: a recipe fits that way.\n")
-  })
-}
-
-const tracker_frames = """
-  78 78 06 92 50 B7 97 52 8B 07 C6 0D 0A
-  78 78 05 A4 61 B5 5E EA 13 CF 0D 0A
-  78 78 0C 9E 92 5B 79 A6 34 2F A0 FD B8 B2 94 A8 07 0D 0A
-  78 78 04 3D 92 08 9B FD 41 0D 0A
-  78 78 03 52 A8 E8 E5 31 0D 0A
-  78 78 0A 44 06 65 42 EC 38 00 8D FD 3B 64 DC 0D 0A
-  78 78 06 76 94 E2 FE 97 B7 9E F1 0D 0A
-  78 78 0A B5 43 7D 8A 75 56 22 D6 B4 8C 56 99 0D 0A
-  """
-
-test "sync bytes are named in the first line, and not among the options to try" with scenarios {
-  with_tool(() => {
-    expect run_command("--sync 7878", input: tracker_frames) == CommandResult {
-      exit_code: 1,
-      stdout: """
-        Read 8 samples of 10 to 19 bytes, beginning with 78 78.
-        Tried checks of 1 to 8 bytes, skipping up to 8 bytes at the start and 2 before the check.
-
-        No recipe was found that fits every sample.
-        One damaged or unrelated sample is enough for that, and so is a terminator after the check.
-        If more bytes may be left out of the check, raise --max-head or --max-tail.
-
-        Try --end 0D0A: a recipe fits that way.
-
-        """,
-    }
-  })
-}
-
-test "a frame without its sync bytes is refused" with scenarios {
-  input = """
-    # u-blox
-    B5 62 05 01 02 00 06 01 0F 38
-    B5 62 05 00 02 00 06 8A 97 BC
-    62 06 01 03 00 F0 05 00 FF 19
-    B5 62 06 08 06 00 C8 00 01 00 01 00 DE 6A
-    """
-
-  with_tool(() => {
-    expect run_command("--sync B562", input: input) == CommandResult {
-      exit_code: 2,
-      stderr: "findsum: line 4: it doesn't begin with the bytes that --sync gives\n",
-    }
-  })
-}
-
-test "a frame with nothing between its sync bytes and its terminator is refused" with scenarios {
-  input = """
-    78 78 06 92 50 B7 97 52 8B 07 C6 0D 0A
-    78 78 05 A4 61 B5 5E EA 13 CF 0D 0A
-    78 78 0D 0A
-    78 78 0C 9E 92 5B 79 A6 34 2F A0 FD B8 B2 94 A8 07 0D 0A
-    """
-
-  with_tool(() => {
-    expect run_command("--sync 7878 --end 0D0A", input: input) == CommandResult {
-      exit_code: 2,
-      stderr: "findsum: line 3: there's no check after its sync bytes\n",
-    }
-  })
-}
-
-test "sync bytes are written as a terminator is" with scenarios {
-  input = """
-    B5 62 05 01 02 00 06 01 0F 38
-    B5 62 05 00 02 00 06 8A 97 BC
-    """
-
-  with_tool(() => {
-    for sync in ["b562", "B5:62", "0xB5,0x62"] {
-      expect run_command("--sync {sync} --size 2", input: input).stdout
-        .starts_with("Read 2 samples of 10 bytes, beginning with B5 62.\n")
-    }
-
-    for sync in ["B56", "", ",", "0G", "B5--62", "B5#"] {
-      run = run_command("--sync={sync}", input: input)
-      expect run.exit_code == 2 and run.stdout == ""
-      expect run.stderr.contains("--sync must be one or more bytes in hex")
-    }
-  })
-}
-
-test "sums that differ only in the sync bytes that they skip count as one" with scenarios {
-  input = """
-    B5 62 05 01 02 00 06 01 0F 38
-    B5 62 05 00 02 00 06 8A 97 BC
-    B5 62 06 01 03 00 F0 05 00 FF 19
-    B5 62 06 08 06 00 C8 00 01 00 01 00 DE 6A
-    B5 62 0A 04 00 00 0E 34
-    B5 62 06 04 04 00 FF FF 02 00 0E 61
-    B5 62 06 00 01 00 01 08 22
-    B5 62 06 11 02 00 08 01 22 92
-    """
-
-  with_tool(() => {
-    expect run_command("--sync B562", input: input) == CommandResult {
-      stdout: """
-        Read 8 samples of 8 to 14 bytes, beginning with B5 62.
-        Tried checks of 1 to 8 bytes, skipping up to 8 bytes at the start and 2 before the check.
-
-        Settled: of all that were tried, one recipe fits every sample.
-
-        Fletcher sum of bytes modulo 256: a += each, b += a, check = b:a
-        Stored in the last 2 bytes, low byte first.
-          1. skips the first 2 bytes: a=0x00 b=0x00
-
-        """,
-    }
-  })
-}
-
-test "so do CRCs, before a terminator" with scenarios {
-  with_tool(() => {
-    expect run_command("--sync 7878 --end 0D0A", input: tracker_frames) == CommandResult {
-      stdout: """
-        Read 8 samples of 10 to 19 bytes, beginning with 78 78.
-        Tried checks of 1 to 8 bytes, skipping up to 8 bytes at the start and 2 before the check.
-
-        Settled: of all that were tried, one recipe fits every sample.
-
-        CRC, low bit first: width=16 poly=0x1021 refin=true refout=true
-        Stored as 2 bytes, high byte first, and then 0D 0A.
-        Pairs of init and xorout come in sets of 2 that agree on every message. One is shown.
-          1. skips the first 2 bytes: init=0xFFFF xorout=0xFFFF (CRC-16/IBM-SDLC)
-
-        """,
-    }
-  })
-}
-
-test "the recipes that are kept are numbered afresh, and sync bytes are in hex even for text"
-    with scenarios {
-  input = """
-    >+72.9770
-    >+4.1531
-    >+7364.60D1
-    >+3439.12CD
-    >+464.49A2
-    >+9952.97E0
-    >+7.3435
-    >+75.1367
-    """
-
-  with_tool(() => {
-    expect run_command("--sync 3E2B --text --digits 2", input: input) == CommandResult {
-      stdout: """
-        Read 8 samples of 8 to 11 bytes, beginning with 3E 2B.
-        Tried checks of 1 byte, skipping up to 8 bytes at the start and 2 before the check.
-
-        Not settled: 3 recipes fit every sample. They're numbered from the most plausible.
-
-        Sum of bytes modulo 256
-        Stored as 2 upper-case hex digits.
-          1. covers every byte: start=0x00
-
-        Sum of bytes modulo 255
-        Stored as 2 upper-case hex digits.
-          2. covers every byte: start=0xFE
-
-        Sum of bytes in 8 bits with end-around carry
-        Stored as 2 upper-case hex digits.
-          3. covers every byte: start=0xFE
-
-        What's open:
-        - The samples can't tell these recipes apart.
-
-        To separate them, capture a message of 8 bytes, such as:
-          >+~.~~??
-        Its ending would be as follows, with the check in brackets:
-          [11]  by 1
-          [12]  by 2, 3
-
-        """,
-    }
-  })
-}
-
-test "recipes whose starts are open count as one too" with scenarios {
-  input = """
-    01 03 00 00 00 0A C5 CD
-    01 03 10 6B 00 03 70 D7
-    01 03 20 0A 01 40 6E 68
-    01 03 9C 41 00 02 BA 4F
-    01 03 04 80 00 7D 85 33
-    """
-
-  with_tool(() => {
-    expect run_command("--sync 0103", input: input) == CommandResult {
-      stdout: """
-        Read 5 samples of 8 bytes, beginning with 01 03.
-        Tried checks of 1 to 8 bytes, skipping up to 8 bytes at the start and 2 before the check.
-
-        Not settled: one recipe fits every sample, but see what's open below.
-
-        CRC, low bit first: width=16 poly=0x8005 refin=true refout=true
-        Stored in the last 2 bytes, low byte first.
-        Pairs of init and xorout come in sets of 2 that agree on every message. One is shown.
-          1. covers every byte: init=0xFFFF xorout=0x0000 (CRC-16/MODBUS)
-             1b. or init=0x0000 xorout=0x1B00
-
-        What's open:
-        - All the samples have one length, so they can't show what happens at any other.
-        - The samples' lengths can't separate a CRC's init from its xorout. The pairs that are shown
-          are only examples. Every pair that fits gives the same checks at these lengths.
-
-        To separate them, capture a message of 9 bytes, such as:
-          01 03 00 00 00 0A 00 ?? ??
-        Its ending would be as follows, with the check in brackets:
-          [0D 53]  by 1
-          [16 48]  by 1b
-
-        """,
-    }
-  })
-}
-
 test "a stray line that's logged twice doesn't settle a CRC's start" with scenarios {
   input = """
     12:30:10 01 03 00 00 00 02 C4 0B
@@ -1469,28 +956,5 @@ test "a request keeps a length byte right that follows the data" with scenarios 
 
         """,
     }
-  })
-}
-
-test "with --sync, a plain sum of words is only settled by --max-head 0" with scenarios {
-  input = """
-    aa55f5b165220528
-    aa554a58b791d8843e
-    aa55303e61cd86c3c323
-    aa55d1c42710344c411875
-    aa5589eb2f1e7bd5d47eb3b1
-    aa55446fcec2a3d8117378ead1
-    aa551bcccea62e61c328
-    aa5516c6e9c935dfe4
-    """
-
-  with_tool(() => {
-    text = run_command("--sync AA55", input: input).stdout
-    expect text.contains("\nNot settled: 2 recipes fit") and text.contains("""
-      Sum of 16-bit words (low byte first) modulo 65536
-      Stored in the last 2 bytes, high byte first.
-        2. skips the first byte: start=0xAA00
-      """)
-    expect run_command("--sync AA55 --max-head 0", input: input).stdout.contains("\nSettled: ")
   })
 }
