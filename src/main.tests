@@ -10,6 +10,16 @@ pub fn with_tool(scene: fn()) {
   scenarios.run(main, autostart: false, files: [("capture", "01 02 03\n04 05 06 0f\n")], scene)
 }
 
+pub const modbus_frames = """
+  01 03 00 00 00 0A C5 CD
+  11 03 00 6B 00 03 76 87
+  11 05 00 AC FF 00 4E 8B
+  02 06 00 01 00 03 98 38
+  01 03 02 00 17 F8 4A
+  11 03 06 AE 41 56 52 43 40 49 AD
+  0A 81 02 B0 53
+  """
+
 test "samples come from a file or from standard input" with scenarios {
   with_tool(() => {
     expect run_command("capture").stdout.starts_with("Read 2 samples of 3 to 4 bytes.\n")
@@ -85,16 +95,6 @@ test "Adler-32 is recovered" with scenarios {
   })
 }
 
-const modbus_frames = """
-  01 03 00 00 00 0A C5 CD
-  11 03 00 6B 00 03 76 87
-  11 05 00 AC FF 00 4E 8B
-  02 06 00 01 00 03 98 38
-  01 03 02 00 17 F8 4A
-  11 03 06 AE 41 56 52 43 40 49 AD
-  0A 81 02 B0 53
-  """
-
 test "Modbus's CRC is recovered and named" with scenarios {
   with_tool(() => {
     expect run_command("", input: modbus_frames) == CommandResult {
@@ -136,27 +136,6 @@ test "only the top recipes are listed, and the rest are counted" with scenarios 
   })
 }
 
-test "the report ends with a sample to capture, and what each recipe predicts" with scenarios {
-  with_tool(() => {
-    expect run_command("", input: modbus_frames.lines()[..4].join("\n")).stdout.ends_with("""
-      To separate them, capture a message of 9 bytes, such as:
-        01 03 00 00 00 0A 00 ?? ??
-      Its ending would be as follows, with the check in brackets:
-        [0D 53]  by 1
-        [16 48]  by 1b
-
-      """)
-  })
-}
-
-test "a lone recipe that isn't settled gets a sample to confirm it" with scenarios {
-  input = "0102 03\n1020 30\nf1f2 e3\n7788 ff\n9a99 33\n4d11 5e"
-  with_tool(() => {
-    expect run_command("", input: input).stdout
-      .contains("For more evidence, capture a message of 4 bytes, such as:")
-  })
-}
-
 test "a negated sum with an end-around carry is told from inverted ones" with scenarios {
   input = "4C09C2E8\n2F5D0A6A\nB428F72C\nE5C1657C77\n6711EB9C\nBDC1F789\n807F01\n"
   with_tool(() => {
@@ -190,38 +169,6 @@ test "when nothing fits because the search fell short, it says so" with scenario
   })
 }
 
-test "the ?? only cover the checks that the sample is sure to tell apart" with scenarios {
-  with_tool(() => {
-    report = run_command("", input: "daca1e948c958a48c23e5fbb3ab0e8e6fbc4339f00").stdout
-    expect report.contains(" E6 FB 45 C4 ?? ?? ??\n") and report.ends_with("""
-        C4 [78 9F 00]  by 9
-        [C4 33 9F 45]  by 10
-      Bytes before the brackets are data, and a prediction only holds if they're as shown.
-      A check that's longer than the ?? would replace the bytes before them too.
-
-      """)
-  })
-}
-
-test "a start that only a message with no data shows is left open, and asked for" with scenarios {
-  // These are Fletcher-16's with added carries, from a=0xFF and b=0xFF.
-  input = "b165220239\n4a58b79133eb\ndf6af1d87b15\n303e61cdc36d61\nd1c427104c41695b\n000000ffff"
-  with_tool(() => {
-    expect run_command("", input: input).stdout.ends_with("""
-      To separate them, capture a message of 2 bytes, such as:
-        ?? ??
-      Its ending would be as follows, with the check in brackets:
-        [00 FF]  by 1
-        [FF FF]  by 1b
-      That has no covered bytes. If the device never sends such a message, any of these may do.
-
-      """)
-
-    report = run_command("", input: input + "\nffff").stdout
-    expect report.contains("\nSettled") and report.contains("1. covers every byte: a=0xFF b=0xFF")
-  })
-}
-
 test "a capture whose last line is cut short doesn't settle a CRC's start" with scenarios {
   // These are CRC-32/ISO-HDLC's, and the last has lost a byte.
   input = """
@@ -236,34 +183,6 @@ test "a capture whose last line is cut short doesn't settle a CRC's start" with 
   with_tool(() => {
     expect run_command("", input: input).stdout.contains("\nNot settled: ")
   })
-}
-
-test "a longer sample that's suggested has its header where the samples do" with scenarios {
-  // A sequence number, the command 10, a length, that much data and an Adler-32.
-  input = "071000 00380018\n011001 03 003d0016\n091002 a8e8 02b001ac\n041003 5f64d6 033501b1"
-  with_tool(() => {
-    request = requested_bytes(run_command("--size 4", input: input).stdout)
-    expect request.size == 39 and request[1] == "10" and request[2] == "20"
-  })
-}
-
-test "a suggested sample is no longer than its length field can say" with scenarios {
-  with_tool(() => {
-    request = requested_bytes(run_command("", input: "cbee 03 39303603025e\ncbee 00 0301bc").stdout)
-    expect request[2].parse_digits(16) == u64(request.size - 6)
-  })
-}
-
-test "a suggested sample with no data says so in its length field" with scenarios {
-  input = "02 1631 5d47\n03 94e2fe 8276\n04 860397b7 0ad8\n05 743063788a ac0b\n03 000000 ffff"
-  with_tool(() => {
-    expect requested_bytes(run_command("", input: input).stdout) == ["00", "??", "??"]
-  })
-}
-
-fn requested_bytes(text: Str) -> List<Text> {
-  (_, some(rest)) = text.cut_text("such as:\n") else panic("nothing was suggested")
-  rest.lines()[0].words().map(word => copy word)
 }
 
 test "a terminator that was left on isn't settled as part of a CRC" with scenarios {
@@ -281,162 +200,6 @@ test "a terminator that was left on isn't settled as part of a CRC" with scenari
 
   with_tool(() => {
     expect run_command("", input: input).stdout.contains("\nNot settled: ")
-  })
-}
-
-// A header, data and the 16-bit sum of the data.
-const sum_16_frames = """
-  AA 55 FA B4 28 F7 82 03 4F
-  AA 55 78 C3 A9 67 11 EB 03 47
-  AA 55 87 BD C1 F7 7A 03 76
-  AA 55 7F 86 58 95 E4 02 D6
-  """
-
-test "a check that explains only a sum's low byte isn't said to do" with scenarios {
-  with_tool(() => {
-    expect run_command("", input: sum_16_frames) == CommandResult {
-      stdout: """
-        Read 4 samples of 9 to 10 bytes.
-        Tried checks of 1 to 8 bytes, skipping up to 8 bytes at the start and 2 before the check.
-
-        Not settled: 6 recipes fit every sample. They're numbered from the most plausible.
-
-        Sum of bytes modulo 65536
-        Stored in the last 2 bytes, high byte first.
-          1. skips the first 2 bytes: start=0x0000
-          3. covers every byte: start=0xFF01 [could be luck]
-          5. skips the first byte: start=0xFFAB [could be luck]
-
-        Sum of bytes modulo 256
-        Stored in the last byte.
-          2. skips the byte before the check: start=0x01 [could be luck]
-          4. skips the first 2 bytes and the byte before the check: start=0x00 [could be luck]
-          6. skips the first byte and the byte before the check: start=0xAB [could be luck]
-
-        What's open:
-        - The samples can't tell these recipes apart.
-        - A recipe that "could be luck" has enough freedom to be bent to this many samples.
-          Almost any further sample will test it.
-        - Some bytes are the same in every sample, so they may be covered or not: another starting
-          value makes up the difference. That only matters if those bytes can change.
-
-        To separate them, capture a message of 9 bytes, such as:
-          C5 10 C7 0F 6D AF F2 ?? ??
-        Its ending would be as follows, with the check in brackets:
-          [02 E4]  by 1
-          03 [BA]  by 2
-          [02 BA]  by 3
-          03 [E4]  by 4
-          [02 9F]  by 5
-          03 [9F]  by 6
-        Bytes before the brackets are data, and a prediction only holds if they're as shown.
-        That changes bytes that are fixed in the samples. Nothing gentler that was tried
-        separates the recipes, so if the device never changes them, any with a check of 2 bytes may do.
-
-        """,
-    }
-  })
-}
-
-test "when the listed checks have one length, any of them may do" with scenarios {
-  with_tool(() => {
-    expect run_command("--size 2", input: sum_16_frames) == CommandResult {
-      stdout: """
-        Read 4 samples of 9 to 10 bytes.
-        Tried checks of 2 bytes, skipping up to 8 bytes at the start and 2 before the check.
-
-        Not settled: 3 recipes fit every sample. They're numbered from the most plausible.
-
-        Sum of bytes modulo 65536
-        Stored in the last 2 bytes, high byte first.
-          1. skips the first 2 bytes: start=0x0000
-          2. covers every byte: start=0xFF01 [could be luck]
-          3. skips the first byte: start=0xFFAB [could be luck]
-
-        What's open:
-        - The samples can't tell these recipes apart.
-        - A recipe that "could be luck" has enough freedom to be bent to this many samples.
-          Almost any further sample will test it.
-        - Some bytes are the same in every sample, so they may be covered or not: another starting
-          value makes up the difference. That only matters if those bytes can change.
-
-        To separate them, capture a message of 9 bytes, such as:
-          C5 10 C7 0F 6D AF F2 ?? ??
-        Its ending would be as follows, with the check in brackets:
-          [02 E4]  by 1
-          [02 BA]  by 2
-          [02 9F]  by 3
-        That changes bytes that are fixed in the samples. Nothing gentler that was tried
-        separates the recipes, so if the device never changes them, any of these may do.
-
-        """,
-    }
-  })
-}
-
-test "when a listed check is longer than the first, none is said to do" with scenarios {
-  input = """
-    AA 05 99 C0 E5 BD 5B 00 00 03 5B
-    AA 03 0D 21 D7 00 00 01 08
-    AA 06 77 38 A5 C6 7F F1 00 00 03 90
-    AA 04 55 32 23 A6 00 00 01 54
-    AA 03 6A A1 E6 00 00 01 F4
-    AA 04 F6 10 FB 1C 00 00 02 21
-    AA 05 A2 E8 14 78 DE 00 00 02 F9
-    AA 04 CE 59 79 61 00 00 02 05
-    """
-
-  with_tool(() => {
-    expect run_command("", input: input) == CommandResult {
-      stdout: """
-        Read 8 samples of 9 to 12 bytes.
-        Tried checks of 1 to 8 bytes, skipping up to 8 bytes at the start and 2 before the check.
-
-        Not settled: 12 recipes fit every sample. They're numbered from the most plausible.
-
-        Sum of bytes modulo 65536
-        Stored in the last 2 bytes, high byte first.
-          1. skips the first byte: start=0x0000
-          4. skips the first byte and the byte before the check: start=0x0000
-          6. skips the first byte and the 2 bytes before the check: start=0x0000
-          7. covers every byte: start=0xFF56
-          8. skips the byte before the check: start=0xFF56
-          9. skips the 2 bytes before the check: start=0xFF56
-
-        Sum of bytes modulo 16777216
-        Stored in the last 3 bytes, high byte first.
-          2. skips the first byte: start=0x000000
-          5. skips the first byte and the byte before the check: start=0x000000
-          10. covers every byte: start=0xFFFF56
-
-        Sum of bytes modulo 4294967296
-        Stored in the last 4 bytes, high byte first.
-          3. skips the first byte: start=0x00000000
-
-        Not listed: 2 more. Raise --top to see them.
-
-        Not counted: 4 shorter checks that a longer one implies. Give --size to see them.
-
-        What's open:
-        - The samples can't tell these recipes apart.
-        - Some bytes are the same in every sample, so they may be covered or not: another starting
-          value makes up the difference. That only matters if those bytes can change.
-
-        To separate them, capture a message of 9 bytes, such as:
-          00 00 00 00 00 00 ?? ?? ??
-        Its ending would be as follows, with the check in brackets:
-          00 00 [00 00]  by 1, 4, 6
-          00 [00 00 00]  by 2, 5
-          [00 00 00 00]  by 3
-          00 00 [FF 56]  by 7, 8, 9
-          00 [FF FF 56]  by 10
-        Bytes before the brackets are data, and a prediction only holds if they're as shown.
-        A check that's longer than the ?? would replace the bytes before them too.
-        That changes bytes that are fixed in the samples. Nothing gentler that was tried
-        separates the recipes.
-
-        """,
-    }
   })
 }
 
@@ -494,64 +257,6 @@ test "with --size, the top byte of a wide sum may be 00 in every sample" with sc
         Sum of bytes modulo 16777216
         Stored in the last 3 bytes, low byte first.
           1. covers every byte: start=0x000000
-
-        """,
-    }
-  })
-}
-
-test "when samples may never tell checks of two lengths apart, it points to --size" with scenarios {
-  // Each has a 32-bit sum, high byte first.
-  input = """
-    03 EE 9E 35 00 00 01 C4
-    04 BF E3 CA F5 00 00 03 65
-    04 80 1D 56 DF 00 00 01 D6
-    04 5D E7 0F 4A 00 00 01 A1
-    05 F2 6B 23 F6 32 00 00 02 AD
-    04 6D D6 81 2E 00 00 01 F6
-    04 26 C2 70 F7 00 00 02 53
-    06 F0 6D 7D 4C 85 05 00 00 02 B6
-    """
-
-  with_tool(() => {
-    expect run_command("", input: input) == CommandResult {
-      stdout: """
-        Read 8 samples of 8 to 11 bytes.
-        Tried checks of 1 to 8 bytes, skipping up to 8 bytes at the start and 2 before the check.
-
-        Not settled: 6 recipes fit every sample. They're numbered from the most plausible.
-
-        Sum of bytes modulo 65536
-        Stored in the last 2 bytes, high byte first.
-          1. covers every byte: start=0x0000
-          4. skips the byte before the check: start=0x0000
-          6. skips the 2 bytes before the check: start=0x0000
-
-        Sum of bytes modulo 16777216
-        Stored in the last 3 bytes, high byte first.
-          2. covers every byte: start=0x000000
-          5. skips the byte before the check: start=0x000000
-
-        Sum of bytes modulo 4294967296
-        Stored in the last 4 bytes, high byte first.
-          3. covers every byte: start=0x00000000
-
-        Not counted: 2 shorter checks that a longer one implies. Give --size to see them.
-
-        What's open:
-        - The samples can't tell these recipes apart.
-        - Some bytes are the same in every sample, so they may be covered or not: another starting
-          value makes up the difference. That only matters if those bytes can change.
-
-        No message that was tried separates the first recipe from the others.
-        Their checks differ in length. If more samples don't settle it, give --size.
-        For more evidence, capture a message of 8 bytes, such as:
-          03 16 0C 87 ?? ?? ?? ??
-        Its ending would be as follows, with the check in brackets:
-          00 00 [00 AC]  by 1, 4, 6
-          00 [00 00 AC]  by 2, 5
-          [00 00 00 AC]  by 3
-        Bytes before the brackets are data, and a prediction only holds if they're as shown.
 
         """,
     }
@@ -823,136 +528,6 @@ test "frames that repeat one byte get their report, though thousands of recipes 
           [F3 23 EC 8C C7 95 16]  by 10b
 
         Try --end FF: a recipe fits that way.
-
-        """,
-    }
-  })
-}
-
-test "with --sync, a request still finds the one total on which two sums with a carry differ"
-    with scenarios {
-  input = """
-    B8 39 A8 FD 00 00 68
-    B8 39 A8 FD 01 10 00 57
-    B8 39 A8 FD 01 3A 00 2D
-    B8 39 A8 FD 01 66 00 01
-    B8 39 A8 FD 01 CD 00 99
-    B8 39 A8 FD 01 CE 00 98
-    B8 39 A8 FD 02 E0 7E 00 07
-    """
-
-  with_tool(() => {
-    expect run_command("--sync B839A8FD", input: input) == CommandResult {
-      stdout: """
-        Read 7 samples of 7 to 9 bytes, beginning with B8 39 A8 FD.
-        Tried checks of 1 to 8 bytes, skipping up to 8 bytes at the start and 2 before the check.
-
-        Not settled: 4 recipes fit every sample. They're numbered from the most plausible.
-
-        Sum of bytes in 8 bits with end-around carry, then negated (two's complement)
-        Stored in the last byte.
-          1. covers every byte: start=0x00
-          2. skips the byte before the check: start=0x00
-
-        Sum of bytes in 8 bits with end-around carry, then inverted
-        Stored in the last byte.
-          3. covers every byte: start=0xFE
-          4. skips the byte before the check: start=0xFE
-
-        What's open:
-        - The samples can't tell these recipes apart.
-        - Some bytes are the same in every sample, so they may be covered or not: another starting
-          value makes up the difference. That only matters if those bytes can change.
-
-        To separate them, capture a message of 8 bytes, such as:
-          B8 39 A8 FD 01 67 00 ??
-        Its ending would be as follows, with the check in brackets:
-          [FF]  by 1, 2
-          [00]  by 3, 4
-
-        """,
-    }
-  })
-}
-
-test "so it does for sums of words" with scenarios {
-  input = """
-    aa5539d86441c0e5bd39ab
-    aa5537ce91cbb0dc10
-    aa55553223a6dcd2
-    aa55f610fb1c647d
-    aa55ce5979610df0
-    aa556eaae60100
-    aa556fa9e60001
-    """
-
-  with_tool(() => {
-    expect run_command("--size 2 --max-head 0 --sync AA55", input: input) == CommandResult {
-      stdout: """
-        Read 7 samples of 7 to 11 bytes, beginning with AA 55.
-        Tried checks of 2 bytes, skipping up to 0 bytes at the start and 2 before the check.
-
-        Not settled: 2 recipes fit every sample. They're numbered from the most plausible.
-
-        Sum of 16-bit words (high byte first) in 16 bits with end-around carry, then negated (two's complement)
-        Stored in the last 2 bytes, high byte first.
-          1. covers every byte: start=0x0000
-
-        Sum of 16-bit words (high byte first) in 16 bits with end-around carry, then inverted
-        Stored in the last 2 bytes, high byte first.
-          2. covers every byte: start=0xFFFE
-
-        What's open:
-        - The samples can't tell these recipes apart.
-
-        To separate them, capture a message of 7 bytes, such as:
-          AA 55 6F AA E6 ?? ??
-        Its ending would be as follows, with the check in brackets:
-          [FF FF]  by 1
-          [00 00]  by 2
-
-        """,
-    }
-  })
-}
-
-test "a request keeps a length byte right that follows the data" with scenarios {
-  input = """
-    05 E5 BD 02 E1 8E
-    06 91 CB 02 87 B0
-    09 EF E2 6C 07 D7 05 5F EB
-    08 77 38 A5 C6 F1 05 7E E0
-    """
-
-  with_tool(() => {
-    expect run_command("", input: input) == CommandResult {
-      stdout: """
-        Read 4 samples of 6 to 9 bytes.
-        Tried checks of 1 to 8 bytes, skipping up to 8 bytes at the start and 2 before the check.
-
-        Not settled: 2 recipes fit every sample. They're numbered from the most plausible.
-
-        CRC, low bit first: width=16 poly=0x8005 refin=true refout=true
-        Stored in the last 2 bytes, low byte first.
-        Pairs of init and xorout come in sets of 2 that agree on every message. One is shown.
-          1. covers every byte: init=0xFFFF xorout=0x0000 (CRC-16/MODBUS)
-
-        CRC, high bit first: width=8 poly=0x13 refin=false refout=false
-        Stored in the last byte.
-        Pairs of init and xorout come in sets of 2 that agree on every message. One is shown.
-          2. skips the first 2 bytes and the byte before the check: init=0x79 xorout=0x82 [could be luck]
-
-        What's open:
-        - The samples can't tell these recipes apart.
-        - A recipe that "could be luck" has enough freedom to be bent to this many samples.
-          Almost any further sample will test it.
-
-        To separate them, capture a message of 6 bytes, such as:
-          C5 10 C7 02 ?? ??
-        Its ending would be as follows, with the check in brackets:
-          [EE DC]  by 1
-          E1 [58]  by 2
-        Bytes before the brackets are data, and a prediction only holds if they're as shown.
 
         """,
     }
