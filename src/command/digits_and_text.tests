@@ -26,6 +26,14 @@ test "the digits are even in number, and --size has to agree with them" with sce
   })
 }
 
+test "a --size that contradicts --digits is named in the refusal" with scenarios {
+  with_tool(() => {
+    run = run_command("--size 2 --digits 2", input: "01 02 30 33\n")
+    expect run.exit_code == 2 and run.stdout == ""
+    expect run.stderr.contains("--size has to be half of --digits")
+  })
+}
+
 test "a check in hex digits is decoded, and predicted as it would be sent" with scenarios {
   input = """
     01 03 00 00 00 0A 63 64 63 35 0D
@@ -148,6 +156,60 @@ test "frames are read as text" with scenarios {
         Sum of bytes modulo 256
         Stored as 2 upper-case hex digits.
           1. covers every byte: start=0x00
+
+        """,
+    }
+  })
+}
+
+test "as text, a line with a bare backslash is refused" with scenarios {
+  with_tool(() => {
+    expect run_command("--text", input: "SET 1,45\nDIR C:\\logs,7A\n") == CommandResult {
+      exit_code: 2,
+      stderr: "findsum: line 2: write a backslash as \\x5C, and a carriage return as \\x0D\n",
+    }
+  })
+}
+
+test "as text, a request escapes the bytes that aren't printable, if only those separate"
+    with scenarios {
+  input = """
+    \\x02T=21.571\\x03
+    \\x02HUM 487C\\x03
+    \\x02p?10134C\\x03
+    \\x02Fan on68\\x03
+    \\x02err 0742\\x03
+    \\x02v[3.3]5E\\x03
+    """
+
+  with_tool(() => {
+    expect run_command("--text --sync 02 --end 03 --digits 2", input: input) == CommandResult {
+      stdout: """
+        Read 6 samples of 10 bytes, beginning with 02.
+        Tried checks of 1 byte, skipping up to 8 bytes at the start and 2 before the check.
+
+        Not settled: 2 recipes fit every sample. They're numbered from the most plausible.
+
+        XOR of bytes
+        Stored as 2 upper-case hex digits, and then 03.
+          1. skips the first byte: start=0x00
+
+        CRC, low bit first: width=7 poly=0x7F refin=true refout=true
+        Stored as 2 upper-case hex digits, and then 03.
+        Pairs of init and xorout come in sets of 128 that agree on every message. One is shown.
+          2. skips the first byte: init=0x00 xorout=0x00 [could be luck]
+
+        What's open:
+        - The samples can't tell these recipes apart.
+        - A recipe that "could be luck" has enough freedom to be bent to this many samples.
+          Almost any further sample will test it.
+        - All the samples have one length, so they can't show what happens at any other.
+
+        To separate them, capture a message of 10 bytes, such as:
+          \\x02\\x10\\xC7\\x0Fm\\xAF\\xF2??\\x03
+        Its ending would be as follows, with the check in brackets:
+          [E8]\\x03  by 1
+          [17]\\x03  by 2
 
         """,
     }

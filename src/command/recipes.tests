@@ -1,6 +1,6 @@
 // Which recipes are found and listed, and what's said when there's none.
 import codec
-import server/scenarios { CommandResult, run_command }
+import server/scenarios { CommandResult, run_command, write_file }
 import ../cyclic { Crc, Generator }
 import ../devices { capture }
 import ../layout { Layout }
@@ -30,6 +30,66 @@ test "Modbus's CRC is recovered and named" with scenarios {
         Stored in the last 2 bytes, low byte first.
         Pairs of init and xorout come in sets of 2 that agree on every message. One is shown.
           1. covers every byte: init=0xFFFF xorout=0x0000 (CRC-16/MODBUS)
+
+        """,
+    }
+  })
+}
+
+test "a CRC-64 that skips three bytes before it is found with --max-tail" with scenarios {
+  records = """
+    # Each record has a 3-byte counter before its check.
+    0B B9 BB 1B 52 ED 40 F9 7D 7B 89 29 55 8A
+    7A 1D CC 76 5F 14 87 4A 90 F8 BB 73 75 E6
+    03 F6 78 03 79 BA A7 41 12 68 9D A0 95 A6 99
+    0B 27 8E 52 4C E5 CA 45 DD FA 17 C3 9C C8 BD
+    CF 2D F5 67 DC 66 2F A0 7D 77 F7 1D 18 B8 A6 92
+    DB 75 83 E7 21 74 4E CE F9 2E ED E5 B1 96 AD 11 8C 49
+    """
+
+  with_tool(() => {
+    write_file("logger.txt", records)
+    expect run_command("--max-tail 3 logger.txt") == CommandResult {
+      stdout: """
+        Read 6 samples of 14 to 18 bytes.
+        Tried checks of 1 to 8 bytes, skipping up to 8 bytes at the start and 3 before the check.
+
+        Settled: of all that were tried, one recipe fits every sample.
+
+        CRC, low bit first: width=64 poly=0x42F0E1EBA9EA3693 refin=true refout=true
+        Stored in the last 8 bytes, low byte first.
+        Pairs of init and xorout come in sets of 4 that agree on every message. One is shown.
+          1. skips the 3 bytes before the check: init=0xFFFFFFFFFFFFFFFF xorout=0xFFFFFFFFFFFFFFFF (CRC-64/XZ)
+
+        """,
+    }
+  })
+}
+
+test "a CRC of 12 bits that only reflects its result is found" with scenarios {
+  input = """
+    6B 35 15 66 0F 2B
+    CB B9 18 2E 0C 27
+    51 27 06 59 98 00 06
+    7F F2 D7 2D 46 04 ED
+    96 C5 F2 49 AF 0A 84
+    17 98 11 9C 9D 13 0F 80
+    DA 41 BF A3 31 04 A9 0C 1E
+    60 0A 75 57 87 5A 4D 05 00
+    """
+
+  with_tool(() => {
+    expect run_command("", input: input) == CommandResult {
+      stdout: """
+        Read 8 samples of 6 to 9 bytes.
+        Tried checks of 1 to 8 bytes, skipping up to 8 bytes at the start and 2 before the check.
+
+        Settled: of all that were tried, one recipe fits every sample.
+
+        CRC, high bit first: width=12 poly=0x80F refin=false refout=true
+        Stored in the last 2 bytes, high byte first.
+        Pairs of init and xorout come in sets of 2 that agree on every message. One is shown.
+          1. covers every byte: init=0x000 xorout=0x000
 
         """,
     }

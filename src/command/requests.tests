@@ -41,6 +41,47 @@ test "the ?? only cover the checks that the sample is sure to tell apart" with s
   })
 }
 
+test "a long message is asked for if only that shows Adler's modulus" with scenarios {
+  input = """
+    9C 1F 11 02 02 F5 00 CF
+    60 34 41 02 02 A4 00 D8
+    13 F6 16 F3 03 06 67 02 16
+    D2 23 55 C0 D3 04 0A DF 02 E2
+    7B 03 A8 EF A7 04 09 B6 02 C1
+    73 98 80 DB 4B 41 05 0E 10 02 F8
+    """
+
+  with_tool(() => {
+    expect run_command("--size 4", input: input) == CommandResult {
+      stdout: """
+        Read 6 samples of 8 to 11 bytes.
+        Tried checks of 4 bytes, skipping up to 8 bytes at the start and 2 before the check.
+
+        Not settled: 2 recipes fit every sample. They're numbered from the most plausible.
+
+        Fletcher sum of bytes modulo 65536: a += each, b += a, check = b:a
+        Stored in the last 4 bytes, high byte first.
+          1. covers every byte: a=0x0001 b=0x0000
+
+        Adler sum of bytes modulo 65521: a += each, b += a, check = b:a
+        Stored in the last 4 bytes, high byte first.
+          2. covers every byte: a=0x0001 b=0x0000
+
+        What's open:
+        - The samples can't tell these recipes apart.
+
+        To separate them, capture a message of 40 bytes, such as:
+          C5 10 C7 0F 6D AF F2 B3 EA 4C 36 47 96 55 3B 85 14 45 2A 08 56 97 F8 92 A7 A3 66 C2 7B 1C 2E 64 73 36 23 22 ?? ?? ?? ??
+        Its ending would be as follows, with the check in brackets:
+          [33 09 0F 56]  by 1
+          [33 18 0F 56]  by 2
+        Messages as short as the samples didn't separate them.
+
+        """,
+    }
+  })
+}
+
 test "a start that only a message with no data shows is left open, and asked for" with scenarios {
   // These are Fletcher-16's with added carries, from a=0xFF and b=0xFF.
   input = "b165220239\n4a58b79133eb\ndf6af1d87b15\n303e61cdc36d61\nd1c427104c41695b\n000000ffff"
@@ -83,6 +124,49 @@ test "a suggested sample with no data says so in its length field" with scenario
   })
 }
 
+test "a request with no covered bytes says so, and keeps a length byte that's skipped"
+    with scenarios {
+  input = """
+    02 DF 6C 2C 4C
+    03 FA 85 81 7D 02
+    03 49 7E 3A 13 02
+    04 60 0A 11 28 E9 A3
+    05 88 00 EC BB E0 C9 12
+    06 6D 81 6C 56 AB D7 FB 35
+    03 00 00 00 FF FF
+    """
+
+  with_tool(() => {
+    expect run_command("", input: input) == CommandResult {
+      stdout: """
+        Read 7 samples of 5 to 9 bytes.
+        Tried checks of 1 to 8 bytes, skipping up to 8 bytes at the start and 2 before the check.
+
+        Not settled: one recipe fits every sample, but see what's open below.
+
+        Fletcher sum of bytes in 8 bits with end-around carry: a += each, b += a, check = b:a
+        Stored in the last 2 bytes, high byte first.
+          1. skips the first byte: a=0xFF b=0x00
+             1b. or a=0xFF b=0xFF
+
+        Not counted: 1 shorter check that a longer one implies. Give --size to see them.
+
+        What's open:
+        - With an end-around carry, a sum can start from 0 or from all ones. That only matters when
+          every covered byte is 0, or a message has none.
+
+        To separate them, capture a message of 3 bytes, such as:
+          00 ?? ??
+        Its ending would be as follows, with the check in brackets:
+          [00 FF]  by 1
+          [FF FF]  by 1b
+        That has no covered bytes. If the device never sends such a message, any of these may do.
+
+        """,
+    }
+  })
+}
+
 test "a request keeps a length byte right that follows the data" with scenarios {
   input = """
     05 E5 BD 02 E1 8E
@@ -120,6 +204,46 @@ test "a request keeps a length byte right that follows the data" with scenarios 
           [EE DC]  by 1
           E1 [58]  by 2
         Bytes before the brackets are data, and a prediction only holds if they're as shown.
+
+        """,
+    }
+  })
+}
+
+test "a request for more evidence has no new length if the length byte can't count it"
+    with scenarios {
+  input = """
+    FE F1 AF 9B 58 A6 9A
+    FF DF DA 32 F1 38 59 6E
+    FE 2C 6F E4 65 EE 71
+    FF 2E F7 2F 74 61 EC 22
+    FE E3 C9 FC 29 85 95
+    FF B6 47 FD DD CA 91 C7
+    FE A2 BA D8 77 6D FC
+    FF 8E F8 B5 5F EA 57 AF
+    """
+
+  with_tool(() => {
+    expect run_command("--max-head 0", input: input) == CommandResult {
+      stdout: """
+        Read 8 samples of 7 to 8 bytes.
+        Tried checks of 1 to 8 bytes, skipping up to 0 bytes at the start and 2 before the check.
+
+        Not settled: one recipe fits every sample, but see what's open below.
+
+        CRC, high bit first: width=16 poly=0x1021 refin=false refout=false
+        Stored in the last 2 bytes, high byte first.
+        Pairs of init and xorout come in sets of 2 that agree on every message. One is shown.
+          1. covers every byte: init=0x4A17 xorout=0x2C90
+
+        What's open:
+        - The first recipe's init and xorout were solved from the samples' lengths, and none is left to
+          test them. They can be bent to fit a stray line, or a length byte that isn't covered.
+
+        For more evidence, capture a message of 7 bytes, such as:
+          FE 16 0C 87 48 ?? ??
+        Its ending would be as follows, with the check in brackets:
+          [C3 BE]  by 1
 
         """,
     }
