@@ -1,9 +1,6 @@
 import crc
 import ./poly { Poly }
-
-fn generator_from(width: Width, bits: u64) -> Generator {
-  Generator { width, poly: (bits >> (64 - width)) | 1 }
-}
+import ./devices { drawn_generator }
 
 fn remainder(poly: Poly, generator: Generator) -> u64 {
   poly.modulo(Poly.power(generator.width).plus(Poly.of(generator.poly))).low_terms()
@@ -28,7 +25,7 @@ test "the register is a remainder" (
   bytes: List<u8>,
   reflects_in: Bool,
 ) {
-  generator = generator_from(width, bits[0])
+  generator = drawn_generator(width, bits[0])
   init = bits[1] & generator.ones()
   message = Poly.of_bytes(bytes, reflects_in).shifted(width)
   expect Crc { generator, init, reflects_in }.check(bytes)
@@ -36,7 +33,7 @@ test "the register is a remainder" (
 }
 
 test "arithmetic in one word agrees with long polynomials" (width: Width, bits: [u64; 3], n: u8) {
-  generator = generator_from(width, bits[0])
+  generator = drawn_generator(width, bits[0])
   (a, b) = (bits[1] & generator.ones(), bits[2] & generator.ones())
   expect generator.times(a, b) == remainder(Poly.of(a).times(Poly.of(b)), generator)
   expect generator.power_of_x(n) == remainder(Poly.power(n), generator)
@@ -46,7 +43,7 @@ test "a generator divides another just if there's no remainder" (
   widths: [Width; 2],
   bits: [u64; 2],
 ) {
-  (short, long) = (generator_from(widths[0], bits[0]), generator_from(widths[1], bits[1]))
+  (short, long) = (drawn_generator(widths[0], bits[0]), drawn_generator(widths[1], bits[1]))
   expect short.divides(long)
     == (remainder(Poly.power(long.width).plus(Poly.of(long.poly)), short) == 0)
   expect short.divides(short)

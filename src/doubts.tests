@@ -1,56 +1,50 @@
 import random
 import ./cyclic { Crc, Generator, Width }
-import ./devices { capture }
+import ./devices { capture, drawn_crc, sum_of, xmodem }
 import ./layout { ByteOrder, Layout }
 import ./recipe { Recipe }
 import ./search { search }
 import ./sums { Adder, Finish, Sum }
 
-const xmodem = Recipe {
-  layout: Layout { size: 2, head: 2 },
-  algorithm: :crc(Crc { generator: Generator { width: 16, poly: 0x1021 } }),
-}
-
-fn sum_with(adder: Adder) -> Recipe {
-  Recipe { layout: Layout { size: 1 }, algorithm: :sum(Sum { adder }) }
-}
+const xmodem_after_header = Recipe { ..xmodem, layout: Layout { size: 2, head: 2 } }
 
 fn doubts_about(samples: Samples, scope: Scope = Scope {}) -> List<Doubt> {
   doubts(samples, scope, search(samples, scope), 10)
 }
 
 test "varied samples leave no doubt" {
-  expect doubts_about(capture(xmodem, [4, 4, 5, 6, 6, 9])) == []
+  expect doubts_about(capture(xmodem_after_header, [4, 4, 5, 6, 6, 9])) == []
 }
 
 test "however many samples there are, one length leaves a CRC's start open" {
-  expect doubts_about(capture(xmodem, List.filled(50, 6))) == [:one_length, :open_crc_start]
+  expect doubts_about(capture(xmodem_after_header, List.filled(50, 6)))
+    == [:one_length, :open_crc_start]
 }
 
 test "a sum isn't settled by one length either" {
-  recipe = sum_with(Adder { word: :byte, bits: 8, carry: :dropped })
+  recipe = sum_of(Adder { word: :byte, bits: 8, carry: :dropped })
   expect doubts_about(capture(recipe, List.filled(50, 6))) == [:one_length]
 }
 
 test "a header that never changes may or may not be covered" {
-  samples = capture(xmodem, [4, 4, 5, 6, 6, 9], header: [0xaa, 0x55])
+  samples = capture(xmodem_after_header, [4, 4, 5, 6, 6, 9], header: [0xaa, 0x55])
   expect doubts_about(samples) == [:several_fit, :constant_bytes]
 }
 
 test "a sum with an end-around carry has a rival start" {
-  recipe = sum_with(Adder { word: :byte, bits: 8, carry: :added_back })
+  recipe = sum_of(Adder { word: :byte, bits: 8, carry: :added_back })
   expect doubts_about(capture(recipe, [4, 4, 5, 6, 6, 9])) == [:several_fit, :open_sum_start]
 }
 
 test "two samples leave nearly everything open" {
-  expect doubts_about(capture(xmodem, [4, 5]))[..3]
+  expect doubts_about(capture(xmodem_after_header, [4, 5]))[..3]
     == [:several_fit, :incomplete_search, :could_be_luck]
 }
 
 test "a customary start needs two lengths, and any other start needs three" {
   crc = Crc { generator: Generator { width: 16, poly: 0x1021 }, init: 0x1234 }
-  unusual = Recipe { ..xmodem, algorithm: :crc(crc) }
-  expect doubts_about(capture(xmodem, [6, 6, 6, 6, 6, 7])) == []
+  unusual = Recipe { ..xmodem_after_header, algorithm: :crc(crc) }
+  expect doubts_about(capture(xmodem_after_header, [6, 6, 6, 6, 6, 7])) == []
   expect doubts_about(capture(unusual, [6, 6, 6, 6, 6, 7])) == [:untested_crc_start]
   expect doubts_about(capture(unusual, [6, 6, 6, 6, 6, 7, 7, 7])) == [:untested_crc_start]
   expect doubts_about(capture(unusual, [6, 6, 6, 6, 6, 7, each(5, 9)])) == []
@@ -70,16 +64,7 @@ type BodySize = Int where 1 <= it <= 12
 
 // Shorter checks are left out, since a stray message would now and then fit one by pure chance.
 fn wide_crc(size: WideSize, bits: [u64; 4], reflects: Bool) -> Recipe {
-  spare = 64 - 8 * size
-  crc = Crc {
-    generator: Generator { width: 8 * size, poly: (bits[0] >> spare) | 1 },
-    init: bits[1] >> spare,
-    reflects_in: reflects,
-    reflects_out: reflects,
-    xorout: bits[2] >> spare,
-  }
-
-  Recipe { layout: Layout { size }, algorithm: :crc(crc) }
+  Recipe { layout: Layout { size }, algorithm: :crc(drawn_crc(8 * size, bits, reflects, reflects)) }
 }
 
 fn is_right_or_doubted(device: Recipe, samples: Samples) -> Bool {
@@ -138,15 +123,7 @@ test "frames that end in a terminator are never settled" (
   reflects: Bool,
   terminator: (u8?, u8),
 ) {
-  spare = 64 - width
-  crc = Crc {
-    generator: Generator { width, poly: (bits[0] >> spare) | 1 },
-    init: bits[1] >> spare,
-    reflects_in: reflects,
-    reflects_out: reflects,
-    xorout: bits[2] >> spare,
-  }
-
+  crc = drawn_crc(width, bits, reflects, reflects)
   order = if reflects { ByteOrder.low_first } else { ByteOrder.high_first }
   device = Recipe { layout: Layout { size: width.ceil_div(8), order }, algorithm: :crc(crc) }
   var ending: List<u8> = [terminator.1]
@@ -184,7 +161,7 @@ test "--size settles a wide sum whose top byte is never reached, and the doubt n
 test "--size is no answer to a fixed last byte that isn't a sum's unreached top" {
   sum = Sum { adder: Adder { word: :byte, bits: 16, carry: :dropped } }
   sum_16 = Recipe { layout: Layout { size: 2, order: :low_first }, algorithm: :sum(sum) }
-  (device, ending, size) = each((sum_16, u8('\r'), 3), (xmodem, u8(0), 2))
+  (device, ending, size) = each((sum_16, u8('\r'), 3), (xmodem_after_header, u8(0), 2))
   sent = capture(device, List.filled_by(24, at => 6 + at % 4))
   samples = Samples.of(sent.messages.map(message => message + [ending]))
   expect doubts_about(samples, each(Scope {}, Scope { size })).has(:possible_terminator(none))

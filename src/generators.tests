@@ -1,5 +1,6 @@
 import random
 import ./cyclic { Crc }
+import ./devices { drawn_crc }
 
 fn candidates_from(crc: Crc, sizes: [Size], seed: u64 = 1) -> List<Generator>? {
   var rng = random.new(seed), messages = List<List<u8>>()
@@ -21,15 +22,7 @@ test "the generator is never missed" (
   reflects: (Bool, Bool),
   sizes: [u8; 3],
 ) {
-  spare = 64 - width
-  crc = Crc {
-    generator: Generator { width, poly: (bits[0] >> spare) | 1 },
-    init: bits[1] >> spare,
-    reflects_in: reflects.0,
-    reflects_out: reflects.1,
-    xorout: bits[2] >> spare,
-  }
-
+  crc = drawn_crc(width, bits, reflects.0, reflects.1)
   found = candidates_from(crc, sizes.map(size => Size(size % 12)).sorted(), bits[3])
   if found is some(generators) { expect generators.has(crc.generator) }
 }

@@ -1,16 +1,10 @@
 import codec
 import random
-import ./cyclic { Crc, Generator }
-import ./devices { capture }
+import ./devices { capture, xmodem }
 import ./layout { CheckSize, Layout }
 import ./recipe { Recipe }
 import ./report { report }
 import ./sums { Adder, Sum }
-
-const xmodem = Recipe {
-  layout: Layout { size: 2 },
-  algorithm: :crc(Crc { generator: Generator { width: 16, poly: 0x1021 } }),
-}
 
 fn hint_for(input: Str, scope: Scope = Scope {}, given: Framing = Framing {}) -> Framing? {
   samples = Samples.parse(input, given)
@@ -61,7 +55,8 @@ test "a recipe that could be luck isn't worth a try" {
   expect hint_for("0102 03 0d\n1020 30 0d") is none
 }
 
-// Tries every framing, and ranks them in the ticket's words.
+// Tries every framing, and picks the one with the most bits to spare, then the shortest terminator,
+// then the fewest digits.
 fn plain_hint(input: Str, scope: Scope) -> Framing? {
   samples = Samples.parse(input)
   own = search(samples, scope)

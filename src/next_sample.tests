@@ -1,19 +1,8 @@
 import ./cyclic { Crc, Generator }
-import ./devices { capture }
+import ./devices { capture, crc_16, running_sum }
 import ./layout { CheckSize, Layout }
-import ./running { Running }
 import ./search { Scope, search }
 import ./sums { Adder, Sum }
-
-// This generator has two 8-bit factors.
-const crc_16 = Recipe {
-  layout: Layout { size: 2, head: 2 },
-  algorithm: :crc(Crc {
-    generator: Generator { width: 16, poly: 0x6f63 },
-    init: 0x1234,
-    xorout: 7,
-  }),
-}
 
 fn advice_for(samples: Samples) -> Text {
   next_sample_text(samples, search(samples, Scope {}).fits)
@@ -29,8 +18,7 @@ test "a request that's unlike the samples says how" {
   with_header = capture(crc_16, [4, 4, 5, 6, 6, 9, 9, 9], header: [0xaa, 0x55])
   expect advice_for(with_header).contains("\nThat changes bytes that are fixed in the samples.")
 
-  adder = Adder { word: :byte, bits: 16, carry: :adler }
-  adler = Recipe { layout: Layout { size: 4 }, algorithm: :running(Running { adder }) }
+  adler = running_sum(Adder { word: :byte, bits: 16, carry: :adler })
   expect advice_for(capture(adler, [4, 4, 5, 6, 6, 9]))
     .ends_with("\nMessages as short as the samples didn't separate them.")
 }

@@ -6,6 +6,7 @@ import ./recipe { Recipe }
 import ./samples { Samples }
 import ./search { Fit, Scope, search }
 import ./suggest { separating_message }
+import ./devices { contenders }
 
 type Reduction = modulo(Int) | end_around(bits: Int)
 type Ending = plain | negated | inverted | running(second_start: Int)
@@ -176,24 +177,17 @@ test "a sum that's the only fit, with no rival, gets every message right" {
   for start in [0, largest] { expect_no_false_certainty(Device { ..kind, start, ending }) }
 }
 
-fn contenders(samples: Samples) -> List<Recipe> {
-  search(samples, Scope { max_head: 0 }).fits.flat_map(fit => {
-    var recipes: List<Recipe> = [fit.recipe]
-    if fit.rival is some(rival) { recipes.push(rival) }
-    recipes
-  })
-}
-
 test "following the suggestions leaves just the device's sum, if it has up to 16 bits" {
   kind = each((additive_kinds() + running_kinds()).filter(kind => kind.size <= 2))
   device = Device { ..kind, start: each(0, kind.reduction.largest() / 3) }
   var samples = Samples.of(random_bodies(1).map(body => device.send(body)))
+  scope = Scope { max_head: 0 }
   for _ in 0..8 {
-    asked = separating_message(samples, contenders(samples))?.request else break
+    asked = separating_message(samples, contenders(samples, scope, top: none))?.request else break
     expect asked.open_size >= device.size
     sent = device.send(asked.message[..asked.message.size - device.size])
     samples = Samples.of(samples.messages + [sent])
   }
 
-  expect contenders(samples) is [only] and device.follows(only)
+  expect contenders(samples, scope, top: none) is [only] and device.follows(only)
 }

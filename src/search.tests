@@ -1,5 +1,5 @@
 import ./cyclic { Crc, Generator, Width }
-import ./devices { capture }
+import ./devices { capture, drawn_crc, with_sync }
 import ./sums { Adder, Sum }
 
 const byte_sum = Algorithm.sum(Sum { adder: Adder { word: :byte, bits: 8, carry: :dropped } })
@@ -42,15 +42,7 @@ test "any CRC is found, whatever its parameters and layout" (
   order: ByteOrder,
   skipped: (Skipped, Skipped),
 ) {
-  spare = 64 - width
-  crc = Crc {
-    generator: Generator { width, poly: (bits[0] >> spare) | 1 },
-    init: bits[1] >> spare,
-    reflects_in: reflects.0,
-    reflects_out: reflects.1,
-    xorout: bits[2] >> spare,
-  }
-
+  crc = drawn_crc(width, bits, reflects.0, reflects.1)
   layout = Layout { size: width.ceil_div(8), order, head: skipped.0, tail: skipped.1 }
   device = Recipe { layout, algorithm: :crc(crc) }
   samples = capture(device, [9, 9, 9, 10, 12, 12, 15, 20], bits[3])
@@ -168,10 +160,6 @@ test "a check never reaches into the sync bytes" {
 }
 
 const lengths: List<Size> = [4, 4, 5, 6, 6, 9, 9, 9]
-
-fn with_sync(samples: Samples, sync: [u8]) -> Samples {
-  Samples.of(samples.messages, Framing { sync })
-}
 
 test "a fixed byte after the sync bytes may still be covered or not" {
   samples =

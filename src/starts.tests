@@ -1,4 +1,5 @@
 import random
+import ./devices { drawn_crc }
 
 const modbus = Crc {
   generator: Generator { width: 16, poly: 0x8005 },
@@ -46,10 +47,9 @@ test "agrees with trying every init" (
   reflects_out: Bool,
   sizes: [u8; 3],
 ) {
-  spare = 8 - width
-  generator = Generator { width, poly: (bits[0] >> spare) | 1 }
+  device = drawn_crc(width, bits.map(byte => u64(byte) << 56), false, reflects_out)
+  generator = device.generator
   blank = Crc { generator, reflects_out }
-  device = Crc { ..blank, init: bits[1] >> spare, xorout: bits[2] >> spare }
   lengths = sizes.map(size => Size(size % 16))
 
   // With one generator, the checks of zeros at each length decide all other checks.

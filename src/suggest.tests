@@ -1,20 +1,11 @@
 import ./cyclic { Crc, Generator }
-import ./devices { capture }
+import ./devices { capture, contenders, crc_16, running_sum, sum_of, with_sync }
 import ./framing { Framing }
 import ./layout { Layout }
 import ./recipe { Algorithm }
 import ./running { Running }
 import ./search { Scope, search }
 import ./sums { Carry, Finish, Sum, Word }
-
-const crc_16 = Recipe {
-  layout: Layout { size: 2, head: 2 },
-  algorithm: :crc(Crc {
-    generator: Generator { width: 16, poly: 0x6f63 },
-    init: 0x1234,
-    xorout: 7,
-  }),
-}
 
 const internet = Recipe {
   layout: Layout { size: 2 },
@@ -25,18 +16,6 @@ const internet = Recipe {
 }
 
 const byte_xor = Recipe { layout: Layout { size: 1 }, algorithm: :xor(0) }
-
-fn running_sum(adder: Adder) -> Recipe {
-  Recipe { layout: Layout { size: adder.bits / 4 }, algorithm: :running(Running { adder }) }
-}
-
-fn contenders(samples: Samples) -> List<Recipe> {
-  search(samples, Scope {}).fits.first_items(10).flat_map(fit => {
-    var recipes: List<Recipe> = [fit.recipe]
-    if fit.rival is some(rival) { recipes.push(rival) }
-    recipes
-  })
-}
 
 fn suggestion_for(samples: Samples) -> Suggestion {
   separating_message(samples, contenders(samples)) else panic("nothing was suggested")
@@ -220,10 +199,6 @@ fn text_capture(device: Recipe, lines: [Str]) -> Samples {
 
 fn is_printable(bytes: [u8]) -> Bool { bytes.all(byte => byte is ' '..='~') }
 
-fn sum_of(adder: Adder, start: Int = 0) -> Recipe {
-  Recipe { layout: Layout { size: adder.bits / 8 }, algorithm: :sum(Sum { adder, start }) }
-}
-
 test "as text, a request keeps a fixed control byte, and invents only printable ones" {
   samples =
     text_capture(crc_16, ["\u{2}A\u{1}on", "\u{2}Aoff", "\u{2}Aset", "\u{2}Aget", "\u{2}A123"])
@@ -271,10 +246,6 @@ test "as text, other bytes are invented when only they separate the recipes" {
   // The first byte counts all but one of the data's bytes, so there has to be one.
   samples = text_capture(recipes[0], ["\0a", "\u{1}bc", "\u{2}def"])
   expect separating_message(samples, recipes)?.request.given() == [0, 0]
-}
-
-fn with_sync(samples: Samples, sync: [u8]) -> Samples {
-  Samples.of(samples.messages, Framing { sync })
 }
 
 test "a request may change a fixed byte after the sync bytes, but never one of them" {
