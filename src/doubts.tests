@@ -21,7 +21,7 @@ test "however many samples there are, one length leaves a CRC's start open" {
     == [:one_length, :open_crc_start]
 }
 
-test "a sum isn't settled by one length either" {
+test "samples of one length don't settle a sum" {
   recipe = sum_of(Adder { word: :byte, bits: 8, carry: :dropped })
   expect doubts_about(capture(recipe, List.filled(50, 6))) == [:one_length]
 }
@@ -133,7 +133,7 @@ test "frames that end in a terminator are never settled" (
   expect not is_settled_with_ending(device, ending, bits[3], device.layout.size)
 }
 
-test "nor is a terminator taken for the high byte of a sum" {
+test "a terminator isn't settled as the high byte of a sum" {
   sum = Sum { adder: Adder { word: :byte, bits: 16, carry: :dropped } }
   device = Recipe { layout: Layout { size: 2, order: :low_first }, algorithm: :sum(sum) }
   expect is_settled_with_ending(device, [], 1)

@@ -3,7 +3,7 @@ test "an escape stands for one byte, and what it gives isn't read again" {
   expect unescaped(`\x5Cx41`) == copy `\x41`.bytes
 }
 
-test "any other backslash or carriage return is refused" {
+test "a carriage return, or a backslash that begins no escape, is refused" {
   expect unescaped(
     each(`\`, `a\`, `\\`, `\n`, `\x`, `\x4`, `\X41`, `\x4g`, `\x+4`, `\\x41`, "\ra", "a\rb", "a\r")
   ) is none

@@ -32,11 +32,11 @@ test "a few samples leave one generator, with or without a repeated length" {
   expect candidates_from(unusual, sizes) == [unusual.generator]
 }
 
-test "samples that can't be combined, or are too long to factor, leave it open" {
+test "samples that can't be combined, or are too long to factor, leave the generator open" {
   sizes: List<Size> = each([5], [5, 6], [600, 600])
   expect candidates_from(unusual, sizes) is none
 }
 
-test "more samples of that length settle it" {
+test "four long samples of one length leave one generator" {
   expect candidates_from(unusual, [600, 600, 600, 600]) == [unusual.generator]
 }

@@ -8,7 +8,7 @@ fn advice_for(samples: Samples) -> Text {
   next_sample_text(samples, search(samples, Scope {}).fits)
 }
 
-test "a sample that separates nothing isn't said to" {
+test "a request that separates no recipes isn't said to separate them" {
   advice = advice_for(capture(crc_16, [4, 4, 5, 6, 6, 9]))
   expect advice.starts_with("No message that was tried separates the first recipe from the others.")
   expect not advice.contains("To separate them")
@@ -28,13 +28,13 @@ const unusual_crc = Recipe {
   algorithm: :crc(Crc { generator: Generator { width: 16, poly: 0x1021 }, init: 0x1234 }),
 }
 
-test "a start that rests on one length calls for the next that no sample has" {
+test "a start that rests on one length calls for the next length that no sample has" {
   (other, wanted) = each((4, 5), (5, 7), (7, 8), (9, 7))
   expect advice_for(capture(unusual_crc, [6, 6, 6, 6, 6, other]))
     .starts_with("For more evidence, capture a message of {wanted + 2} bytes")
 }
 
-test "unless a length field can't count that far" {
+test "a start that rests on one length only calls for a new length that a length field can count" {
   (count, asked) =
     each((u8(0xfd), "10 bytes, such as:\n  FF"), (u8(0xfe), "8 bytes, such as:\n  FE"))
   short = capture(unusual_crc, [6, 6, 6, 6], header: [count])

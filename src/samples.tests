@@ -117,6 +117,6 @@ test "as text, a carriage return is refused unless it's part of CR LF" {
   expect Samples.parse(text, Framing { is_text: true }) fails :bad_text(2)
 }
 
-test "as text, there has to be a sample too" {
+test "as text, there has to be a sample" {
   expect Samples.parse(each("", "\n\r\n"), Framing { is_text: true }) fails :no_text
 }

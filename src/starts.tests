@@ -41,7 +41,7 @@ test "checks that no starting values explain are refused" {
 
 type SmallWidth = Int where 3 <= it <= 8
 
-test "agrees with trying every init" (
+test "solving for the starts agrees with trying every init" (
   width: SmallWidth,
   bits: [u8; 3],
   reflects_out: Bool,

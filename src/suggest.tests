@@ -42,12 +42,12 @@ test "a check isn't separated from a shorter one that it implies" {
   expect separating_message(samples, recipes) is none
 }
 
-test "a length field is kept right" {
+test "a length field before the data is kept right" {
   samples = Samples.parse("7e 02 1122 03 00\n7e 03 445566 03 00")
   expect template(samples, [byte_xor], 2, false).filled([9; 8]) == [0x7e, 4, 9, 9, 9, 9, 3, 0]
 }
 
-test "so is one after the data, even where a longer check would be" {
+test "a length field after the data is kept right, even where a longer check would be" {
   samples = Samples.parse("7e 1122 02 00\n7e 445566 03 00")
   expect template(samples, [byte_xor], 2, false).filled([9; 7]) == [0x7e, 9, 9, 9, 9, 4, 0]
   expect template(samples, [byte_xor, internet], 2, false).filled([9; 7])
