@@ -68,7 +68,7 @@ pub fn contenders(samples: Samples, scope: Scope = Scope {}, top: Size? = 10) ->
   fits = search(samples, scope).fits
   fits.first_items(top else fits.size).flat_map(fit => {
     var recipes: List<Recipe> = [fit.recipe]
-    if fit.rival is some(rival) { recipes.push(rival) }
+    if fit.alternative is some(alternative) { recipes.push(alternative) }
     recipes
   })
 }

@@ -22,7 +22,7 @@ pub type Doubt =
 pub spec fn is_settled(samples: Samples, scope: Scope, findings: Findings) -> Bool {
   findings.fits.size == 1
     and findings.is_complete
-    and findings.fits[0].rival is none
+    and findings.fits[0].alternative is none
     and not has_untested_start(samples, findings.fits[0])
     and not may_end_in_terminator(samples, scope, findings.fits[0])
     and not samples.framing.has_open_case()
@@ -42,12 +42,15 @@ pub fn doubts(samples: Samples, scope: Scope, findings: Findings, top: ListSize)
   if not findings.is_complete { found.push(:incomplete_search) }
   if listed.any(fit => fit.could_be_luck()) { found.push(:could_be_luck) }
   if samples.have_one_length() { found.push(:one_length) }
-  if listed.any(fit => fit.rival is not none and is_crc(fit)) { found.push(:open_crc_start) }
+  if listed.any(fit => fit.alternative is not none and is_crc(fit)) { found.push(:open_crc_start) }
   if listed.first() is some(first) and has_untested_start(samples, first) {
     found.push(:untested_crc_start)
   }
 
-  if listed.any(fit => fit.rival is not none and not is_crc(fit)) { found.push(:open_sum_start) }
+  if listed.any(fit => fit.alternative is not none and not is_crc(fit)) {
+    found.push(:open_sum_start)
+  }
+
   if listed.any(a => listed.any(b => skips_a_constant(a, b, samples))) {
     found.push(:constant_bytes)
   }
@@ -70,7 +73,7 @@ pub fn doubts(samples: Samples, scope: Scope, findings: Findings, top: ListSize)
 // solved to fit those samples, which are thus no test of them, unless they came out as customary.
 pub fn has_untested_start(samples: Samples, fit: Fit) -> Bool {
   :crc(crc) = fit.recipe.algorithm else return false
-  if fit.rival is not none or catalog.has_customary_start(crc) { return false }
+  if fit.alternative is not none or catalog.has_customary_start(crc) { return false }
 
   lengths = samples.lengths().keys()
   lengths.any(left_out => {

@@ -31,7 +31,7 @@ test "a header that never changes may or may not be covered" {
   expect doubts_about(samples) == [:several_fit, :constant_bytes]
 }
 
-test "a sum with an end-around carry has a rival start" {
+test "a sum with an end-around carry has an alternative start" {
   recipe = sum_of(Adder { word: :byte, bits: 8, carry: :added_back })
   expect doubts_about(capture(recipe, [4, 4, 5, 6, 6, 9])) == [:several_fit, :open_sum_start]
 }

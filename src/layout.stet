@@ -13,9 +13,9 @@ pub data Layout { size: CheckSize, order: ByteOrder = :high_first, head: Size = 
 // What one sample says under a layout: these bytes gave this number.
 pub data Observation { covered: [u8], check: u64 }
 
-// A solver's answer. The rival has other starting values, fits the same observations, and gives
-// another check for some message.
-pub data Solved<T> { chosen: T, rival: T? = none }
+// A solver's answer. The alternative has other starting values, fits the same observations, and
+// gives another check for some message.
+pub data Solved<T> { chosen: T, alternative: T? = none }
 
 // The bytes of a message that aren't covered.
 pub fn Layout.overhead(self) -> Int { @head + @tail + @size }

@@ -11,14 +11,14 @@ import ./suggest {
 }
 import ./wording { bytes_text, hex_pairs }
 
-// A listed recipe or its rival, with the number that the report gives it.
+// A listed recipe or its alternative, with the number that the report gives it.
 data Contender { label: Text, recipe: Recipe }
 
 fn contenders(listed: [Fit]) -> List<Contender> {
   var found = List<Contender>()
   for index, fit in listed {
     found.push(Contender { label: "{index + 1}", recipe: fit.recipe })
-    if fit.rival is some(recipe) { found.push(Contender { label: "{index + 1}b", recipe }) }
+    if fit.alternative is some(recipe) { found.push(Contender { label: "{index + 1}b", recipe }) }
   }
 
   found

@@ -71,10 +71,10 @@ test "as text, a request has one ? for each open byte or digit" {
 fn advice_for_carried_sum(lines: [Str]) -> Text {
   adder = Adder { word: :byte, bits: 8, carry: :added_back }
   recipe = Recipe { layout: Layout { size: 1 }, algorithm: :sum(Sum { adder }) }
-  rival = Recipe { ..recipe, algorithm: :sum(Sum { adder, start: 255 }) }
+  alternative = Recipe { ..recipe, algorithm: :sum(Sum { adder, start: 255 }) }
   messages = lines.map(line => recipe.signed(concat([line, [0]])))
   samples = Samples.of(messages, Framing { is_text: true })
-  next_sample_text(samples, [Fit { recipe, rival, spare_bits: 16 }])
+  next_sample_text(samples, [Fit { recipe, alternative, spare_bits: 16 }])
 }
 
 test "no recipe is said to do if bytes like the samples' were only passed over as unprintable" {

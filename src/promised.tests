@@ -141,10 +141,12 @@ fn Device.follows(self, recipe: Recipe) -> Bool {
 // A few messages have to leave the device's recipe in the running, and telling ones only that.
 fn expect_found(device: Device) {
   fits = device.fits(random_bodies(1))
-  expect fits.any(fit => device.follows(fit.recipe) or device.follows(fit.rival else fit.recipe))
+  expect fits.any(
+    fit => device.follows(fit.recipe) or device.follows(fit.alternative else fit.recipe)
+  )
 
   told = device.fits(random_bodies(1) + device.telling_bodies())
-  expect told.size == 1 and told[0].rival is none and device.follows(told[0].recipe)
+  expect told.size == 1 and told[0].alternative is none and device.follows(told[0].recipe)
 }
 
 // Whichever of the telling messages are missing, a start that isn't called open has to be right.
@@ -152,7 +154,7 @@ fn expect_no_false_certainty(device: Device) {
   telling = device.telling_bodies()
   for first in 0..=telling.size {
     fits = device.fits(random_bodies(1) + telling[first..])
-    if fits is [only] and only.rival is none { expect device.follows(only.recipe) }
+    if fits is [only] and only.alternative is none { expect device.follows(only.recipe) }
   }
 }
 
@@ -170,7 +172,7 @@ test "every running sum that's promised is found, and only once" {
   }
 }
 
-test "a sum that's the only fit, with no rival, gets every message right" {
+test "a sum that's the only fit, with no alternative, gets every message right" {
   kind = each((additive_kinds() + running_kinds()).filter(kind => kind.size <= 2))
   largest = kind.reduction.largest()
   ending = if kind.ending is :running(_) { Ending.running(largest) } else { kind.ending }

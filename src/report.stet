@@ -6,7 +6,7 @@ import ./layout { Layout, max_check_size }
 import ./next_sample { next_sample_text }
 import ./recipe { Recipe }
 import ./samples { Samples }
-import ./search { Findings, Fit, Scope, counts_as, is_fragment, search, solve_layout }
+import ./search { Findings, Fit, Scope, counts_as, is_implied_check, search, solve_layout }
 import ./starts { equivalent_pairs }
 import ./wording { bytes_text, coverage_text, hex_pairs, method_text, start_text, storage_text }
 
@@ -52,11 +52,11 @@ pub proof fn settled_leaves_no_other(
     if conclusion(samples, scope, findings, top).starts_with("Settled") {
       solve_layout(samples, layout).is_complete
         and every fit in solve_layout(samples, layout).fits {
-          (fit.rival is none
+          (fit.alternative is none
               and (fit == findings.fits[0] or implies(findings.fits[0].recipe, fit.recipe)))
             or any whole: Fit {
               counts_as(whole, findings.fits[0], samples.framing.sync)
-                and (fit == whole or is_fragment(fit, whole))
+                and (fit == whole or is_implied_check(fit, whole))
             }
         }
     }
@@ -86,7 +86,9 @@ pub proof fn recipes_rebuild_frames(
   require search(samples, scope.under(samples.framing)).fits.has(fit)
   require fit.holds_for(samples) returns _
   claim rebuilds(fit.recipe, samples.framing, message, frame)
-  claim if fit.rival is some(rival) { rebuilds(rival, samples.framing, message, frame) }
+  claim if fit.alternative is some(alternative) {
+    rebuilds(alternative, samples.framing, message, frame)
+  }
 }
 
 // The frame is the message's data, the recipe's whole check as it's sent, and the terminator.
@@ -172,8 +174,8 @@ fn heading(fit: Fit, framing: Framing) -> Text {
 fn entry(number: Int, fit: Fit) -> Text {
   var text = "\n  {number}. {coverage_text(fit.recipe.layout)}: {start_text(fit.recipe.algorithm)}"
   if fit.could_be_luck() { text.add(" [could be luck]") }
-  if fit.rival is some(rival) {
-    text.add("\n     {number}b. or {start_text(rival.algorithm)}")
+  if fit.alternative is some(alternative) {
+    text.add("\n     {number}b. or {start_text(alternative.algorithm)}")
   }
 
   text
@@ -186,8 +188,8 @@ fn omissions(findings: Findings, listed_count: Size) -> List<Text> {
     lines.push("Not listed: {unlisted} more. Raise --top to see them.")
   }
 
-  if findings.fragment_count > 0 {
-    count = findings.fragment_count.with_noun("shorter check", "shorter checks")
+  if findings.implied_count > 0 {
+    count = findings.implied_count.with_noun("shorter check", "shorter checks")
     lines.push("Not counted: {count} that a longer one implies. Give --size to see them.")
   }
 

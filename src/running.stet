@@ -85,7 +85,7 @@ pub fn solve_running(seen: [Observation], size: CheckSize) -> List<Solved<Runnin
       .filter(running => seen.all(one => running.check(one.covered) == one.check))
 
     // These starts are all congruent, so only zeros or no bytes at all show a difference.
-    Solved { chosen: try fitting.first(), rival: fitting.get(1) }
+    Solved { chosen: try fitting.first(), alternative: fitting.get(1) }
   })
 }
 

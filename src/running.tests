@@ -35,7 +35,7 @@ test "every kind of running sum is recovered" (others: List<List<u8>>, first: u3
 test "Fletcher's sum with added carries may start from zeros or from ones" {
   adder = Adder { word: :byte, bits: 8, carry: :added_back }
   expect solve_running([Observation { covered: "abcde", check: 0xc8f0 }], 2)
-    .has(Solved { chosen: Running { adder }, rival: Running { adder, second_start: 255 } })
+    .has(Solved { chosen: Running { adder }, alternative: Running { adder, second_start: 255 } })
 }
 
 test "if the first total starts from ones, only no bytes at all show how the second starts" {
@@ -44,6 +44,6 @@ test "if the first total starts from ones, only no bytes at all show how the sec
   messages: List<List<u8>> = [[0, 0], [1, 2, 3], []]
   seen = messages.map(covered => Observation { covered, check: device.check(covered) })
   expect solve_running(seen[..2], 2)
-    .has(Solved { chosen: Running { ..device, second_start: 0 }, rival: device })
+    .has(Solved { chosen: Running { ..device, second_start: 0 }, alternative: device })
   expect solve_running(seen, 2).has(Solved { chosen: device })
 }

@@ -28,24 +28,25 @@ pub fn Scope.under(self, framing: Framing) -> Scope {
   Scope { ..self, size: count / 2 }
 }
 
-// The rival has other starting values, which fit the samples just as well.
-pub data Fit { recipe: Recipe, rival: Recipe?, spare_bits: Int }
+// The alternative is the recipe with another start that fits the samples just as well. The report
+// shows it as "1b".
+pub data Fit { recipe: Recipe, alternative: Recipe?, spare_bits: Int }
 
 pub data Findings {
-  fits: List<Fit>,           // The most plausible comes first.
-  is_complete: Bool,         // If it isn't, CRCs that weren't tried may fit too.
-  fragment_count: Size = 0,  // How many more fit only because they're part of a longer check.
+  fits: List<Fit>,          // The most plausible comes first.
+  is_complete: Bool,        // If it isn't, CRCs that weren't tried may fit too.
+  implied_count: Size = 0,  // How many more fit only because a longer check implies them.
 }
 
 pub fn Fit.could_be_luck(self) -> Bool { @spare_bits < convincing_bits }
 
 fn Fit.recipes(self) -> List<Recipe> {
-  if @rival is some(rival) { [@recipe, rival] } else { [@recipe] }
+  if @alternative is some(alternative) { [@recipe, alternative] } else { [@recipe] }
 }
 
 pub spec fn Fit.has_size(self, size: CheckSize?) -> Bool {
   (size is none or size == @recipe.layout.size)
-    and if @rival is some(rival) { rival.layout == @recipe.layout }
+    and if @alternative is some(alternative) { alternative.layout == @recipe.layout }
 }
 
 fn reproduces_all(recipe: Recipe, samples: Samples) -> Bool {
@@ -54,10 +55,11 @@ fn reproduces_all(recipe: Recipe, samples: Samples) -> Bool {
 
 pub fn Fit.holds_for(self, samples: Samples) -> Bool {
   claim result == every message in samples.messages {
-    @recipe.reproduces(message) and if @rival is some(rival) { rival.reproduces(message) }
+    @recipe.reproduces(message)
+      and if @alternative is some(alternative) { alternative.reproduces(message) }
   }
 
-  if @rival is some(rival) and not reproduces_all(rival, samples) { return false }
+  if @alternative is some(alternative) and not reproduces_all(alternative, samples) { return false }
   reproduces_all(@recipe, samples)
 }
 
@@ -75,11 +77,13 @@ pub spec fn Scope.includes(self, layout: Layout, samples: Samples) -> Bool {
     and any message in samples.messages { message.size > layout.overhead() }
 }
 
-// Each fit that was solved for is counted or is part of one that is, and no gap goes unmentioned.
+// Each fit that was solved for is counted or is implied by one that is, and no gap goes
+// unmentioned.
 pub spec fn Findings.accounts_for(self, solved: Findings, sync: [u8]) -> Bool {
   (solved.is_complete or not @is_complete) and every fit in solved.fits {
-    is_counted(fit, @fits, sync)
-      or any whole: Fit { is_counted(whole, @fits, sync) and is_fragment(fit, whole) }
+    is_counted(fit, @fits, sync) or any whole: Fit {
+      is_counted(whole, @fits, sync) and is_implied_check(fit, whole)
+    }
   }
 }
 
@@ -88,7 +92,7 @@ spec fn is_counted(fit: Fit, kept: [Fit], sync: [u8]) -> Bool {
 }
 
 spec fn is_kept_or_implied(fit: Fit, kept: [Fit]) -> Bool {
-  kept.has(fit) or any whole in kept { is_fragment(fit, whole) }
+  kept.has(fit) or any whole in kept { is_implied_check(fit, whole) }
 }
 
 // It may use no port, so neither a clock nor chance can change what it finds.
@@ -109,7 +113,8 @@ pub fn search(samples: Samples, scope: Scope) -> Findings uses nothing {
   merged(parts, samples.framing.sync)
 }
 
-// Ranks the fits of all the layouts, and sets aside the fragments and those that count as others.
+// Ranks the fits of all the layouts, and sets aside the implied checks and those that count as
+// others.
 fn merged(parts: [Findings], sync: [u8]) -> Findings {
   claim every part in parts { result.accounts_for(part, sync) }
   claim every fit in result.fits {
@@ -118,12 +123,12 @@ fn merged(parts: [Findings], sync: [u8]) -> Findings {
 
   var found = parts.flat_map(part => part.fits)
   found.sort_by_int(fit => -fit.spare_bits)
-  wholes = without_fragments(found)
-  fragment_count = found.size - wholes.size
+  wholes = without_implied(found)
+  implied_count = found.size - wholes.size
   Findings {
     fits: counted_once(wholes, sync),
     is_complete: parts.all(part => part.is_complete),
-    fragment_count,
+    implied_count,
   }
 }
 
@@ -164,9 +169,11 @@ pub fn counts_as(fit: Fit, first: Fit, sync: [u8]) -> Bool {
       and fit.recipe.layout == Layout { ..first.recipe.layout, head: fit.recipe.layout.head }
   }
 
-  claim if result and first.rival is none {
+  claim if result and first.alternative is none {
     agree_after_sync(fit.recipe, first.recipe, sync)
-      and if fit.rival is some(rival) { agree_after_sync(rival, first.recipe, sync) }
+      and if fit.alternative is some(alternative) {
+        agree_after_sync(alternative, first.recipe, sync)
+      }
   }
 
   if sync.is_empty() or not are_related(fit.recipe, first.recipe, sync) { return false }
@@ -176,13 +183,13 @@ pub fn counts_as(fit: Fit, first: Fit, sync: [u8]) -> Bool {
   // end-around carry may not be, since that total never returns to 0.
   can_be_carried =
     fit.recipe.layout.head < first.recipe.layout.head or fit.recipe.algorithm is :crc(_)
-  if first.rival is not none and can_be_carried { return true }
+  if first.alternative is not none and can_be_carried { return true }
 
   fit.recipes().all(recipe => first.recipes().any(other => agree_after_sync(recipe, other, sync)))
 }
 
-// The fits come most plausible first, so a fragment comes after the check that it's part of.
-fn without_fragments(found: [Fit]) -> List<Fit> {
+// The fits come most plausible first, so an implied check comes after the one that implies it.
+fn without_implied(found: [Fit]) -> List<Fit> {
   claim every fit in found { is_kept_or_implied(fit, result) }
   claim every fit in result { found.has(fit) }
 
@@ -198,7 +205,7 @@ fn without_fragments(found: [Fit]) -> List<Fit> {
 
     generator = fit.recipe.generator()
     is_implied = multiples[generator].any(multiple => {
-      convincing.get(multiple) is some(wholes) and wholes.any(whole => is_fragment(fit, whole))
+      convincing.get(multiple) is some(wholes) and wholes.any(whole => is_implied_check(fit, whole))
     })
 
     if is_implied { continue }
@@ -221,13 +228,13 @@ fn generators_of(fits: [Fit]) -> List<Generator?> {
 
 // No sample could ever rule out a shorter check that a longer one implies. So it's set aside once
 // the longer one has convincingly predicted the extra bytes.
-pub fn is_fragment(part: Fit, whole: Fit) -> Bool {
+pub fn is_implied_check(part: Fit, whole: Fit) -> Bool {
   if part.recipe.layout.size >= whole.recipe.layout.size { return false }
   if whole.spare_bits - part.spare_bits < convincing_bits { return false }
-  if part.rival is none { return implies(whole.recipe, part.recipe) }
+  if part.alternative is none { return implies(whole.recipe, part.recipe) }
 
   // An open start can only be set aside with another, which still leaves the doubt in the report.
-  whole.rival is not none and implies_apart_from_start(whole.recipe, part.recipe)
+  whole.alternative is not none and implies_apart_from_start(whole.recipe, part.recipe)
 }
 
 // Every sample must have room for the layout, with its check after the sync bytes, and at least one
@@ -303,7 +310,7 @@ pub fn solve_layout(samples: Samples, layout: Layout) -> Findings {
 }
 
 proof fn holds_without_blanks(fit: Fit, samples: Samples, blanked: Samples) {
-  require if fit.rival is some(rival) { rival.layout == fit.recipe.layout }
+  require if fit.alternative is some(alternative) { alternative.layout == fit.recipe.layout }
   require every message in samples.messages {
     message.size >= fit.recipe.layout.overhead()
       and blanked.messages.has(fit.recipe.layout.blanked(message))
@@ -320,7 +327,8 @@ proof fn holds_without_blanks(fit: Fit, samples: Samples, blanked: Samples) {
 // The messages come shortest first.
 fn run_solvers(messages: [List<u8>], layout: Layout) -> Findings {
   claim every fit in result.fits {
-    fit.recipe.layout == layout and if fit.rival is some(rival) { rival.layout == layout }
+    fit.recipe.layout == layout
+      and if fit.alternative is some(alternative) { alternative.layout == layout }
   }
 
   seen = messages.map(message => layout.observe(message))
@@ -338,8 +346,8 @@ fn run_solvers(messages: [List<u8>], layout: Layout) -> Findings {
   predicted = predicted_bits(seen)
   fits = solutions.map(solved => {
     recipe = Recipe { layout, algorithm: solved.chosen }
-    rival = solved.rival.map(algorithm => Recipe { layout, algorithm })
-    Fit { recipe, rival, spare_bits: predicted - description_bits(recipe) }
+    alternative = solved.alternative.map(algorithm => Recipe { layout, algorithm })
+    Fit { recipe, alternative, spare_bits: predicted - description_bits(recipe) }
   })
 
   Findings { fits, is_complete: crcs.is_complete }
@@ -353,7 +361,7 @@ fn add_solutions<T: Copy>(
   for solved in more {
     solutions.push(Solved {
       chosen: wrap(solved.chosen),
-      rival: solved.rival.map(rival => wrap(rival)),
+      alternative: solved.alternative.map(alternative => wrap(alternative)),
     })
   }
 }

@@ -77,7 +77,7 @@ const wide_sum = Recipe {
 test "the low byte of a longer sum is set aside, unless that size is asked for" {
   samples = capture(wide_sum, [3, 4, 4, 5, 6, 7, 7, 9])
   findings = search(samples, Scope {})
-  expect findings.fits.map(fit => fit.recipe) == [wide_sum] and findings.fragment_count == 1
+  expect findings.fits.map(fit => fit.recipe) == [wide_sum] and findings.implied_count == 1
   expect recipes(samples, Scope { size: 1 })
     == [Recipe { layout: Layout { size: 1, tail: 1 }, algorithm: byte_sum }]
 }
@@ -88,7 +88,7 @@ test "a short sum isn't set aside for a long one that only predicts padding" {
   )
   findings = search(samples, Scope {})
   expect findings.fits[0].recipe == Recipe { layout: Layout { size: 1 }, algorithm: byte_sum }
-  expect findings.fits.any(fit => fit.recipe == wide_sum) and findings.fragment_count == 0
+  expect findings.fits.any(fit => fit.recipe == wide_sum) and findings.implied_count == 0
 }
 
 test "a shorter check is listed if a longer one only nearly implies it" {
@@ -102,7 +102,7 @@ test "a shorter check is listed if a longer one only nearly implies it" {
 
   findings = search(Samples.parse(text), Scope {})
   expect findings.fits.size == 2 and findings.fits[1].recipe == nearly
-  expect findings.fragment_count == 1
+  expect findings.implied_count == 1
   expect recipes(Samples.parse(text + "\n01fe0100")) == [findings.fits[0].recipe]
 }
 
@@ -110,8 +110,8 @@ test "a CRC's factors are set aside even while one length leaves its start open"
   crc = Crc { generator: Generator { width: 16, poly: 0x6f63 }, init: 0x1234, xorout: 7 }
   samples = capture(Recipe { layout: Layout { size: 2 }, algorithm: :crc(crc) }, List.filled(12, 6))
   findings = search(samples, Scope {})
-  expect findings.fits.size == 1 and findings.fits[0].rival is not none
-  expect findings.fragment_count == 2
+  expect findings.fits.size == 1 and findings.fits[0].alternative is not none
+  expect findings.implied_count == 2
 }
 
 test "a CRC that only XORs words is found in every bit order, though some are left out as repeats" {
@@ -127,16 +127,16 @@ test "a CRC that only XORs words is found in every bit order, though some are le
     .any(recipe => reproduces_all(recipe, fresh))
 }
 
-test "a fit doesn't hold if its recipe or its rival misses one sample" {
+test "a fit doesn't hold if its recipe or its alternative misses one sample" {
   samples = Samples.parse("0102 03\n0304 07")
   (layout, spare_bits) = (Layout { size: 1 }, 0)
   (right, wrong) = (Recipe { layout, algorithm: byte_sum }, Recipe { layout, algorithm: :xor(0) })
-  expect Fit { recipe: wrong, rival: none, spare_bits }.holds_for(samples)
+  expect Fit { recipe: wrong, alternative: none, spare_bits }.holds_for(samples)
 
   more = Samples.of(samples.messages + [[1, 1, 2]])
-  expect Fit { recipe: right, rival: none, spare_bits }.holds_for(more)
-  expect not Fit { recipe: wrong, rival: none, spare_bits }.holds_for(more)
-  expect not Fit { recipe: right, rival: wrong, spare_bits }.holds_for(more)
+  expect Fit { recipe: right, alternative: none, spare_bits }.holds_for(more)
+  expect not Fit { recipe: wrong, alternative: none, spare_bits }.holds_for(more)
+  expect not Fit { recipe: right, alternative: wrong, spare_bits }.holds_for(more)
 }
 
 test "every line of a long capture counts, however many before it are alike" {
@@ -179,7 +179,7 @@ test "the count of shorter checks is from before any are counted as one" {
   samples = capture(wide_sum, lengths, header: "ab")
   findings = search(with_sync(samples, "ab"), Scope {})
   expect findings.fits.map(fit => fit.recipe) == [wide_sum]
-  expect findings.fragment_count == 3 and search(samples, Scope {}).fragment_count == 3
+  expect findings.implied_count == 3 and search(samples, Scope {}).implied_count == 3
 }
 
 // The heads of the sums with an end-around carry that fit, and whether each one's start is open.
@@ -188,7 +188,7 @@ fn carried_sums(start: Int, head: Size, sync: [u8]) -> List<(Size, Bool)> {
   device = Recipe { layout: Layout { size: 1, head }, algorithm: :sum(sum) }
   search(with_sync(capture(device, lengths, header: sync), sync), Scope {}).fits
     .filter(fit => fit.recipe.algorithm is :sum(found) and found.adder == sum.adder)
-    .map(fit => (fit.recipe.layout.head, fit.rival is not none))
+    .map(fit => (fit.recipe.layout.head, fit.alternative is not none))
 }
 
 test "an open start of 0 stands for the sums that reach all ones in the sync bytes" {

@@ -112,6 +112,6 @@ pub fn solve_starts(seen: [Observation], blank: Crc) -> Solved<Crc>? {
   step = byte_step(generator)
   Solved {
     chosen,
-    rival: crcs.first_where(crc => generator.times(crc.init ^ chosen.init, step) != 0),
+    alternative: crcs.first_where(crc => generator.times(crc.init ^ chosen.init, step) != 0),
   }
 }

@@ -22,16 +22,16 @@ test "neighboring lengths settle the starting values" {
   expect solved_from(odd, [4, 5]) == Solved { chosen: odd }
 }
 
-test "one length leaves a rival, and the customary values come first" {
+test "one length leaves an alternative, and the customary values come first" {
   solved = solved_from(modbus, [6, 6, 6])
-  expect solved.chosen == modbus and solved.rival is not none
+  expect solved.chosen == modbus and solved.alternative is not none
 }
 
 test "lengths that differ by the generator's period are as bad as one length" {
   // x^127 is 1 modulo this generator.
   smbus = Crc { generator: Generator { width: 8, poly: 7 } }
-  expect solved_from(smbus, [2, 129]).rival is not none
-  expect solved_from(smbus, [2, 128]).rival is none
+  expect solved_from(smbus, [2, 129]).alternative is not none
+  expect solved_from(smbus, [2, 128]).alternative is none
 }
 
 test "checks that no starting values explain are refused" {
@@ -67,9 +67,9 @@ test "solving for the starts agrees with trying every init" (
   solved = solved_from(device, lengths)
   chosen = List.filled_by(20, size => solved.chosen.check(zeros[..size]))
   expect behaviors.get(chosen) == equivalent_pairs(generator)
-  expect (solved.rival is none) == (behaviors.size == 1)
-  if solved.rival is some(rival) {
-    other = List.filled_by(20, size => rival.check(zeros[..size]))
+  expect (solved.alternative is none) == (behaviors.size == 1)
+  if solved.alternative is some(alternative) {
+    other = List.filled_by(20, size => alternative.check(zeros[..size]))
     expect other != chosen and behaviors.has(other)
   }
 }

@@ -38,7 +38,7 @@ test "a check isn't separated from a shorter one that it implies" {
   samples = capture(crc_16, [4, 4, 5, 6, 6, 9])
   recipes = contenders(samples)
   expect recipes.map(recipe => recipe.layout.size) == [2, 1]
-  expect search(samples, Scope {}).fragment_count == 1
+  expect search(samples, Scope {}).implied_count == 1
   expect separating_message(samples, recipes) is none
 }
 

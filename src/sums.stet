@@ -200,7 +200,7 @@ pub fn solve_sums(seen: [Observation], size: CheckSize) -> List<Solved<Sum>> {
       .filter(
         sum => not sum.is_duplicate() and seen.all(one => sum.check(one.covered) == one.check)
       )
-    Solved { chosen: try fitting.first(), rival: fitting.get(1) }
+    Solved { chosen: try fitting.first(), alternative: fitting.get(1) }
   })
 }
 

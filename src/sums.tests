@@ -42,6 +42,6 @@ test "only a message of zeros shows whether a sum with added carries starts from
   from_ones = Sum { ..internet, start: 0xffff }
   messages: List<List<u8>> = [[1, 2], [0, 0]]
   seen = messages.map(covered => Observation { covered, check: from_ones.check(covered) })
-  expect solve_sums(seen[..1], 2).has(Solved { chosen: internet, rival: from_ones })
+  expect solve_sums(seen[..1], 2).has(Solved { chosen: internet, alternative: from_ones })
   expect solve_sums(seen, 2).has(Solved { chosen: from_ones })
 }
