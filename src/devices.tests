@@ -63,12 +63,8 @@ pub fn with_sync(samples: Samples, sync: [u8]) -> Samples {
   Samples.of(samples.messages, Framing { sync })
 }
 
-// The recipes that a report would list, with their other starts. A `top` of none lists them all.
+// The recipes that a report would list, with their alternatives. A `top` of none lists them all.
 pub fn contenders(samples: Samples, scope: Scope = Scope {}, top: Size? = 10) -> List<Recipe> {
   fits = search(samples, scope).fits
-  fits.first_items(top else fits.size).flat_map(fit => {
-    var recipes: List<Recipe> = [fit.recipe]
-    if fit.alternative is some(alternative) { recipes.push(alternative) }
-    recipes
-  })
+  fits.first_items(top else fits.size).flat_map(fit => fit.recipes())
 }

@@ -1,8 +1,9 @@
 // Decides what the samples leave open. A recipe is only called settled if there's nothing.
 import ./catalog
+import ./fit { Fit }
 import ./layout { CheckSize }
 import ./samples { Samples }
-import ./search { Findings, Fit, Scope }
+import ./search { Findings, Scope }
 import ./starts { lengths_fix_init }
 
 pub type ListSize = Int where 1 <= it

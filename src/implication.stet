@@ -1,12 +1,68 @@
-// Decides whether one recipe's messages always fit another, which has a shorter check. The last
-// byte of a 16-bit sum is an 8-bit sum, and a CRC implies one for each factor of its generator.
+// Sets aside the shorter checks that a longer one implies, which means that the longer one's
+// messages always fit them. The last byte of a 16-bit sum is an 8-bit sum, and a CRC implies one
+// for each factor of its generator.
 //
 // A wrong yes would hide a recipe that some sample could rule out, so nothing here is judged on
 // random messages: two sums may differ on just one in 65,535. A wrong no only lists one more.
 import ./cyclic { Generator }
+import ./evidence { convincing_bits }
+import ./fit { Fit }
 import ./layout { number_from }
 import ./recipe { Recipe }
 import ./sums { Sum }
+
+// The fits come most plausible first, so an implied check comes after the one that implies it.
+pub fn without_implied(found: [Fit]) -> List<Fit> {
+  claim every fit in found { is_kept_or_implied(fit, result) }
+  claim every fit in result { found.has(fit) }
+
+  // Thousands of CRCs fit data that repeats, so each is only tried on its generator's multiples.
+  var kept = List<Fit>(), convincing = Map<Generator?, List<Fit>>()
+  multiples = multiples_of_generators(found)
+  for at, fit in found {
+    invariant every _, wholes in convincing {
+      every whole in wholes { kept.has(whole) }
+    }
+
+    invariant every earlier in found[..at] { is_kept_or_implied(earlier, kept) }
+
+    generator = fit.recipe.generator()
+    is_implied = multiples[generator].any(multiple => {
+      convincing.get(multiple) is some(wholes) and wholes.any(whole => is_implied_check(fit, whole))
+    })
+
+    if is_implied { continue }
+    kept.push(fit)
+    if not fit.could_be_luck() { convincing.get_or_insert(generator, []).push(fit) }
+  }
+
+  kept
+}
+
+spec fn is_kept_or_implied(fit: Fit, kept: [Fit]) -> Bool {
+  kept.has(fit) or any whole in kept { is_implied_check(fit, whole) }
+}
+
+// No sample could ever rule out a shorter check that a longer one implies. So it's set aside once
+// the longer one has convincingly predicted the extra bytes.
+pub fn is_implied_check(part: Fit, whole: Fit) -> Bool {
+  if part.recipe.layout.size >= whole.recipe.layout.size { return false }
+  if whole.spare_bits - part.spare_bits < convincing_bits { return false }
+  if part.alternative is none { return implies(whole.recipe, part.recipe) }
+
+  // An open start can only be set aside with another, which still leaves the doubt in the report.
+  whole.alternative is not none and implies_apart_from_start(whole.recipe, part.recipe)
+}
+
+// For each fit's generator, returns those of the convincing fits that may imply it.
+fn multiples_of_generators(found: [Fit]) -> Map<Generator?, List<Generator?>> {
+  convincing = generators_of(found.filter(fit => not fit.could_be_luck()))
+  Map.of(generators_of(found), part => (part, convincing.filter(whole => may_imply(whole, part))))
+}
+
+fn generators_of(fits: [Fit]) -> List<Generator?> {
+  Set.of(fits.map(fit => fit.recipe.generator())).keys()
+}
 
 // Whether `part` reproduces every message that `whole` signs.
 pub fn implies(whole: Recipe, part: Recipe) -> Bool {
@@ -20,7 +76,7 @@ pub fn implies(whole: Recipe, part: Recipe) -> Bool {
 
 // The same, but the starting values are only taken to match at lengths where some message fits
 // both.
-pub fn implies_apart_from_start(whole: Recipe, part: Recipe) -> Bool {
+fn implies_apart_from_start(whole: Recipe, part: Recipe) -> Bool {
   if part.layout.head != whole.layout.head { return false }
   if part.layout.overhead() > whole.layout.overhead() { return false }
   if is_linear(whole) and is_linear(part) {
@@ -32,7 +88,7 @@ pub fn implies_apart_from_start(whole: Recipe, part: Recipe) -> Bool {
 
 // A CRC's register can only be worked out from another's if its generator divides the other's. This
 // rules out most pairs without running either. It says nothing of checks that have no generator.
-pub fn may_imply(whole: Generator?, part: Generator?) -> Bool {
+fn may_imply(whole: Generator?, part: Generator?) -> Bool {
   (some(long), some(short)) = (whole, part) else return true
   short.divides(long)
 }

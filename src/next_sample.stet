@@ -1,10 +1,10 @@
 // The end of a report that isn't settled: what to capture next, and what each recipe predicts.
 import ./doubts { has_untested_start }
 import ./escapes { escaped }
+import ./fit { Fit }
 import ./framing { Framing }
 import ./recipe { Recipe }
 import ./samples { Samples }
-import ./search { Fit }
 import ./suggest {
   Departure, Request, Suggestion, confirming_message, data_alphabet, separating_message, tried,
   widest_check,

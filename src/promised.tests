@@ -1,10 +1,11 @@
 // Tries every kind of sum that README.md promises. The kinds are written out from its words, and
 // their checks are worked out in plain arithmetic, so that neither comes from the solvers.
 import random
+import ./fit { Fit }
 import ./layout { ByteOrder }
 import ./recipe { Recipe }
 import ./samples { Samples }
-import ./search { Fit, Scope, search }
+import ./search { Scope, search }
 import ./suggest { separating_message }
 import ./devices { contenders }
 

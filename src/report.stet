@@ -1,13 +1,15 @@
 // Words the results for the engineer who ran the command.
 import ./doubts { Doubt, ListSize, doubts, is_settled }
+import ./fit { Fit }
 import ./framing { Framing }
-import ./implication { implies }
+import ./implication { implies, is_implied_check }
 import ./layout { Layout, max_check_size }
 import ./next_sample { next_sample_text }
 import ./recipe { Recipe }
 import ./samples { Samples }
-import ./search { Findings, Fit, Scope, counts_as, is_implied_check, search, solve_layout }
+import ./search { Findings, Scope, search, solve_layout }
 import ./starts { equivalent_pairs }
+import ./sync { counts_as }
 import ./wording { bytes_text, coverage_text, hex_pairs, method_text, start_text, storage_text }
 
 const nothing_fits = """

@@ -1,16 +1,16 @@
 // Runs each solver on each layout, and keeps the recipes that reproduce every sample.
 import parallel
 import ./crc_search { solve_crcs }
-import ./cyclic { Generator }
-import ./evidence { convincing_bits, description_bits, predicted_bits }
+import ./evidence { description_bits, predicted_bits }
+import ./fit { Fit }
 import ./framing { Framing }
-import ./implication { implies, implies_apart_from_start, may_imply }
-import ./layout { ByteOrder, CheckSize, Layout, Observation, Solved, max_check_size }
+import ./implication { is_implied_check, without_implied }
+import ./layout { CheckSize, Layout, Solved, max_check_size }
 import ./recipe { Algorithm, Recipe, skipped_bytes_are_ignored }
 import ./running { solve_running }
 import ./samples { Samples }
 import ./sums
-import ./sync { agree_after_sync, are_related, family }
+import ./sync { counted_once, is_counted }
 
 const screening_count = 32
 
@@ -28,39 +28,10 @@ pub fn Scope.under(self, framing: Framing) -> Scope {
   Scope { ..self, size: count / 2 }
 }
 
-// The alternative is the recipe with another start that fits the samples just as well. The report
-// shows it as "1b".
-pub data Fit { recipe: Recipe, alternative: Recipe?, spare_bits: Int }
-
 pub data Findings {
   fits: List<Fit>,          // The most plausible comes first.
   is_complete: Bool,        // If it isn't, CRCs that weren't tried may fit too.
   implied_count: Size = 0,  // How many more fit only because a longer check implies them.
-}
-
-pub fn Fit.could_be_luck(self) -> Bool { @spare_bits < convincing_bits }
-
-fn Fit.recipes(self) -> List<Recipe> {
-  if @alternative is some(alternative) { [@recipe, alternative] } else { [@recipe] }
-}
-
-pub spec fn Fit.has_size(self, size: CheckSize?) -> Bool {
-  (size is none or size == @recipe.layout.size)
-    and if @alternative is some(alternative) { alternative.layout == @recipe.layout }
-}
-
-fn reproduces_all(recipe: Recipe, samples: Samples) -> Bool {
-  samples.messages.all(message => recipe.reproduces(message))
-}
-
-pub fn Fit.holds_for(self, samples: Samples) -> Bool {
-  claim result == every message in samples.messages {
-    @recipe.reproduces(message)
-      and if @alternative is some(alternative) { alternative.reproduces(message) }
-  }
-
-  if @alternative is some(alternative) and not reproduces_all(alternative, samples) { return false }
-  reproduces_all(@recipe, samples)
 }
 
 // The layouts that the report says were tried, so far as the samples have room for them. A single
@@ -85,14 +56,6 @@ pub spec fn Findings.accounts_for(self, solved: Findings, sync: [u8]) -> Bool {
       is_counted(whole, @fits, sync) and is_implied_check(fit, whole)
     }
   }
-}
-
-spec fn is_counted(fit: Fit, kept: [Fit], sync: [u8]) -> Bool {
-  kept.has(fit) or any first in kept { counts_as(fit, first, sync) }
-}
-
-spec fn is_kept_or_implied(fit: Fit, kept: [Fit]) -> Bool {
-  kept.has(fit) or any whole in kept { is_implied_check(fit, whole) }
 }
 
 // It may use no port, so neither a clock nor chance can change what it finds.
@@ -130,111 +93,6 @@ fn merged(parts: [Findings], sync: [u8]) -> Findings {
     is_complete: parts.all(part => part.is_complete),
     implied_count,
   }
-}
-
-// Keeps the first of the fits that count as one.
-fn counted_once(take found: List<Fit>, sync: [u8]) -> List<Fit> {
-  claim every fit in old found { is_counted(fit, result, sync) }
-  claim every fit in result { (old found).has(fit) }
-  claim result.first() == (old found).first()
-
-  if sync.is_empty() { return found }
-
-  // Thousands may fit a few samples, so each is only compared with its own family.
-  var kept = List<Fit>(), families = Map<Recipe, List<Fit>>()
-  for at, fit in found {
-    invariant every _, relatives in families {
-      every first in relatives { kept.has(first) }
-    }
-
-    invariant every earlier in found[..at] { is_counted(earlier, kept, sync) }
-
-    if family(fit.recipe, sync) is some(key) {
-      edit relatives = families.get_or_insert(key, [])
-      if relatives.any(first => counts_as(fit, first, sync)) { continue }
-      relatives.push(fit)
-    }
-
-    kept.push(fit)
-  }
-
-  kept
-}
-
-// Whether `first` can stand for a fit that only skips another number of sync bytes.
-pub fn counts_as(fit: Fit, first: Fit, sync: [u8]) -> Bool {
-  claim if result {
-    not sync.is_empty()
-      and max(fit.recipe.layout.head, first.recipe.layout.head) <= sync.size
-      and fit.recipe.layout == Layout { ..first.recipe.layout, head: fit.recipe.layout.head }
-  }
-
-  claim if result and first.alternative is none {
-    agree_after_sync(fit.recipe, first.recipe, sync)
-      and if fit.alternative is some(alternative) {
-        agree_after_sync(alternative, first.recipe, sync)
-      }
-  }
-
-  if sync.is_empty() or not are_related(fit.recipe, first.recipe, sync) { return false }
-
-  // An open start stands for all that fit the samples, and not just the two that are shown. Any
-  // start can be carried forward over sync bytes, and a CRC's can be carried back. One of 0 with an
-  // end-around carry may not be, since that total never returns to 0.
-  can_be_carried =
-    fit.recipe.layout.head < first.recipe.layout.head or fit.recipe.algorithm is :crc(_)
-  if first.alternative is not none and can_be_carried { return true }
-
-  fit.recipes().all(recipe => first.recipes().any(other => agree_after_sync(recipe, other, sync)))
-}
-
-// The fits come most plausible first, so an implied check comes after the one that implies it.
-fn without_implied(found: [Fit]) -> List<Fit> {
-  claim every fit in found { is_kept_or_implied(fit, result) }
-  claim every fit in result { found.has(fit) }
-
-  // Thousands of CRCs fit data that repeats, so each is only tried on its generator's multiples.
-  var kept = List<Fit>(), convincing = Map<Generator?, List<Fit>>()
-  multiples = multiples_of_generators(found)
-  for at, fit in found {
-    invariant every _, wholes in convincing {
-      every whole in wholes { kept.has(whole) }
-    }
-
-    invariant every earlier in found[..at] { is_kept_or_implied(earlier, kept) }
-
-    generator = fit.recipe.generator()
-    is_implied = multiples[generator].any(multiple => {
-      convincing.get(multiple) is some(wholes) and wholes.any(whole => is_implied_check(fit, whole))
-    })
-
-    if is_implied { continue }
-    kept.push(fit)
-    if not fit.could_be_luck() { convincing.get_or_insert(generator, []).push(fit) }
-  }
-
-  kept
-}
-
-// For each fit's generator, returns those of the convincing fits that may imply it.
-fn multiples_of_generators(found: [Fit]) -> Map<Generator?, List<Generator?>> {
-  convincing = generators_of(found.filter(fit => not fit.could_be_luck()))
-  Map.of(generators_of(found), part => (part, convincing.filter(whole => may_imply(whole, part))))
-}
-
-fn generators_of(fits: [Fit]) -> List<Generator?> {
-  Set.of(fits.map(fit => fit.recipe.generator())).keys()
-}
-
-// No sample could ever rule out a shorter check that a longer one implies. So it's set aside once
-// the longer one has convincingly predicted the extra bytes.
-pub fn is_implied_check(part: Fit, whole: Fit) -> Bool {
-  if part.recipe.layout.size >= whole.recipe.layout.size { return false }
-  if whole.spare_bits - part.spare_bits < convincing_bits { return false }
-  if part.alternative is none { return implies(whole.recipe, part.recipe) }
-
-  // An open start can only be set aside with another, which still leaves the doubt in the report.
-  whole.alternative is not none and implies_apart_from_start(whole.recipe, part.recipe)
 }
 
 // Every sample must have room for the layout, with its check after the sync bytes, and at least one

@@ -1,5 +1,7 @@
 import ./cyclic { Crc, Generator, Width }
 import ./devices { capture, drawn_crc, with_sync }
+import ./fit { reproduces_all }
+import ./layout { ByteOrder }
 import ./sums { Adder, Sum }
 
 const byte_sum = Algorithm.sum(Sum { adder: Adder { word: :byte, bits: 8, carry: :dropped } })

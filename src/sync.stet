@@ -1,16 +1,77 @@
-// Decides whether two recipes agree on every frame that begins with the sync bytes. Covering those
-// bytes only changes the state in which the rest is begun, and so does another start.
+// Counts recipes as one if they agree on every frame that begins with the sync bytes. Covering
+// those bytes only changes the state in which the rest is begun, and so does another start.
 //
 // A wrong yes would hide a recipe that some frame could tell apart. A wrong no only lists one more.
 import ./cyclic { Crc, crcs_keep_agreeing }
+import ./fit { Fit }
 import ./layout { Layout }
 import ./recipe { Algorithm, Recipe }
 import ./running { Running, running_sums_keep_agreeing }
 import ./sums { sums_keep_agreeing, xors_keep_agreeing }
 
+// Keeps the first of the fits that count as one.
+pub fn counted_once(take found: List<Fit>, sync: [u8]) -> List<Fit> {
+  claim every fit in old found { is_counted(fit, result, sync) }
+  claim every fit in result { (old found).has(fit) }
+  claim result.first() == (old found).first()
+
+  if sync.is_empty() { return found }
+
+  // Thousands may fit a few samples, so each is only compared with its own family.
+  var kept = List<Fit>(), families = Map<Recipe, List<Fit>>()
+  for at, fit in found {
+    invariant every _, relatives in families {
+      every first in relatives { kept.has(first) }
+    }
+
+    invariant every earlier in found[..at] { is_counted(earlier, kept, sync) }
+
+    if family(fit.recipe, sync) is some(key) {
+      edit relatives = families.get_or_insert(key, [])
+      if relatives.any(first => counts_as(fit, first, sync)) { continue }
+      relatives.push(fit)
+    }
+
+    kept.push(fit)
+  }
+
+  kept
+}
+
+pub spec fn is_counted(fit: Fit, kept: [Fit], sync: [u8]) -> Bool {
+  kept.has(fit) or any first in kept { counts_as(fit, first, sync) }
+}
+
+// Whether `first` can stand for a fit that only skips another number of sync bytes.
+pub fn counts_as(fit: Fit, first: Fit, sync: [u8]) -> Bool {
+  claim if result {
+    not sync.is_empty()
+      and max(fit.recipe.layout.head, first.recipe.layout.head) <= sync.size
+      and fit.recipe.layout == Layout { ..first.recipe.layout, head: fit.recipe.layout.head }
+  }
+
+  claim if result and first.alternative is none {
+    agree_after_sync(fit.recipe, first.recipe, sync)
+      and if fit.alternative is some(alternative) {
+        agree_after_sync(alternative, first.recipe, sync)
+      }
+  }
+
+  if sync.is_empty() or not are_related(fit.recipe, first.recipe, sync) { return false }
+
+  // An open start stands for all that fit the samples, and not just the two that are shown. Any
+  // start can be carried forward over sync bytes, and a CRC's can be carried back. One of 0 with an
+  // end-around carry may not be, since that total never returns to 0.
+  can_be_carried =
+    fit.recipe.layout.head < first.recipe.layout.head or fit.recipe.algorithm is :crc(_)
+  if first.alternative is not none and can_be_carried { return true }
+
+  fit.recipes().all(recipe => first.recipes().any(other => agree_after_sync(recipe, other, sync)))
+}
+
 // Returns what's left of a recipe without its starts, and the whole words of sync bytes that it
 // skips. It's none if the recipe skips more than the sync bytes.
-pub fn family(recipe: Recipe, sync: [u8]) -> Recipe? {
+fn family(recipe: Recipe, sync: [u8]) -> Recipe? {
   if recipe.layout.head > sync.size { return none }
   Recipe {
     layout: Layout { ..recipe.layout, head: recipe.layout.head % word_size(recipe.algorithm) },
@@ -35,7 +96,7 @@ fn without_starts(algorithm: Algorithm) -> Algorithm {
   }
 }
 
-pub fn are_related(a: Recipe, b: Recipe, sync: [u8]) -> Bool {
+fn are_related(a: Recipe, b: Recipe, sync: [u8]) -> Bool {
   family(a, sync) is some(shared) and family(b, sync) == shared
 }
 
