@@ -11,14 +11,17 @@ import ./layout { number_from }
 import ./recipe { Recipe }
 import ./sums { Sum }
 
+// Checks are grouped by this, since it's enough to rule out most pairs.
+type Kind = crc(Generator) | sum_or_xor
+
 // The fits come most plausible first, so an implied check comes after the one that implies it.
 pub fn without_implied(found: [Fit]) -> List<Fit> {
   claim every fit in found { is_kept_or_implied(fit, result) }
   claim every fit in result { found.has(fit) }
 
   // Thousands of CRCs fit data that repeats, so each is only tried on its generator's multiples.
-  var kept = List<Fit>(), convincing = Map<Generator?, List<Fit>>()
-  multiples = multiples_of_generators(found)
+  var kept = List<Fit>(), convincing = Map<Kind, List<Fit>>()
+  suspects = kinds_that_may_imply(found)
   for at, fit in found {
     invariant every _, wholes in convincing {
       every whole in wholes { kept.has(whole) }
@@ -26,14 +29,14 @@ pub fn without_implied(found: [Fit]) -> List<Fit> {
 
     invariant every earlier in found[..at] { is_kept_or_implied(earlier, kept) }
 
-    generator = fit.recipe.generator()
-    is_implied = multiples[generator].any(multiple => {
-      convincing.get(multiple) is some(wholes) and wholes.any(whole => is_implied_check(fit, whole))
+    kind = kind_of(fit.recipe)
+    is_implied = suspects[kind].any(suspect => {
+      convincing.get(suspect) is some(wholes) and wholes.any(whole => is_implied_check(fit, whole))
     })
 
     if is_implied { continue }
     kept.push(fit)
-    if not fit.could_be_luck() { convincing.get_or_insert(generator, []).push(fit) }
+    if not fit.could_be_luck() { convincing.get_or_insert(kind, []).push(fit) }
   }
 
   kept
@@ -54,14 +57,23 @@ pub fn is_implied_check(part: Fit, whole: Fit) -> Bool {
   whole.alternative is not none and implies_apart_from_start(whole.recipe, part.recipe)
 }
 
-// For each fit's generator, returns those of the convincing fits that may imply it.
-fn multiples_of_generators(found: [Fit]) -> Map<Generator?, List<Generator?>> {
-  convincing = generators_of(found.filter(fit => not fit.could_be_luck()))
-  Map.of(generators_of(found), part => (part, convincing.filter(whole => may_imply(whole, part))))
+// For each kind that was found, returns the kinds of the convincing fits that may imply it.
+fn kinds_that_may_imply(found: [Fit]) -> Map<Kind, List<Kind>> {
+  convincing = kinds_of(found.filter(fit => not fit.could_be_luck()))
+  Map.of(kinds_of(found), part => (part, convincing.filter(whole => may_imply(whole, part))))
 }
 
-fn generators_of(fits: [Fit]) -> List<Generator?> {
-  Set.of(fits.map(fit => fit.recipe.generator())).keys()
+fn kinds_of(fits: [Fit]) -> List<Kind> { Set.of(fits.map(fit => kind_of(fit.recipe))).keys() }
+
+fn kind_of(recipe: Recipe) -> Kind {
+  if recipe.algorithm is :crc(crc) { :crc(crc.generator) } else { :sum_or_xor }
+}
+
+// A CRC's register can only be worked out from another's if its generator divides the other's. This
+// rules out most pairs without running either. It says nothing of sums and XORs.
+fn may_imply(whole: Kind, part: Kind) -> Bool {
+  (:crc(long), :crc(short)) = (whole, part) else return true
+  short.divides(long)
 }
 
 // Whether `part` reproduces every message that `whole` signs.
@@ -84,13 +96,6 @@ fn implies_apart_from_start(whole: Recipe, part: Recipe) -> Bool {
   } else {
     is_end_of_total(whole, part)
   }
-}
-
-// A CRC's register can only be worked out from another's if its generator divides the other's. This
-// rules out most pairs without running either. It says nothing of checks that have no generator.
-fn may_imply(whole: Generator?, part: Generator?) -> Bool {
-  (some(long), some(short)) = (whole, part) else return true
-  short.divides(long)
 }
 
 fn is_linear(recipe: Recipe) -> Bool { recipe.algorithm is :xor(_) | :crc(_) }

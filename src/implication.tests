@@ -160,7 +160,7 @@ test "one CRC implies another just if no long message refutes it, and then it ha
       expected = mismatch(whole, part, blank)
       is_implied = messages.all(message => mismatch(whole, part, message) == expected)
       expect implies_apart_from_start(whole, part) == is_implied
-      if is_implied { expect may_imply(whole.generator(), part.generator()) }
+      if is_implied { expect may_imply(kind_of(whole), kind_of(part)) }
       implied_count += Int(is_implied)
     }
   }

@@ -1,5 +1,5 @@
 // A recipe is all that's needed to work out a message's check bytes.
-import ./cyclic { Crc, Generator }
+import ./cyclic { Crc }
 import ./layout { Layout, bytes_of }
 import ./running { Running }
 import ./sums { Sum, xor_check }
@@ -15,10 +15,6 @@ pub fn Algorithm.check(self, covered: [u8]) -> u64 {
     :running(running) => running.check(covered)
     :crc(crc) => crc.check(covered)
   }
-}
-
-pub fn Recipe.generator(self) -> Generator? {
-  if @algorithm is :crc(crc) { crc.generator } else { none }
 }
 
 // Returns the bytes that a message should end in. Those that it does end in are ignored.
