@@ -8,20 +8,20 @@ import ./hint { framing_to_try }
 import ./layout { CheckSize }
 import ./report { hint_text, report }
 import ./samples { Samples, parse_line }
-import ./search { Scope, search }
+import ./search { Scope, default_max_head, default_max_tail, search }
 
 // Works out which checksum a device uses. FILE, or standard input, has one whole message on each
 // line, in hex unless --text is given, with its check at the end.
 data Options {
   file: cli.FileOrDash?,
-  size: CheckSize?,     // the number of check bytes, if it's known
-  sync: HexBytes?,      // the bytes that begin every frame, as in B562
-  end: HexBytes?,       // the bytes that follow every check, as in 0D0A
-  digits: DigitCount?,  // the check is written as N hex digits
-  text: Bool,           // read each line as text, in which \xNN is any byte
-  max_head: Size = 8,   // try skipping up to N bytes at the start
-  max_tail: Size = 2,   // try skipping up to N bytes just before the check
-  top: ListSize = 10,   // list up to N recipes
+  size: CheckSize?,                   // the number of check bytes, if it's known
+  sync: HexBytes?,                    // the bytes that begin every frame, as in B562
+  end: HexBytes?,                     // the bytes that follow every check, as in 0D0A
+  digits: DigitCount?,                // the check is written as N hex digits
+  text: Bool,                         // read each line as text, in which \xNN is any byte
+  max_head: Size = default_max_head,  // try skipping up to N bytes at the start
+  max_tail: Size = default_max_tail,  // try skipping up to N bytes just before the check
+  top: ListSize = 10,                 // list up to N recipes
 }
 
 Options is cli.Cli { file as "FILE", sync as "--sync HEX", end as "--end HEX" }

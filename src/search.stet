@@ -12,10 +12,17 @@ import ./samples { Samples }
 import ./sums
 import ./sync { counted_once, is_counted }
 
+pub const default_max_head = 8
+pub const default_max_tail = 2
+
 const screening_count = 32
 
 // Which layouts to try.
-pub data Scope { size: CheckSize? = none, max_head: Size = 8, max_tail: Size = 2 }
+pub data Scope {
+  size: CheckSize? = none,
+  max_head: Size = default_max_head,
+  max_tail: Size = default_max_tail,
+}
 
 // Whether --size, if it's given, agrees with --digits.
 pub fn Scope.allows(self, framing: Framing) -> Bool {
