@@ -70,6 +70,14 @@ pub fn doubts(samples: Samples, scope: Scope, findings: Findings, top: ListSize)
   found
 }
 
+// Whether the report calls a recipe settled, however many it's asked to list.
+pub fn leaves_no_doubt(samples: Samples, scope: Scope, findings: Findings) -> Bool {
+  claim result == is_settled(samples, scope, findings)
+
+  count = findings.fits.size
+  count == 1 and doubts(samples, scope, findings, top: count).is_empty()
+}
+
 // Whether a CRC's init and xorout would be open without the samples of some one length. They were
 // solved to fit those samples, which are thus no test of them, unless they came out as customary.
 pub fn has_untested_start(samples: Samples, fit: Fit) -> Bool {

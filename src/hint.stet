@@ -1,5 +1,5 @@
 // Looks for the --end and --digits that the samples call for, when neither was given.
-import ./doubts { doubts }
+import ./doubts { leaves_no_doubt }
 import ./evidence { convincing_bits, predicted_bits }
 import ./framing { DigitCount, Framing }
 import ./layout { Observation, max_check_size, number_from }
@@ -27,8 +27,7 @@ pub fn framing_to_try(input: [u8], samples: Samples, scope: Scope, findings: Fin
       and if findings.fits.first() is some(own) { first.spare_bits >= own.spare_bits }
   }
 
-  if not samples.framing.is_bare() { return none }
-  if not findings.fits.is_empty() and doubts(samples, scope, findings, 1).is_empty() { return none }
+  if not samples.framing.is_bare() or leaves_no_doubt(samples, scope, findings) { return none }
 
   var best: Framing? = none, wanted_bits = findings.fits.first()?.spare_bits else 0
   for framing in candidates(samples) {
