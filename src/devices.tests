@@ -24,6 +24,16 @@ pub const crc_16 = Recipe {
   }),
 }
 
+pub const byte_xor = Recipe { layout: Layout { size: 1 }, algorithm: :xor(0) }
+
+pub const internet = Recipe {
+  layout: Layout { size: 2 },
+  algorithm: :sum(Sum {
+    adder: Adder { word: :high_16, bits: 16, carry: :added_back },
+    finish: :inverted,
+  }),
+}
+
 pub fn sum_of(adder: Adder, start: Int = 0) -> Recipe {
   Recipe { layout: Layout { size: adder.bits / 8 }, algorithm: :sum(Sum { adder, start }) }
 }

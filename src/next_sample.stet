@@ -4,11 +4,9 @@ import ./escapes { escaped }
 import ./fit { Fit }
 import ./framing { Framing }
 import ./recipe { Recipe }
+import ./requests/frame_format { FrameFormat, widest_check }
 import ./samples { Samples }
-import ./suggest {
-  Departure, Request, Suggestion, confirming_message, data_alphabet, separating_message, tried,
-  widest_check,
-}
+import ./suggest { Departure, Request, Suggestion, confirming_message, separating_message, tried }
 import ./wording { bytes_text, hex_pairs }
 
 // A listed recipe or its alternative, with the number that the report gives it.
@@ -101,7 +99,12 @@ pub proof fn what_may_do_agrees(
   require recipes.has(picked), not way.frees_constants
   require separating_message(samples, recipes) is some(suggestion)
     and says_may_do(caution(suggestion, recipes), picked)
-  require tried(samples, recipes, way, data_alphabet(samples, recipes)).has(message)
+  require tried(
+    FrameFormat.of(samples, recipes),
+    recipes,
+    way,
+    FrameFormat.of(samples, recipes).alphabet,
+  ).has(message)
   claim picked.check_bytes(message) == recipes[0].check_bytes(message)
 
   suggestion = separating_message(samples, recipes) else return

@@ -1,21 +1,11 @@
 import ./cyclic { Crc, Generator }
-import ./devices { capture, contenders, crc_16, running_sum, sum_of, with_sync }
+import ./devices { byte_xor, capture, contenders, crc_16, internet, running_sum, sum_of, with_sync }
 import ./framing { Framing }
 import ./layout { Layout }
 import ./recipe { Algorithm }
 import ./running { Running }
 import ./search { Scope, search }
 import ./sums { Carry, Finish, Sum, Word }
-
-const internet = Recipe {
-  layout: Layout { size: 2 },
-  algorithm: :sum(Sum {
-    adder: Adder { word: :high_16, bits: 16, carry: :added_back },
-    finish: :inverted,
-  }),
-}
-
-const byte_xor = Recipe { layout: Layout { size: 1 }, algorithm: :xor(0) }
 
 fn suggestion_for(samples: Samples) -> Suggestion {
   separating_message(samples, contenders(samples)) else panic("nothing was suggested")
@@ -40,39 +30,6 @@ test "a check isn't separated from a shorter one that it implies" {
   expect recipes.map(recipe => recipe.layout.size) == [2, 1]
   expect search(samples, Scope {}).implied_count == 1
   expect separating_message(samples, recipes) is none
-}
-
-test "a length field before the data is kept right" {
-  samples = Samples.parse("7e 02 1122 03 00\n7e 03 445566 03 00")
-  expect template(samples, [byte_xor], 2, false).filled([9; 8]) == [0x7e, 4, 9, 9, 9, 9, 3, 0]
-}
-
-test "a length field after the data is kept right, even where a longer check would be" {
-  samples = Samples.parse("7e 1122 02 00\n7e 445566 03 00")
-  expect template(samples, [byte_xor], 2, false).filled([9; 7]) == [0x7e, 9, 9, 9, 9, 4, 0]
-  expect template(samples, [byte_xor, internet], 2, false).filled([9; 7])
-    == [0x7e, 9, 9, 9, 9, 4, 0]
-  expect countable_growth(samples, [byte_xor, internet], 300, :every_byte) == 253
-
-  // The top byte of a sum may well grow with the length.
-  expect countable_growth(samples, [internet, byte_xor], 300, :every_byte) == 300
-}
-
-test "a header isn't taken for a length field after the data" {
-  samples = Samples.parse("01 02 7e 11 00\n01 02 7e 4455 00")
-  expect template(samples, [byte_xor], 2, false).filled([9; 7]) == [1, 2, 0x7e, 9, 9, 9, 0]
-
-  counted = Samples.parse("01 01 7e 11 00\n01 02 7e 4455 00")
-  expect template(counted, [byte_xor], 2, false).filled([9; 7]) == [1, 3, 0x7e, 9, 9, 9, 0]
-
-  // Here the first sync byte and a byte of data happen to differ as the lengths do.
-  synced = Samples.parse("01 7e 11 00\n01 7e 440455 66 00", Framing { sync: [1, 0x7e] })
-  expect template(synced, [byte_xor], 1, false).filled([9; 5]) == [1, 0x7e, 9, 9, 0]
-}
-
-test "a length field that only looks like part of the header in one sample is kept right" {
-  samples = Samples.parse("7e 00 00 11\n7e 0000 02 00 22")
-  expect template(samples, [byte_xor], 1, false).bytes.last_items(3) == [1, 0, 0x11]
 }
 
 test "Adler's modulus takes a long message to show" {
@@ -230,10 +187,12 @@ test "as text, a message is made long enough to overflow a sum" {
 
   // This first byte counts the length, and can't go past ~.
   counted = text_capture(long, ["2on", "3off"])
-  expect tried(counted, recipes, :longer, :printable).all(message => message[0] <= '~')
+  expect tried(FrameFormat.of(counted, recipes), recipes, :longer, :printable)
+    .all(message => message[0] <= '~')
 
   // Nor can one that follows the data.
-  trailing = tried(text_capture(long, ["on2", "off3"]), recipes, :longer, :printable)
+  format = FrameFormat.of(text_capture(long, ["on2", "off3"]), recipes)
+  trailing = tried(format, recipes, :longer, :printable)
   expect trailing.all(message => message[message.size - 4] == '0' + message.size - 4 <= '~')
 }
 
@@ -270,11 +229,15 @@ test "a message with no covered bytes is only asked for if it has all the sync b
   expect separating_message(with_sync(samples, [0xaa, 0x55]), recipes) is none
 }
 
+fn emptied_messages(samples: Samples, recipes: [Recipe]) -> List<List<u8>> {
+  tried(FrameFormat.of(samples, recipes), recipes, :emptied, :every_byte)
+}
+
 test "no message is tried in which a longer check would replace a sync byte" {
   short = Recipe { layout: Layout { size: 1, head: 1 }, algorithm: :xor(0) }
   samples = with_sync(capture(short, [4, 5, 6], header: [0xaa]), [0xaa])
-  expect tried(samples, [short], :emptied, :every_byte).size == 1
-  expect tried(samples, [short, internet], :emptied, :every_byte).is_empty()
+  expect emptied_messages(samples, [short]).size == 1
+  expect emptied_messages(samples, [short, internet]).is_empty()
 }
 
 // The checks of frames with two bytes of data, whose last word takes every value.
