@@ -5,8 +5,9 @@ import ./fit { Fit }
 import ./framing { Framing }
 import ./recipe { Recipe }
 import ./requests/frame_format { FrameFormat, widest_check }
+import ./requests/trials { Departure, tried }
 import ./samples { Samples }
-import ./suggest { Departure, Request, Suggestion, confirming_message, separating_message, tried }
+import ./suggest { Request, Suggestion, confirming_message, separating_message }
 import ./wording { bytes_text, hex_pairs }
 
 // A listed recipe or its alternative, with the number that the report gives it.

@@ -1,28 +1,12 @@
 // Looks for a further message on which the recipes that fit would disagree. It tries messages like
 // the samples first, since a device can't be made to send just anything.
 import random
-import ./layout { CheckSize, bytes_of }
+import ./layout { CheckSize }
 import ./recipe { Recipe }
 import ./requests/frame_format { FrameFormat }
-import ./requests/template { Alphabet, Template }
+import ./requests/template { Alphabet }
+import ./requests/trials { Departure, tried }
 import ./samples { Samples }
-import ./sums { Adder, Carry }
-
-const random_tries = 24
-
-// A 32-bit word that's solved for comes out printable about once in 50 tries.
-const printable_word_tries = 1000
-
-// The ways to depart from the samples, gentlest first. The first three keep to their form, and only
-// differ in how the data is chosen. Some sums only overflow in a long message.
-pub table Departure | growths: List<Size> | frees_constants: Bool {
-  similar           | [0, 1]              | false
-  swept             | [0]                 | false
-  carried           | [0, 1]              | false
-  longer            | [32, 300]           | false
-  constants_changed | [0, 1]              | true
-  emptied           | [0]                 | true
-}
 
 // What to capture: a message that starts with the given bytes, and has `open_size` more. Those are
 // left to the device. The predictions take any of them that are data from `message`.
@@ -120,40 +104,6 @@ spec fn agree_with_first(messages: [List<u8>], recipes: [Recipe]) -> Bool {
   }
 }
 
-// The messages that are tried for one way of departing from the samples.
-pub fn tried(
-  format: FrameFormat,
-  recipes: [Recipe],
-  departure: Departure,
-  alphabet: Alphabet,
-) -> List<List<u8>> {
-  claim every message in result { format.framing.has_sync_before(message, format.check_size) }
-
-  stretches: List<Size> = if departure is :longer { alphabet.stretches } else { [1] }
-  growths = departure.growths.flat_map(growth => stretches.map(stretch => growth * stretch))
-  messages = growths.flat_map(wanted => {
-    growth = format.countable_growth(wanted, alphabet)
-    template = if departure.frees_constants {
-      format.loose_template(growth)
-    } else {
-      format.template(growth)
-    }
-
-    base = template.within(alphabet)
-    match departure {
-      :similar => trials(base, recipes, alphabet)
-      :swept => sweeps(base, recipes, alphabet)
-      :carried => totals_of_zero(base, recipes, :added_back, alphabet)
-      :longer | :constants_changed =>
-        trials(base, recipes, alphabet) + totals_of_zero(base, recipes, :added_back, alphabet)
-      :emptied => without_covered_bytes(format, recipes)
-    }
-  })
-
-  // Leaving out the covered bytes may leave out sync bytes, or put a longer check over them.
-  messages.filter(message => format.framing.has_sync_before(message, format.check_size))
-}
-
 // Asks for the message that separates the first recipe from the most others.
 fn best_request(messages: [List<u8>], recipes: [Recipe]) -> Request? {
   claim if result is some(request) {
@@ -220,97 +170,4 @@ pub fn confirming_message(samples: Samples, recipes: [Recipe], length: Size? = n
 
 fn ending_count(recipes: [Recipe], message: [u8]) -> Size {
   Set.of(recipes.map(recipe => recipe.signed(message))).size
-}
-
-fn trials(template: Template, recipes: [Recipe], alphabet: Alphabet) -> List<List<u8>> {
-  size = template.bytes.size
-  var rng = random.new(1), messages: List<List<u8>> = [template.bytes]
-  for _ in 0..random_tries {
-    messages.push(template.filled(alphabet.random_bytes(edit rng, size)))
-  }
-
-  for byte in [alphabet.highest, alphabet.lowest] {
-    messages.push(template.filled(List.filled(size, byte)))
-  }
-
-  messages + totals_of_zero(template, recipes, :remainder, alphabet)
-}
-
-// A longer check may imply an 8-bit sum with a carry for all but one value of its own last byte.
-// This tries every value of each of the last two bytes that are free, to reach that one.
-fn sweeps(template: Template, recipes: [Recipe], alphabet: Alphabet) -> List<List<u8>> {
-  var messages = List<List<u8>>(), free = List<Size>()
-  if not recipes.any(recipe => is_byte_sum_with_carry(recipe)) { return messages }
-  for at, is_free in template.is_free {
-    if is_free { free.push(at) }
-  }
-
-  for at in free.last_items(2) {
-    var message = copy template.bytes
-    for byte in alphabet.lowest..=alphabet.highest {
-      message[at] = byte
-      messages.push(message)
-    }
-  }
-
-  messages
-}
-
-fn is_byte_sum_with_carry(recipe: Recipe) -> Bool {
-  recipe.algorithm is :sum(sum) and sum.adder.bits == 8 and sum.adder.carry is not :dropped
-}
-
-// Some starts of a running sum only show when nothing is added to them. Every recipe needs room to
-// make a prediction, so there may be no such message.
-fn without_covered_bytes(format: FrameFormat, recipes: [Recipe]) -> List<List<u8>> {
-  layout = recipes[0].layout
-  if recipes.any(recipe => recipe.layout.overhead() > layout.overhead()) { return [] }
-
-  message = format.emptied(layout) else return []
-  [message]
-}
-
-// Two sums modulo 255 or 65535 may differ only where the total of one is a multiple of that, which
-// a random message would seldom hit. This returns such a message for each recipe with this carry.
-fn totals_of_zero(
-  template: Template,
-  recipes: [Recipe],
-  carry: Carry,
-  alphabet: Alphabet,
-) -> List<List<u8>> {
-  recipes.filter_map(recipe => with_total_of_zero(template, recipe, carry, alphabet))
-}
-
-// Sets one word to make up the total, and changes the other bytes until it's within the alphabet.
-fn with_total_of_zero(
-  template: Template,
-  recipe: Recipe,
-  carry: Carry,
-  alphabet: Alphabet,
-) -> List<u8>? {
-  (adder, start) = match recipe.algorithm {
-    :sum(sum) => (sum.adder, sum.start)
-    :running(running) => (running.adder, running.first_start)
-    :xor(_) | :crc(_) => return none
-  }
-
-  if adder.carry != carry { return none }
-
-  (layout, size) = (recipe.layout, adder.word.size)
-  word_count = layout.covered(template.bytes).size / size
-  at = try List
-    .filled_by(word_count, index => layout.head + index * size)
-    .last_where(at => template.is_free[at..at + size].all(is_free => is_free))
-
-  var rng = random.new(1), message = copy template.bytes
-  for _ in 0..printable_word_tries {
-    message[at..at + size].fill(0)
-    missing = adder.modulus() - adder.total(start, layout.covered(message)) % adder.modulus()
-    word = bytes_of(u64(missing), size, adder.word.order)
-    message[at..at + size].copy_from(word)
-    if word.all(byte => alphabet.has(byte)) { return message }
-    message = template.filled(alphabet.random_bytes(edit rng, message.size))
-  }
-
-  none
 }

@@ -5,7 +5,7 @@ import ./layout { Layout }
 import ./recipe { Algorithm }
 import ./running { Running }
 import ./search { Scope, search }
-import ./sums { Carry, Finish, Sum, Word }
+import ./sums { Adder, Carry, Finish, Sum, Word }
 
 fn suggestion_for(samples: Samples) -> Suggestion {
   separating_message(samples, contenders(samples)) else panic("nothing was suggested")
@@ -227,17 +227,6 @@ test "a message with no covered bytes is only asked for if it has all the sync b
   samples = capture(recipes[0], [4, 5, 6], header: [0xaa, 0x55])
   expect separating_message(with_sync(samples, [0xaa]), recipes)?.request.given() == [0xaa]
   expect separating_message(with_sync(samples, [0xaa, 0x55]), recipes) is none
-}
-
-fn emptied_messages(samples: Samples, recipes: [Recipe]) -> List<List<u8>> {
-  tried(FrameFormat.of(samples, recipes), recipes, :emptied, :every_byte)
-}
-
-test "no message is tried in which a longer check would replace a sync byte" {
-  short = Recipe { layout: Layout { size: 1, head: 1 }, algorithm: :xor(0) }
-  samples = with_sync(capture(short, [4, 5, 6], header: [0xaa]), [0xaa])
-  expect emptied_messages(samples, [short]).size == 1
-  expect emptied_messages(samples, [short, internet]).is_empty()
 }
 
 // The checks of frames with two bytes of data, whose last word takes every value.
