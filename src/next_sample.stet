@@ -1,19 +1,20 @@
 // The end of a report that isn't settled: what to capture next, and what each recipe predicts.
-import ./doubts { has_untested_start }
 import ./escapes { escaped }
 import ./fit { Fit }
 import ./framing { Framing }
 import ./recipe { Recipe }
+import ./requests/confirming { confirming_request }
 import ./requests/frame_format { FrameFormat, widest_check }
+import ./requests/request { Request }
 import ./requests/trials { Departure, tried }
 import ./samples { Samples }
-import ./suggest { Request, Suggestion, confirming_message, separating_message }
+import ./suggest { Suggestion, separating_message }
 import ./wording { bytes_text, hex_pairs }
 
 // A listed recipe or its alternative, with the number that the report gives it.
 data Contender { label: Text, recipe: Recipe }
 
-fn contenders(listed: [Fit]) -> List<Contender> {
+fn contenders_of(listed: [Fit]) -> List<Contender> {
   var found = List<Contender>()
   for index, fit in listed {
     found.push(Contender { label: "{index + 1}", recipe: fit.recipe })
@@ -24,11 +25,10 @@ fn contenders(listed: [Fit]) -> List<Contender> {
 }
 
 pub fn next_sample_text(samples: Samples, listed: [Fit]) -> Text {
-  field = contenders(listed)
-  recipes = field.map(contender => contender.recipe)
+  contenders = contenders_of(listed)
+  recipes = contenders.map(contender => contender.recipe)
   suggestion = separating_message(samples, recipes) else {
-    length = if has_untested_start(samples, listed[0]) { unseen_length(samples) } else { none }
-    request = confirming_message(samples, recipes, length)
+    request = confirming_request(samples, listed[0], recipes)
     var lead = ""
     if recipes.size > 1 {
       lead.add("No message that was tried separates the first recipe from the others.\n")
@@ -38,19 +38,11 @@ pub fn next_sample_text(samples: Samples, listed: [Fit]) -> Text {
       lead.add("Their checks differ in length. If more samples don't settle it, give --size.\n")
     }
 
-    return "{lead}For more evidence, {request_text(request, field, samples.framing)}"
+    return "{lead}For more evidence, {request_text(request, contenders, samples.framing)}"
   }
 
-  asked = request_text(suggestion.request, field, samples.framing)
+  asked = request_text(suggestion.request, contenders, samples.framing)
   "To separate them, {asked}{caution(suggestion, recipes)}"
-}
-
-// Returns the first length above the shortest sample's that no sample has.
-fn unseen_length(samples: Samples) -> Size {
-  seen = samples.lengths()
-  var length = samples.shortest().size
-  while seen.has(length) { length += 1 }
-  length
 }
 
 // Says how a request is unlike the samples, and what's left if the device can't send it.
@@ -122,17 +114,19 @@ proof fn promise_is_spelled(text: Str, recipe: Recipe) {
     or text[text.size - 13 - min(recipe.layout.size, 2)] == '0' + recipe.layout.size
 }
 
-fn request_text(request: Request, field: [Contender], framing: Framing) -> Text {
+fn request_text(request: Request, contenders: [Contender], framing: Framing) -> Text {
   size = request.message.size + framing.added_size()
   var text = "capture a message of {bytes_text(size)}, such as:\n"
-  text.add("  {pattern_text(request, framing)}\n{predictions(request.message, field, framing)}")
-  if field.any(contender => contender.recipe.layout.size < request.open_size) {
+  text.add(
+    "  {pattern_text(request, framing)}\n{predictions(request.message, contenders, framing)}"
+  )
+  if contenders.any(contender => contender.recipe.layout.size < request.open_size) {
     text.add(
       "\nBytes before the brackets are data, and a prediction only holds if they're as shown."
     )
   }
 
-  if field.any(contender => contender.recipe.layout.size > request.open_size) {
+  if contenders.any(contender => contender.recipe.layout.size > request.open_size) {
     text.add("\nA check that's longer than the ?? would replace the bytes before them too.")
   }
 
@@ -158,10 +152,10 @@ fn pattern_text(request: Request, framing: Framing) -> Text {
   in_frame(request.given(), open, framing)
 }
 
-fn predictions(message: [u8], field: [Contender], framing: Framing) -> Text {
-  ending_size = widest_check(field.map(contender => contender.recipe))
+fn predictions(message: [u8], contenders: [Contender], framing: Framing) -> Text {
+  ending_size = widest_check(contenders.map(contender => contender.recipe))
   var labels_by_ending = Map<Text, List<Text>>()
-  for contender in field {
+  for contender in contenders {
     sent = contender.recipe.signed(message)
     ending = ending_text(sent.last_items(ending_size), contender.recipe.layout.size, framing)
     labels_by_ending.get_or_insert(ending, []).push(contender.label)

@@ -1,33 +1,17 @@
 // Looks for a further message on which the recipes that fit would disagree. It tries messages like
 // the samples first, since a device can't be made to send just anything.
-import random
-import ./layout { CheckSize }
 import ./recipe { Recipe }
 import ./requests/frame_format { FrameFormat }
+import ./requests/request { Request }
 import ./requests/template { Alphabet }
 import ./requests/trials { Departure, tried }
 import ./samples { Samples }
-
-// What to capture: a message that starts with the given bytes, and has `open_size` more. Those are
-// left to the device. The predictions take any of them that are data from `message`.
-pub data Request { message: List<u8>, open_size: CheckSize } where open_size <= message.size
 
 pub data Suggestion {
   request: Request,
   departure: Departure,
   // If it isn't, a gentler message was passed over for not being printable.
   is_gentlest: Bool = true,
-}
-
-pub fn Request.given(self) -> [u8] { @message[..@message.size - @open_size] }
-
-// Either device can send what's asked for, and nothing that's asked for fits both.
-spec fn Request.decides_between(self, a: Recipe, b: Recipe) -> Bool {
-  max(a.layout.size, b.layout.size) <= @open_size and every capture: List<u8> {
-    if capture.size == @message.size and capture.starts_with(@given()) {
-      not (a.reproduces(capture) and b.reproduces(capture))
-    }
-  }
 }
 
 // Whichever of the two the device follows, what it sends doesn't fit the other. Different endings
@@ -142,29 +126,6 @@ proof fn separation_decides(request: Request, a: Recipe, b: Recipe) {
         and longer.reproduces(capture) {
       capture == longer.signed(request.message)
     }
-  }
-}
-
-// Returns a message that's no sample's, if its length field has room for one. Unless a length is
-// wanted and can be counted, it's as long as the shortest, or longer if they all have one length.
-pub fn confirming_message(samples: Samples, recipes: [Recipe], length: Size? = none) -> Request {
-  format = FrameFormat.of(samples, recipes)
-  var rng = random.new(u64(samples.messages.size)), growth = Int(samples.have_one_length())
-  alphabet = if samples.framing.is_text { Alphabet.printable } else { Alphabet.every_byte }
-  if length is some(wanted) {
-    extra = wanted - samples.shortest().size
-    if format.countable_growth(extra, alphabet) == extra { growth = extra }
-  }
-
-  loop {
-    message = format.template(growth)
-      .filled(alphabet.random_bytes(edit rng, samples.shortest().size + growth))
-    is_longest = format.countable_growth(growth + 1, alphabet) == growth
-    if is_longest or not samples.messages.has(recipes[0].signed(message)) {
-      return Request { message, open_size: format.check_size }
-    }
-
-    growth += 1
   }
 }
 

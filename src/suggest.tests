@@ -1,8 +1,10 @@
+import random
 import ./cyclic { Crc, Generator }
 import ./devices { byte_xor, capture, contenders, crc_16, internet, running_sum, sum_of, with_sync }
 import ./framing { Framing }
-import ./layout { Layout }
+import ./layout { CheckSize, Layout }
 import ./recipe { Algorithm }
+import ./requests/confirming { confirming_at_longest, confirming_for }
 import ./running { Running }
 import ./search { Scope, search }
 import ./sums { Adder, Carry, Finish, Sum, Word }
@@ -35,12 +37,6 @@ test "a check isn't separated from a shorter one that it implies" {
 test "Adler's modulus takes a long message to show" {
   adler = running_sum(Adder { word: :byte, bits: 16, carry: :adler })
   expect suggestion_for(capture(adler, [4, 4, 5, 6, 6, 9])).departure == :longer
-}
-
-test "one recipe has nothing to be separated from, but can be confirmed" {
-  samples = capture(crc_16, [6, 6, 6])
-  expect separating_message(samples, [crc_16]) is none
-  expect confirming_message(samples, [crc_16]).message.size == 11
 }
 
 test "following the suggestions leads to the device's own recipe" {
@@ -136,8 +132,8 @@ test "a request keeps to the device's frame format" (
     }
 
     samples = Samples.of(messages)
-    expect format.allows(confirming_message(samples, [device]), size)
-    expect format.allows(confirming_message(samples, [device], samples.longest().size), size)
+    expect format.allows(confirming_for(samples, device), size)
+    expect format.allows(confirming_at_longest(samples, device), size)
 
     suggestion = separating_message(samples, [device, Recipe { layout, algorithm: other }]) else {
       // A length field may leave too little room.
@@ -159,7 +155,7 @@ fn is_printable(bytes: [u8]) -> Bool { bytes.all(byte => byte is ' '..='~') }
 test "as text, a request keeps a fixed control byte, and invents only printable ones" {
   samples =
     text_capture(crc_16, ["\u{2}A\u{1}on", "\u{2}Aoff", "\u{2}Aset", "\u{2}Aget", "\u{2}A123"])
-  for request in [suggestion_for(samples).request, confirming_message(samples, [crc_16])] {
+  for request in [suggestion_for(samples).request, confirming_for(samples, crc_16)] {
     expect request.given().starts_with("\u{2}A") and is_printable(request.given()[1..])
   }
 }
