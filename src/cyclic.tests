@@ -1,6 +1,6 @@
 import crc
-import ./poly { Poly }
 import ./devices { drawn_generator }
+import ./poly { Poly }
 
 fn remainder(poly: Poly, generator: Generator) -> u64 {
   poly.modulo(Poly.power(generator.width).plus(Poly.of(generator.poly))).low_terms()

@@ -6,9 +6,9 @@ import ./recipe { Recipe }
 import ./requests/confirming { confirming_request }
 import ./requests/frame_format { FrameFormat, widest_check }
 import ./requests/request { Request }
+import ./requests/separating { Suggestion, separating_message }
 import ./requests/trials { Departure, tried }
 import ./samples { Samples }
-import ./suggest { Suggestion, separating_message }
 import ./wording { bytes_text, hex_pairs }
 
 // A listed recipe or its alternative, with the number that the report gives it.

@@ -1,13 +1,13 @@
 // Tries every kind of sum that README.md promises. The kinds are written out from its words, and
 // their checks are worked out in plain arithmetic, so that neither comes from the solvers.
 import random
+import ./devices { contenders }
 import ./fit { Fit }
 import ./layout { ByteOrder }
 import ./recipe { Recipe }
+import ./requests/separating { separating_message }
 import ./samples { Samples }
 import ./search { Scope, search }
-import ./suggest { separating_message }
-import ./devices { contenders }
 
 type Reduction = modulo(Int) | end_around(bits: Int)
 type Ending = plain | negated | inverted | running(second_start: Int)

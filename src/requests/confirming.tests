@@ -1,5 +1,5 @@
 import ../devices { capture, crc_16, xmodem }
-import ../suggest { separating_message }
+import ./separating { separating_message }
 
 pub fn confirming_for(samples: Samples, device: Recipe) -> Request {
   confirming_request(samples, Fit { recipe: device, alternative: none, spare_bits: 16 }, [device])

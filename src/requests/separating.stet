@@ -1,11 +1,11 @@
-// Looks for a further message on which the recipes that fit would disagree. It tries messages like
-// the samples first, since a device can't be made to send just anything.
-import ./recipe { Recipe }
-import ./requests/frame_format { FrameFormat }
-import ./requests/request { Request }
-import ./requests/template { Alphabet }
-import ./requests/trials { Departure, tried }
-import ./samples { Samples }
+// Picks the request "to separate them": a message on which the recipes that fit would disagree. It
+// tries messages like the samples first, since a device can't be made to send just anything.
+import ../recipe { Recipe }
+import ../samples { Samples }
+import ./frame_format { FrameFormat }
+import ./request { Request }
+import ./template { Alphabet }
+import ./trials { Departure, tried }
 
 pub data Suggestion {
   request: Request,

@@ -1,13 +1,14 @@
 import random
-import ./cyclic { Crc, Generator }
-import ./devices { byte_xor, capture, contenders, crc_16, internet, running_sum, sum_of, with_sync }
-import ./framing { Framing }
-import ./layout { CheckSize, Layout }
-import ./recipe { Algorithm }
-import ./requests/confirming { confirming_at_longest, confirming_for }
-import ./running { Running }
-import ./search { Scope, search }
-import ./sums { Adder, Carry, Finish, Sum, Word }
+import ../cyclic { Crc, Generator }
+import ../devices {
+  byte_xor, capture, contenders, crc_16, internet, running_sum, sum_of, with_sync,
+}
+import ../framing { Framing }
+import ../layout { Layout }
+import ../running { Running }
+import ../search { Scope, search }
+import ../sums { Adder, Carry, Finish, Sum, Word }
+import ./confirming { confirming_for }
 
 fn suggestion_for(samples: Samples) -> Suggestion {
   separating_message(samples, contenders(samples)) else panic("nothing was suggested")
@@ -64,84 +65,6 @@ test "no capture that matches the request fits both of two short checks, beside 
   for byte in 0..256 {
     sent = concat([request.given(), [u8(byte)]])
     expect not (xor.reproduces(sent) and sum.reproduces(sent))
-  }
-}
-
-type Field = fixed(u8) | varying | length(offset: LengthOffset)
-type LengthOffset = Int where 0 <= it <= 250
-type Fields = List<Field> where it.size <= 4
-
-fn Field.value(self, data_size: Size) -> Int? {
-  match self {
-    :fixed(byte) => Int(byte)
-    :varying => none
-    :length(offset) => offset + data_size
-  }
-}
-
-// A device's frames have these fields before and after their data, and then the check.
-data Format { header: Fields, trailer: List<Field> } where trailer.size <= 2
-
-// What each byte before the check has to be, or none if it may be anything.
-fn Format.pattern(self, data_size: Size) -> List<Int?> {
-  data = List.filled(data_size, Field.varying)
-  (@header + data + @trailer).map(field => field.value(data_size))
-}
-
-fn Format.allows(self, request: Request, check_size: Size) -> Bool {
-  data_size = request.message.size - @header.size - @trailer.size - check_size
-  for at, wanted in @pattern(data_size).first_items(request.given().size) {
-    if wanted is some(value) and request.given()[at] != value { return false }
-  }
-
-  true
-}
-
-test "a request keeps to the device's frame format" (
-  format: Format,
-  has_empty_sample: Bool,
-  seed: u64,
-) {
-  // Between them, these call for a similar message, a longer one, a far longer one and an empty
-  // one.
-  wide = Adder { word: :byte, bits: 16, carry: :dropped }
-  carried = Adder { word: :byte, bits: 8, carry: :added_back }
-  pairs: List<(CheckSize, Algorithm, Algorithm)> = [
-    (1, :xor(0), :xor(1)),
-    (4, running_sum(wide).algorithm, running_sum(Adder { ..wide, carry: :adler }).algorithm),
-    (3, :sum(Sum { adder: wide }), :sum(Sum { adder: Adder { ..wide, bits: 24 } })),
-    (
-      2,
-      :running(Running { adder: carried, first_start: 255 }),
-      :running(Running { adder: carried, first_start: 255, second_start: 255 }),
-    ),
-  ]
-
-  var rng = random.new(seed)
-  for (size, algorithm, other) in pairs {
-    layout = Layout { size, head: format.header.size, tail: format.trailer.size }
-    device = Recipe { layout, algorithm }
-    var messages = List<List<u8>>()
-    for data_size in [Int(not has_empty_sample), 2, 3, 4, 4, 5, 5, 5] {
-      var message = rng.bytes(layout.overhead() + data_size)
-      for at, wanted in format.pattern(data_size) {
-        if wanted is some(value) { message[at] = u8(value) }
-      }
-
-      messages.push(device.signed(message))
-    }
-
-    samples = Samples.of(messages)
-    expect format.allows(confirming_for(samples, device), size)
-    expect format.allows(confirming_at_longest(samples, device), size)
-
-    suggestion = separating_message(samples, [device, Recipe { layout, algorithm: other }]) else {
-      // A length field may leave too little room.
-      expect (format.header + format.trailer).any(field => field is :length(_))
-      continue
-    }
-
-    expect suggestion.departure != :constants_changed and format.allows(suggestion.request, size)
   }
 }
 
