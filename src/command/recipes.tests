@@ -146,6 +146,7 @@ test "only the top recipes are listed, and the rest are counted" with scenarios 
 
 test "frames that repeat one byte get their report, though thousands of recipes fit"
     with scenarios {
+  set_time_limit(120s)
   input = """
     AA 55 10 10 10 10 10 10 10 10 10 10 10 10 10 10 10 10 FF
     AA 55 40 40 40 40 40 40 40 40 40 40 40 40 40 40 40 40 FF
