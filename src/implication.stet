@@ -2,8 +2,8 @@
 // messages always fit them. The last byte of a 16-bit sum is an 8-bit sum, and a CRC implies one
 // for each factor of its generator.
 //
-// A wrong yes would hide a recipe that some sample could rule out, so nothing here is judged on
-// random messages: two sums may differ on just one in 65,535. A wrong no only lists one more.
+// Setting one aside wrongly would hide a recipe that some sample could rule out, so nothing here is
+// judged on random messages: two sums may differ on just one in 65,535. Missing one only lists it.
 import ./cyclic { Generator }
 import ./evidence { convincing_bits }
 import ./fit { Fit }

@@ -1,7 +1,7 @@
 // Counts recipes as one if they agree on every frame that begins with the sync bytes. Covering
 // those bytes only changes the state in which the rest is begun, and so does another start.
 //
-// A wrong yes would hide a recipe that some frame could tell apart. A wrong no only lists one more.
+// A wrong match would hide a recipe that some frame could tell apart. A missed one only lists it.
 import ./cyclic { Crc, crcs_keep_agreeing }
 import ./fit { Fit }
 import ./layout { Layout }

@@ -57,16 +57,15 @@ pub fn tried(
 
 fn templates(format: FrameFormat, departure: Departure, alphabet: Alphabet) -> List<Template> {
   stretches: List<Size> = if departure is :longer { alphabet.stretches } else { [1] }
-  departure.growths
-    .flat_map(
-      growth => stretches.map(stretch => format.countable_growth(growth * stretch, alphabet))
-    )
-    .map(growth => if departure.frees_constants {
-      format.loose_template(growth)
+  growths = departure.growths.flat_map(growth => stretches.map(stretch => growth * stretch))
+  growths.map(wanted => {
+    growth = format.countable_growth(wanted, alphabet)
+    if departure.frees_constants {
+      format.loose_template(growth).within(alphabet)
     } else {
-      format.template(growth)
-    })
-    .map(template => template.within(alphabet))
+      format.template(growth).within(alphabet)
+    }
+  })
 }
 
 // The template as it is, with random bytes, and with the highest and the lowest.
