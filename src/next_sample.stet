@@ -6,7 +6,7 @@ import ./recipe { Recipe }
 import ./requests/confirming { confirming_request }
 import ./requests/frame_format { FrameFormat, widest_check }
 import ./requests/request { Request }
-import ./requests/separating { Suggestion, separating_message }
+import ./requests/separating { Suggestion, agree_with_first, separating_message }
 import ./requests/trials { Departure, tried }
 import ./samples { Samples }
 import ./wording { bytes_text, hex_pairs }
@@ -85,6 +85,7 @@ spec fn says_may_do(text: Str, recipe: Recipe) -> Bool {
 pub proof fn what_may_do_agrees(
   samples: Samples,
   recipes: [Recipe],
+  format: FrameFormat,
   picked: Recipe,
   way: Departure,
   message: List<u8>,
@@ -92,12 +93,8 @@ pub proof fn what_may_do_agrees(
   require recipes.has(picked), not way.frees_constants
   require separating_message(samples, recipes) is some(suggestion)
     and says_may_do(caution(suggestion, recipes), picked)
-  require tried(
-    FrameFormat.of(samples, recipes),
-    recipes,
-    way,
-    FrameFormat.of(samples, recipes).alphabet,
-  ).has(message)
+  require format == FrameFormat.of(samples, recipes)
+  require tried(format, recipes, way, format.alphabet).has(message)
   claim picked.check_bytes(message) == recipes[0].check_bytes(message)
 
   suggestion = separating_message(samples, recipes) else return
@@ -105,6 +102,9 @@ pub proof fn what_may_do_agrees(
   prove suggestion.is_gentlest
   prove suggestion.departure.frees_constants and picked.layout.size == recipes[0].layout.size
   prove Departure.all[..Int(suggestion.departure)].has(way)
+
+  // This step only makes the proof quicker.
+  prove agree_with_first(tried(format, recipes, way, format.alphabet), recipes)
 }
 
 // One letter is enough to tell which promise a text ends in: the t of "these", or the digit.

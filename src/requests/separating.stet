@@ -82,7 +82,7 @@ spec fn agree_if_one_size(message: [u8], a: Recipe, b: Recipe) -> Bool {
     and if a.layout.size == b.layout.size { a.check_bytes(message) == b.check_bytes(message) }
 }
 
-spec fn agree_with_first(messages: [List<u8>], recipes: [Recipe]) -> Bool {
+pub spec fn agree_with_first(messages: [List<u8>], recipes: [Recipe]) -> Bool {
   every message in messages {
     every other in recipes { agree_if_one_size(message, recipes[0], other) }
   }
