@@ -8,7 +8,8 @@ import collections
 import random
 import re
 
-from printed_recipes import random_device, read_recipe, run_on
+from printed_recipes import random_device, read_recipe
+from support.program import hex_lines, run_on
 
 PRINTABLE = bytes(range(0x20, 0x7F))
 tally = collections.Counter()
@@ -112,7 +113,7 @@ def check_report(wire, messages):
     assert report.splitlines()[0].endswith(f" of {span} bytes.")
 
     size_option = ["--size", str(wire.size)] if wire.letters else []
-    bare = run_on("\n".join(message.hex() for message in messages), *size_option).stdout
+    bare = run_on(hex_lines(messages), *size_option).stdout
     is_open = bool(wire.letters) and all(m[-wire.size :].hex().isdigit() for m in messages)
     assert listing(report) == listing(bare)
     assert ("No check has a letter" in report) == is_open

@@ -1,9 +1,15 @@
 #!/usr/bin/env python3
 """Runs the built program on many samples, on long ones, and on the costliest to factor."""
-import os
 import random
-import subprocess
 import zlib
+
+from support.program import hex_lines, report_on, run_on
+
+
+def with_crcs(bodies):
+    """Each gets a CRC-32 that skips its first byte."""
+    return hex_lines(body + zlib.crc32(body[1:]).to_bytes(4, "little") for body in bodies)
+
 
 rng = random.Random(1)
 for sizes, verdict in [
@@ -12,29 +18,23 @@ for sizes, verdict in [
     ([500, 500], "Not settled"),
 ]:
     bodies = [rng.randbytes(size) for size in sizes]
-    text = "\n".join((body + zlib.crc32(body[1:]).to_bytes(4, "little")).hex() for body in bodies)
-    report = subprocess.run(
-        [os.environ["PROGRAM"]], input=text, capture_output=True, text=True, check=True, timeout=120
-    ).stdout
+    report = report_on(with_crcs(bodies), timeout=120)
     assert f"\n{verdict}: " in report, report
     assert "1. skips the first byte: init=0xFFFFFFFF xorout=0xFFFFFFFF (CRC-32/ISO-HDLC)" in report, report
 
 # As they come off the wire, many samples get the options to try, and a recipe with those.
-bodies = [rng.randbytes(rng.randrange(8, 32)).hex().encode() for _ in range(100_000)]
-text = b"\n".join(b"\\x02%s%08x\\x03" % (body, zlib.crc32(body)) for body in bodies)
+bodies = [rng.randbytes(rng.randrange(8, 32)).hex() for _ in range(100_000)]
+text = "\n".join(f"\\x02{body}{zlib.crc32(body.encode()):08x}\\x03" for body in bodies)
 for options, code, expected in [
-    ([], 1, b"\n\nTry --end 03 --digits 8: a recipe fits that way.\n"),
-    (["--end", "03", "--digits", "8"], 0, b"8 lower-case hex digits, high byte first, and then 03.\n"),
+    ([], 1, "\n\nTry --end 03 --digits 8: a recipe fits that way.\n"),
+    (["--end", "03", "--digits", "8"], 0, "8 lower-case hex digits, high byte first, and then 03.\n"),
 ]:
-    run = subprocess.run([os.environ["PROGRAM"], "--text", *options], input=text, capture_output=True, timeout=120)
+    run = run_on(text, "--text", *options, timeout=120)
     assert run.returncode == code and expected in run.stdout, run
 
 # With their sync bytes named, many samples settle, and so do a few with a long preamble.
 for sync, count in [(b"\xb5\x62", 100_000), (b"\x55" * 200, 12)]:
     bodies = [sync + rng.randbytes(rng.randrange(16, 64)) for _ in range(count)]
-    text = "\n".join((body + zlib.crc32(body[1:]).to_bytes(4, "little")).hex() for body in bodies)
     options = ["--sync", sync.hex(), "--max-head", "200"]
-    report = subprocess.run(
-        [os.environ["PROGRAM"], *options], input=text, capture_output=True, text=True, check=True, timeout=120
-    ).stdout
+    report = report_on(with_crcs(bodies), *options, timeout=120)
     assert "\nSettled: " in report and "1. skips the first byte: init=0xFFFFFFFF" in report, report

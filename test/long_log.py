@@ -3,9 +3,9 @@
 
 They say no more than one sample does, so thousands of recipes fit them.
 """
-import os
 import random
-import subprocess
+
+from support.program import report_on
 
 POLL = "01030000000a"
 MODBUS = "init=0xFFFF xorout=0x0000 (CRC-16/MODBUS)"
@@ -18,12 +18,5 @@ for line, expected in [
     ("{:08x}" + "00" * 60, "Not settled"),
 ]:
     text = "\n".join(line.format(37 * at, rng.getrandbits(24)) for at in range(100_000))
-    report = subprocess.run(
-        [os.environ["PROGRAM"], "--max-tail", "3"],
-        input=text,
-        capture_output=True,
-        text=True,
-        check=True,
-        timeout=20,
-    ).stdout
+    report = report_on(text, "--max-tail", "3", timeout=20)
     assert report.startswith("Read 100,000 samples") and expected in report, report

@@ -6,11 +6,11 @@ alone, every predicted ending has to be right, and a settled recipe has to predi
 """
 import binascii
 import itertools
-import os
 import random
 import re
-import subprocess
 import zlib
+
+from support.program import hex_lines, run_on
 
 
 def reflect(value, width):
@@ -185,21 +185,13 @@ def wide_sum(rng):
     return Recipe(check, size, rng.choice(["big", "little"]), rng.choice([0, 2]), 0)
 
 
-def as_text(samples):
-    return "\n".join(sample.hex() for sample in samples)
-
-
-def run_on(text, *options):
-    return subprocess.run([os.environ["PROGRAM"], *options], input=text, capture_output=True, text=True)
-
-
 def try_device(rng, make_device):
     device = make_device(rng)
     header = rng.choice([b"", b"", b"\xaa\x55"])
     lengths = rng.choice([[14], range(14, 24), range(14, 24)])
     count = rng.choice([1, 2, 3, 5, 12, 12])
     samples = [device.signed(header + rng.randbytes(rng.choice(lengths))) for _ in range(count)]
-    text = as_text(samples)
+    text = hex_lines(samples)
     run = run_on(text)
     report = run.stdout
     try:
@@ -232,7 +224,7 @@ def follow_advice(rng):
     samples = [device.signed(rng.randbytes(rng.randrange(10, 16))) for _ in range(8)]
     options = []
     for _ in range(6):
-        report = run_on(as_text(samples), *options).stdout
+        report = run_on(hex_lines(samples), *options).stdout
         if "\nSettled" in report:
             fresh = device.signed(rng.randbytes(1000))
             assert read_recipes(report)["1"].signed(fresh) == fresh, report
@@ -241,7 +233,7 @@ def follow_advice(rng):
             options = ["--size", str(device.size)]
         given, open_size = read_request(report)
         samples.append(device.signed(given + bytes(open_size)))
-    raise AssertionError(f"{as_text(samples)}\n\n{report}")
+    raise AssertionError(f"{hex_lines(samples)}\n\n{report}")
 
 
 if __name__ == "__main__":

@@ -1,7 +1,8 @@
 #!/usr/bin/env python3
 """The same input gives the same report, on any number of cores, from a file or from a pipe."""
 import os
-import subprocess
+
+from support.program import report_on
 
 cores = sorted(os.sched_getaffinity(0))
 
@@ -14,15 +15,8 @@ for text in ["313233343536373839cbf43926", "aa550102030405\naa5506070809\n", "01
     reports = set()
     for used in [cores[:1], cores[:2], cores, cores]:
         for source in ["capture", "-"]:
-            run = subprocess.run(
-                [os.environ["PROGRAM"], source, "--top", "200"],
-                input=text if source == "-" else "",
-                capture_output=True,
-                text=True,
-                check=True,
-                preexec_fn=lambda: os.sched_setaffinity(0, used),
-            )
-            reports.add(run.stdout)
+            piped = text if source == "-" else ""
+            reports.add(report_on(piped, source, "--top", "200", cores=used))
 
     assert len(reports) == 1, reports
     assert "capture a message" in reports.pop()

@@ -1,19 +1,17 @@
 #!/usr/bin/env python3
 """Frames that repeat one byte take seconds at most, though thousands of CRCs fit them."""
-import os
 import random
-import subprocess
 
 from printed_recipes import xor
+from support.program import hex_lines, report_on
 
 FOUR_LEVELS = bytes.fromhex("10 40 80 FF")
 EIGHT_LEVELS = bytes.fromhex("00 19 33 4C 80 B2 E5 FF")
 
 
-def report_on(bodies, *options, check=xor):
-    text = "\n".join((body + bytes([check(body)])).hex() for body in bodies)
-    command = [os.environ["PROGRAM"], *options]
-    return subprocess.run(command, input=text, capture_output=True, text=True, check=True, timeout=20).stdout
+def report_for(bodies, *options, check=xor):
+    text = hex_lines(body + bytes([check(body)]) for body in bodies)
+    return report_on(text, *options, timeout=20)
 
 
 for header, channels, levels, options, listed, set_aside in [
@@ -27,7 +25,7 @@ for header, channels, levels, options, listed, set_aside in [
     ("AA01", 24, EIGHT_LEVELS, [], 11116, 1341),
     ("AA01", 64, EIGHT_LEVELS, [], 12700, 229),
 ]:
-    report = report_on((bytes.fromhex(header) + bytes([level]) * channels for level in levels), *options)
+    report = report_for((bytes.fromhex(header) + bytes([level]) * channels for level in levels), *options)
     assert f"\nNot settled: {listed} recipes fit" in report, report
     assert f"\nNot counted: {set_aside:,} shorter checks" in report, report
 
@@ -39,4 +37,4 @@ for seed in range(16):
     counts = rng.sample(range(8, 66), rng.choice([1, 1, 1, 2]))
     bodies = [header + rng.randbytes(unit) * rng.choice(counts) for _ in range(rng.choice([3, 8, 100]))]
     options = ["--sync", header.hex()] if header and rng.random() < 0.5 else []
-    assert "\nNot settled: " in (report := report_on(bodies, *options, check=rng.choice(checks))), report
+    assert "\nNot settled: " in (report := report_for(bodies, *options, check=rng.choice(checks))), report

@@ -9,7 +9,8 @@ import random
 import re
 
 from framed_recipes import PRINTABLE, Wire, predicted_frames, read_recipes, rebuilds
-from printed_recipes import Recipe, end_around, random_device, run_on, running
+from printed_recipes import Recipe, end_around, random_device, running
+from support.program import run_on
 
 Entry = collections.namedtuple("Entry", "heading text recipes")
 tally = collections.Counter()
