@@ -4,116 +4,19 @@
 Made-up devices send samples. Every recipe in each report has to reproduce them from its wording
 alone, every predicted ending has to be right, and a settled recipe has to predict new messages.
 """
-import binascii
 import itertools
 import random
 import re
-import zlib
 
+from support.devices import Recipe, random_device
 from support.program import hex_lines, run_on
+from support.reports import read_recipes, read_request
 
 
-def reflect(value, width):
-    return int(f"{value:0{width}b}"[::-1], 2)
-
-
-def crc(data, width, poly, init, refin, refout, xorout):
-    register = init
-    for byte in data:
-        for bit in range(8) if refin else reversed(range(8)):
-            feedback = (register >> (width - 1)) ^ (byte >> bit & 1)
-            register = (register << 1) % 2**width ^ (poly if feedback else 0)
-    return (reflect(register, width) if refout else register) ^ xorout
-
-
-def xor(data, total=0):
-    for byte in data:
-        total ^= byte
-    return total
-
-
-def words(data, size, order):
-    data += bytes(-len(data) % size)
-    return [int.from_bytes(data[at : at + size], order) for at in range(0, len(data), size)]
-
-
-def end_around(total, bits):
-    while total >> bits:
-        total = (total >> bits) + total % 2**bits
-    return total
-
-
-def running(values, reduce, bits, a=0, b=0):
-    for value in values:
-        a = reduce(a + value)
-        b = reduce(b + a)
-    return b << bits | a
-
-
-def follow_method(method, values, size, data):
-    if method.startswith("CRC"):
-        width = int(re.search(r"width=(\d+)", method)[1])
-        poly = int(re.search(r"poly=(\w+)", method)[1], 16)
-        refin, refout = "refin=true" in method, "refout=true" in method
-        return crc(data, width, poly, values["init"], refin, refout, values["xorout"])
-    if method == "XOR of bytes":
-        return xor(data, values["start"])
-
-    if word := re.search(r"(\d+)-bit words \((high|low) byte first\)", method):
-        data = words(data, int(word[1]) // 8, "big" if word[2] == "high" else "little")
-    if modulus := re.search(r"modulo (\d+)", method):
-        reduce = lambda total: total % int(modulus[1])
-    else:
-        bits = int(re.search(r"in (\d+) bits with end-around carry", method)[1])
-        reduce = lambda total: end_around(total, bits)
-    if "check = b:a" in method:
-        return running(data, reduce, 4 * size, values["a"], values["b"])
-
-    total = reduce(values["start"] + sum(data))
-    return (-total if "negated" in method else ~total if "inverted" in method else total) % 256**size
-
-
-class Recipe:
-    def __init__(self, check, size, order, head, tail):
-        self.check, self.size, self.order, self.head, self.tail = check, size, order, head, tail
-
-    def check_bytes(self, message):
-        return self.check(message[self.head : -self.size - self.tail]).to_bytes(self.size, self.order)
-
-    def signed(self, message):
-        return message[: -self.size] + self.check_bytes(message)
-
-
-def byte_count(pattern, text):
-    found = re.search(pattern.replace("BYTES", r"(?:(\d+) bytes|byte)"), text)
-    return int(found[1] or 1) if found else 0
-
-
-def read_recipe(method, position, coverage, starts):
-    values = {name: int(digits, 16) for name, digits in re.findall(r"(\w+)=0x(\w+)", starts)}
-    size = byte_count("the last BYTES", position)
-    return Recipe(
-        lambda data: follow_method(method, values, size, data),
-        size,
-        "little" if "low byte first" in position else "big",
-        byte_count("the first BYTES", coverage),
-        byte_count("the BYTES before the check", coverage),
-    )
-
-
-def read_recipes(report):
-    recipes = {}
-    for method, position, entries in re.findall(r"(.+)\n(Stored in .+)\n((?:.+\n)+)", report):
-        for label, text in re.findall(r"^ +(\d+b?)\. (.+)", entries, re.M):
-            if not label.endswith("b"):
-                coverage = text.split(":")[0]
-            recipes[label] = read_recipe(method, position, coverage, text)
-    return recipes
-
-
-def read_request(report):
-    pattern = re.search(r"such as:\n(.+)", report)[1]
-    return bytes.fromhex(pattern.replace("??", "")), pattern.count("??")
+def bare_recipes(report):
+    """These devices send no digits or terminator, so each check has to be in the last bytes."""
+    assert "Stored as" not in report and ", and then" not in report
+    return read_recipes(report)
 
 
 def decides_between(given, open_size, a, b):
@@ -157,27 +60,6 @@ def check_promise(report, recipes, samples):
             assert all(recipe.check_bytes(s) == recipes["1"].check_bytes(s) for s in samples)
 
 
-def random_device(rng):
-    width = rng.choice([5, 7, 8, 8, 12, 16, 16, 24, 32, 40, 64])
-    poly, init, xorout = rng.getrandbits(width) | 1, rng.getrandbits(width), rng.getrandbits(width)
-    refin, refout = rng.random() < 0.5, rng.random() < 0.5
-    custom = (-(-width // 8), lambda data: crc(data, width, poly, init, refin, refout, xorout))
-    size, check = rng.choice([custom] * 8 + [
-        (4, zlib.crc32),
-        (4, zlib.adler32),
-        (2, lambda data: binascii.crc_hqx(data, init % 65536)),
-        (1, xor),
-        (1, lambda data: (init - sum(data)) % 256),
-        (2, lambda data: ~sum(data) % 65536),
-        (2, lambda data: end_around(sum(words(data, 2, "little")), 16) ^ 0xFFFF),
-        (4, lambda data: sum(words(data, 4, "little")) % 2**32),
-        (2, lambda data: running(data, lambda total: total % 255, 8)),
-        (2, lambda data: running(data, lambda total: total % 256, 8)),
-        (4, lambda data: running(words(data, 2, "big"), lambda total: total % 65535, 16)),
-    ])
-    return Recipe(check, size, rng.choice(["big", "little"]), rng.choice([0, 0, 1, 3]), rng.choice([0, 0, 1]))
-
-
 def wide_sum(rng):
     """Shorter checks fit part of these, and short messages never reach their top bytes."""
     size, sign = rng.choice([2, 3, 4]), rng.choice([1, -1])
@@ -196,7 +78,7 @@ def try_device(rng, make_device):
     report = run.stdout
     try:
         assert run.returncode == 0, run.stderr
-        recipes = read_recipes(report)
+        recipes = bare_recipes(report)
         assert recipes and all(r.signed(sample) == sample for r in recipes.values() for sample in samples)
 
         def predicts(recipe, sizes):
@@ -227,7 +109,7 @@ def follow_advice(rng):
         report = run_on(hex_lines(samples), *options).stdout
         if "\nSettled" in report:
             fresh = device.signed(rng.randbytes(1000))
-            assert read_recipes(report)["1"].signed(fresh) == fresh, report
+            assert bare_recipes(report)["1"].signed(fresh) == fresh, report
             return
         if "give --size" in report:
             options = ["--size", str(device.size)]
@@ -236,9 +118,8 @@ def follow_advice(rng):
     raise AssertionError(f"{hex_lines(samples)}\n\n{report}")
 
 
-if __name__ == "__main__":
-    settled_count = sum(try_device(random.Random(seed), random_device) for seed in range(300))
-    assert settled_count >= 20, settled_count
-    for seed in range(150):
-        try_device(random.Random(seed), wide_sum)
-        follow_advice(random.Random(seed))
+settled_count = sum(try_device(random.Random(seed), random_device) for seed in range(300))
+assert settled_count >= 20, settled_count
+for seed in range(150):
+    try_device(random.Random(seed), wide_sum)
+    follow_advice(random.Random(seed))

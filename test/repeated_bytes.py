@@ -2,7 +2,7 @@
 """Frames that repeat one byte take seconds at most, though thousands of CRCs fit them."""
 import random
 
-from printed_recipes import xor
+from support.arithmetic import xor
 from support.program import hex_lines, report_on
 
 FOUR_LEVELS = bytes.fromhex("10 40 80 FF")

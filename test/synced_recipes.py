@@ -8,9 +8,10 @@ import collections
 import random
 import re
 
-from framed_recipes import PRINTABLE, Wire, predicted_frames, read_recipes, rebuilds
-from printed_recipes import Recipe, end_around, random_device, running
+from support.arithmetic import end_around, running
+from support.devices import PRINTABLE, Recipe, Wire, random_device
 from support.program import run_on
+from support.reports import predicted_frames, read_recipes
 
 Entry = collections.namedtuple("Entry", "heading text recipes")
 tally = collections.Counter()
@@ -21,7 +22,7 @@ def entries(report):
     recipes, found = read_recipes(report), {}
     for heading, lines in re.findall(r"(.+\nStored .+)\n((?:.+\n)+)", report):
         for label, text in re.findall(r"^  (\d+)\. (.+(?:\n +\d+b\. .+)?)", lines, re.M):
-            starts = [recipes[name][0] for name in (label, label + "b") if name in recipes]
+            starts = [recipes[name] for name in (label, label + "b") if name in recipes]
             found[int(label)] = Entry(heading, re.sub(r"\d+b\.", "", text), starts)
     return [found[number] for number in range(1, len(found) + 1)]
 
@@ -84,7 +85,7 @@ def check_device(wire, sync, messages, rng):
         given, predictions = predicted_frames(report, wire)
         assert given.startswith(sync)
         for frame, labels in predictions:
-            assert all(rebuilds(*recipes[label], frame) for label in labels)
+            assert all(recipes[label].rebuilds(frame) for label in labels)
         more = run_on("\n".join(lines + [wire.line(frame) for frame, _ in predictions]), *options)
         assert more.returncode in (0, 1), more.stderr
         tally["changed fixed bytes"] += "That changes bytes" in report
