@@ -324,6 +324,7 @@ code is 3 if the report couldn't be written, and otherwise 0 if a recipe was fou
 
 The tests include:
 
+- the whole command on fixed captures (src/command/);
 - every kind of sum under "What it tries", from a list and arithmetic of their own, and CRCs with
   generated parameters (src/promised.tests, src/search.tests);
 - published check values, plain versions of the algebra, and a plain reader of hex lines;
