@@ -73,8 +73,8 @@
   that's wider than its words, the report says which `--size` would settle it.
 
 ### Requests
-- A request keeps the bytes that are the same in every sample, and any length field, unless only
-  changing them separates the recipes. It's never longer than that field can count.
+- A request keeps the bytes that are the same in every sample, and keeps any length field right, unless
+  only changing them separates the recipes. It's never longer than that field can count.
 - A length field is a byte that goes up by one as the samples' length does, at a fixed distance from
   the start or before the first recipe's check. The second kind is never a sync byte, or part of a
   header such as `01 02`. Samples of one length can't show a length field, so it's a fixed byte there.

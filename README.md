@@ -204,7 +204,8 @@ candidate. `init` then comes from linear equations over the samples' lengths.
   says that no recipe was found, and doesn't name the line. Take such lines out first.
 - **A CRC with a whole byte to spare in its field isn't found when `--size` or `--digits` gives the
   field's size.** Examples are a CRC-24 in four bytes with `--size 4`, and a CRC-16 in eight digits
-  with `--digits 8`. Give the size of the CRC alone.
+  with `--digits 8`. Give the size of the CRC alone, and leave out the spare bytes with `--max-tail`
+  or `--end`.
 - **A shorter check that a longer one implies is counted, but not listed.** Data that repeats can
   pass for a longer check, and so hide a short one: with frames `AA v v v` and an XOR, the first ten
   recipes are all CRCs. Over 10,000 recipes can fit longer frames of that kind, and the report then
@@ -284,7 +285,7 @@ finds every recipe that fits, or else reports that it's unfinished.
 
 **"Settled" means that no doubt is left.** The report says it exactly when all of these hold:
 
-- The search finished, and just one recipe is left.
+- The search finished, and just one recipe is left. Any other that was found was dropped as above.
 - That recipe has no alternative start, and couldn't be luck.
 - The samples have more than one length, and a CRC's init and xorout aren't suspected of resting on
   the samples of just one.
